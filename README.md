@@ -1,0 +1,3 @@
+# The Hovercraft Inquiry
+
+A web page, written in Stet. SPEC.md has the brief.
