@@ -1,0 +1,91 @@
+// What led to what on the day of the show, and how the day goes when it's reenacted.
+import ./changes { Changes, Seat, seat_count }
+
+// The four things that went wrong. It took all of them to flatten the marrows.
+pub type Hazard = runaway_motor | lost_skirt | open_ring | marrows_outside
+
+// Which decisions a hazard really came from, whatever the witnesses say.
+pub type Cause = bad_luck | one(Seat) | both(Seat, Seat) | either(Seat, Seat)
+
+// If a decision was only made because of an earlier one, `prompts` has that one's seat. `causes` is
+// in the order of `Hazard.all`.
+pub data Day { prompts: [Seat?; seat_count], causes: [Cause; 4] }
+  where every seat in 0..seat_count {
+    if prompts[seat] is some(earlier) { earlier < seat }
+  }
+
+// A decision is knocked on when it wasn't selected, but whatever prompted it no longer happens.
+pub type Fate = as_on_the_day | changed | knocked_on
+
+// One run through the day.
+pub data Replay { fates: [Fate; seat_count], hazards: [Bool; 4] }
+
+// On the day itself, every corner was cut and everything went wrong.
+pub const accident = Replay { fates: [:as_on_the_day; seat_count], hazards: [true; 4] }
+
+pub fn Replay.repeats(self, seat: Seat) -> Bool { @fates[seat] == :as_on_the_day }
+
+pub fn Replay.has(self, hazard: Hazard) -> Bool { @hazards[Int(hazard)] }
+
+pub fn Replay.spares_marrows(self) -> Bool {
+  claim result == any hazard: Hazard { not @has(hazard) }
+
+  @hazards.has(false)
+}
+
+pub fn Cause.involves(self, seat: Seat) -> Bool {
+  match self {
+    :bad_luck => false
+    :one(only) => seat == only
+    :both(first, second) | :either(first, second) => seat == first or seat == second
+  }
+}
+
+fn Cause.is_met(self, fates: [Fate; seat_count]) -> Bool {
+  match self {
+    :bad_luck => true
+    :one(only) => fates[only] == :as_on_the_day
+    :both(first, second) => fates[first] == :as_on_the_day and fates[second] == :as_on_the_day
+    :either(first, second) => fates[first] == :as_on_the_day or fates[second] == :as_on_the_day
+  }
+}
+
+// Whether a decision is one of the changes, or comes from one by a chain of favors.
+pub spec fn Day.is_downstream(self, seat: Seat, changes: Changes) -> Bool {
+  decreases seat
+
+  changes.has(seat) or (@prompts[seat] is some(earlier) and @is_downstream(earlier, changes))
+}
+
+pub fn Day.reenact(self, changes: Changes) -> Replay {
+  // Unchanged, it's the accident.
+  claim if changes.is_empty() { result == accident }
+
+  // The selected decisions change, and so do their consequences, and no others.
+  claim every seat: Seat { (result.fates[seat] == :changed) == changes.has(seat) }
+  claim every seat: Seat { result.repeats(seat) == not @is_downstream(seat, changes) }
+  claim every hazard: Hazard {
+    result.has(hazard) == @causes[Int(hazard)].is_met(result.fates)
+  }
+
+  // Nothing is put right unless a change led to it.
+  claim every hazard: Hazard {
+    result.has(hazard) or any seat: Seat {
+      @causes[Int(hazard)].involves(seat) and @is_downstream(seat, changes)
+    }
+  }
+
+  var replay = accident
+  for seat in 0..seat_count {
+    if changes.has(seat) {
+      replay.fates[seat] = :changed
+    } else if @prompts[seat] is some(earlier) and not replay.repeats(earlier) {
+      replay.fates[seat] = :knocked_on
+    }
+  }
+
+  for at, cause in @causes { replay.hazards[at] = cause.is_met(replay.fates) }
+  replay
+}
+
+pub fn Day.is_saved_by(self, changes: Changes) -> Bool { @reenact(changes).spares_marrows() }
