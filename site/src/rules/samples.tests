@@ -1,4 +1,6 @@
+import ./changes { Changes }
 import ./day { Day }
+import ./record { Record }
 
 // A day with one of everything:
 // - 0 prompted 1, who prompted 3, who made the motor run away.
@@ -10,4 +12,10 @@ pub fn sample_day() -> Day {
     prompts: [none, 0, none, 1, 2, none, none, none, none],
     causes: [:one(3), :either(4, 5), :both(6, 7), :bad_luck],
   }
+}
+
+pub fn record_of(held: [Changes]) -> Record {
+  var record = Record(sample_day())
+  for changes in held { _ = record.add(changes) }
+  record
 }
