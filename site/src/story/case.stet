@@ -1,0 +1,63 @@
+// One case for the inquiry: who did what, what each of them says, and what really led to what.
+import ../rules/changes { Seat, seat_count }
+import ../rules/day { Day, Hazard }
+import ./favors { Errand, favor_behind }
+import ./script { Script }
+import ./shortcuts { Shortcut }
+import ./villagers { Villager }
+
+pub type CaseNumber = Int where 1 <= it <= 9999
+
+pub type Deed = shortcut(Shortcut) | favor(behind: Shortcut) | errand(Errand)
+
+pub data Person {
+  villager: Villager,
+  deed: Deed,
+  // Who they say put them up to it. The day's `prompts` say whether that's so.
+  excuse: Seat?,
+  // Whom they saw cutting a corner. Someone who saw nothing accuses the scapegoat.
+  sighting: Seat?,
+}
+
+pub data Case {
+  number: CaseNumber,
+  people: List<Person>,
+  day: Day,
+  pilot: Seat,
+  // The village has decided that it was this person's fault.
+  scapegoat: Seat,
+}
+
+pub const all_seats: List<Seat> = List.filled_by(seat_count, seat => seat)
+
+pub fn Deed.script(self) -> Script {
+  match self {
+    :shortcut(shortcut) => shortcut.script()
+    :favor(shortcut) => favor_behind(shortcut)
+    :errand(errand) => errand.script()
+  }
+}
+
+// The hazard that a shortcut seems to have led to.
+pub fn Deed.hazard(self) -> Hazard? {
+  if self is :shortcut(shortcut) { shortcut.hazard } else { none }
+}
+
+pub fn Case.name(self, seat: Seat) -> Text { @people[seat].villager.called }
+
+pub fn Case.script(self, seat: Seat) -> Script { @people[seat].deed.script() }
+
+// Those who cut a corner that seems to have led to this hazard.
+pub fn Case.suspects(self, hazard: Hazard) -> List<Seat> {
+  all_seats.filter(seat => @people[seat].deed.hazard() == hazard)
+}
+
+// Those who give this person as their excuse.
+pub fn Case.obliged_by(self, asker: Seat) -> List<Seat> {
+  all_seats.filter(seat => @people[seat].excuse == asker)
+}
+
+// The witnesses whom the inquiry knows of before it has asked anything.
+pub fn Case.first_witnesses(self) -> List<Seat> {
+  if @pilot == @scapegoat { [@pilot] } else { [@pilot, @scapegoat] }
+}
