@@ -1,0 +1,104 @@
+// What becomes of each person, and of the chair, once the findings are published.
+import ./changes { Seat, seat_count }
+import ./day { Day }
+import ./record { Part, Record, true_part }
+
+pub type Finding = open | no_difference | in_pair | alone
+
+pub type Findings = [Finding; seat_count]
+
+pub fn Finding.blames(self) -> Bool { self is :in_pair | :alone }
+
+pub table Outcome      | is_fair: Bool | is_punished: Bool {
+  vindicated           | true          | false
+  apologizes           | true          | true
+  resigns              | true          | true
+  left_in_doubt        | false         | false
+  gets_away            | false         | false
+  wins_appeal_innocent | false         | false
+  wins_appeal_guilty   | false         | false
+  let_off_lightly      | false         | true
+  forced_out           | false         | true
+}
+
+pub fn Outcome.wins_appeal(self) -> Bool { self is :wins_appeal_innocent | :wins_appeal_guilty }
+
+pub fn Outcome.escapes(self) -> Bool { self is :gets_away | :wins_appeal_guilty }
+
+pub fn fair_finding(day: Day, seat: Seat) -> Finding {
+  match true_part(day, seat) {
+    none => :no_difference
+    some(:in_pair(_)) => :in_pair
+    some(:alone) => :alone
+  }
+}
+
+// Everyone who is blamed appeals.
+pub fn outcome(record: Record, seat: Seat, finding: Finding) -> Outcome {
+  claim result.wins_appeal() == (finding.blames() and record.allows_appeal(seat))
+  claim result.is_punished == (finding.blames() and not record.allows_appeal(seat))
+  claim result.is_fair == (finding == fair_finding(record.day, seat) and not result.wins_appeal())
+
+  // However spiteful the chair, nobody has to resign or apologize for what made no difference.
+  claim if true_part(record.day, seat) is none { not result.is_punished }
+
+  outcome_for(finding, fair_finding(record.day, seat), record.allows_appeal(seat))
+}
+
+table outcome_for(finding: Finding, fair: Finding, can_appeal: Bool) -> Outcome {
+  :open                   | :no_difference | _     => :left_in_doubt
+  :no_difference          | :no_difference | _     => :vindicated
+  :open or :no_difference | _              | _     => :gets_away
+  _                       | :no_difference | true  => :wins_appeal_innocent
+  _                       | _              | true  => :wins_appeal_guilty
+  :alone                  | :alone         | false => :resigns
+  :alone                  | _              | false => :forced_out
+  :in_pair                | :in_pair       | false => :apologizes
+  :in_pair                | _              | false => :let_off_lightly
+}
+
+pub fn outcomes(record: Record, findings: Findings) -> List<Outcome> {
+  claim result.size == seat_count
+  claim every seat: Seat { result[seat] == outcome(record, seat, findings[seat]) }
+
+  List.filled_by(seat_count, seat => outcome(record, seat, findings[seat]))
+}
+
+pub type Target = chair | neighbor(Seat)
+
+// Whoever was treated too harshly resents the chair. Whoever was punished fairly, or lightly,
+// resents an accomplice who wasn't punished at all.
+pub fn grudge(day: Day, all: [Outcome], seat: Seat) -> Target? {
+  require all.size == seat_count
+  claim (result == some(:chair)) == (all[seat] is :wins_appeal_innocent | :forced_out)
+  claim if result is some(:neighbor(other)) { all[seat].is_punished and all[other].escapes() }
+
+  // A report that's fair to everyone leaves no grudges.
+  claim if all.all(each => each.is_fair) { result is none }
+
+  if all[seat] is :wins_appeal_innocent | :forced_out { return :chair }
+  if not all[seat].is_punished { return none }
+  for other in 0..seat_count {
+    if all[other].escapes() and are_accomplices(day, seat, other) { return :neighbor(other) }
+  }
+
+  none
+}
+
+fn are_accomplices(day: Day, one: Seat, other: Seat) -> Bool {
+  day.prompts[one] == other
+    or day.prompts[other] == one
+    or day.causes.any(cause => cause.involves(one) and cause.involves(other))
+}
+
+pub type Standing = honored | thanked | tolerated | ousted
+
+// Each fair outcome counts for the chair, and each innocent person who was blamed counts against.
+pub fn standing(all: [Outcome]) -> Standing {
+  match all.count(each => each.is_fair) - all.count(each => each == :wins_appeal_innocent) {
+    9 => :honored
+    7..=8 => :thanked
+    5..=6 => :tolerated
+    else => :ousted
+  }
+}
