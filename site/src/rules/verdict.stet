@@ -1,9 +1,11 @@
 // What becomes of each person, and of the chair, once the findings are published.
+import json { Json }
 import ./changes { Seat, seat_count }
 import ./day { Day }
 import ./record { Part, Record, true_part }
 
 pub type Finding = open | no_difference | in_pair | alone
+pub Finding is Json
 
 pub type Findings = [Finding; seat_count]
 
