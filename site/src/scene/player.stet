@@ -1,0 +1,79 @@
+// Plays a replay as a film, with its commentary and controls.
+import icons { Icon }
+import ../rules/day { Replay }
+import ./flight { Frame, duration, ending_of }
+import ./scene { Scene }
+
+// It starts when it appears, so give it a new `key` to show another film. `on.end` is sent each
+// time that it reaches its last frame.
+pub view Player(replay: Replay, title: Str, on.end) {
+  var milliseconds = 0
+  var is_playing = not Window.matches_media("(prefers-reduced-motion: reduce)")
+
+  live ending = ending_of(replay)
+  live length = (duration(@ending) * 1000.0).ceil().to_int_clamped(0, 60_000)
+  live frame = Frame { ending: @ending, seconds: F64(@milliseconds) / 1000.0 }
+
+  fn go_to(time: Int) {
+    @milliseconds = min(time, @length)
+    if @milliseconds < @length { return }
+    @is_playing = false
+    on.end()
+  }
+
+  fn play() {
+    if @milliseconds == @length { @milliseconds = 0 }
+    @is_playing = true
+  }
+
+  // Someone who has asked for less motion starts at the end, and can still press Play.
+  task skip_if_still {
+    if not @is_playing { go_to(@length) }
+  }
+
+  task run_film {
+    run while @is_playing
+
+    var last_frame = await Window.next_frame()
+    loop {
+      now = await Window.next_frame()
+
+      // A hidden tab gets no frames, so a long gap counts as a short one.
+      go_to(@milliseconds + (now - last_frame).round().to_int_clamped(0, 250))
+      last_frame = now
+    }
+  }
+
+  <figure class="player">
+    <Scene replay={replay} frame={@frame}/>
+    <span class="film-title">{title}</span>
+    <figcaption>
+      <Icon name={icons.megaphone}/><span class="commentary">{@frame.commentary()}</span>
+    </figcaption>
+    <div class="controls">
+      if @is_playing {
+        <button class="ghost icon" aria-label="Pause" on.click={@is_playing = false}>
+          <Icon name={icons.pause}/>
+        </button>
+      } else {
+        <button class="ghost icon" aria-label="Play" on.click={play()}>
+          <Icon name={icons.play}/>
+        </button>
+      }
+      <input
+        type="range"
+        aria-label="Position in the film"
+        min="0"
+        max={@length}
+        value={@milliseconds}
+        on.input={
+          @is_playing = false
+          go_to(value)
+        }
+      />
+      <button class="ghost small" disabled={@frame.is_last()} on.click={go_to(@length)}>
+        "Skip to the end"
+      </button>
+    </div>
+  </figure>
+}
