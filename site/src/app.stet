@@ -1,9 +1,10 @@
 import ./rules/day { accident }
 import ./scene/player { Player }
+import ./story/generate { generate }
 
 view Page() {
   <main class="light flow">
     <h1>"The Hovercraft Inquiry"</h1>
-    <Player replay={accident} title="The day itself"/>
+    <Player case={generate(1)} replay={accident} title="The day itself"/>
   </main>
 }

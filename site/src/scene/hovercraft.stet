@@ -1,8 +1,10 @@
 // The Spirit of Suction, which faces right.
+import ../story/shortcuts { Shortcut }
+import ./clues { Clue, DeckClues }
 import ./flight { Frame }
 import ./scenery { At, ink }
 
-pub view Hovercraft(frame: Frame) {
+pub view Hovercraft(frame: Frame, shortcuts: [Shortcut]) {
   position = frame.position()
   has_skirt = not frame.is_past(:sheds_skirt)
   bob = if frame.has_stopped() { 0.0 } else { (frame.seconds * 14.0).sin() * 1.5 }
@@ -16,10 +18,15 @@ pub view Hovercraft(frame: Frame) {
         if frame.is_past(:sets_off) and not frame.has_stopped() {
           <Exhaust seconds={frame.seconds}/>
         }
+        if shortcuts.has(:third_vacuum) {
+          <Clue of={:third_vacuum} x={-50.0} y={-24.0}>
+            <At x={0.0} y={0.0} scale={1.45}><Vacuum color="#f6c945"/></At>
+          </Clue>
+        }
         <At x={-34.0} y={-24.0}><Vacuum color="#d9483b"/></At>
         <At x={-16.0} y={-24.0}><Vacuum color="#3f9fa0"/></At>
         <Pilot is_alarmed={not has_skirt}/>
-        if has_skirt { <Skirt/> }
+        if has_skirt { <Skirt shortcuts={shortcuts}/> }
         <rect
           x="-50"
           y="-26"
@@ -31,21 +38,49 @@ pub view Hovercraft(frame: Frame) {
           stroke-width="1.5"
         />
         <path d="M36-26l-5-22h-7" fill="none" stroke={ink} stroke-width="3" stroke-linecap="round"/>
+        <DeckClues shortcuts={shortcuts} seconds={frame.seconds}/>
       </g>
     </At>
   </g>
 }
 
-view Skirt() {
-  <rect class="skirt" x="-54" y="-18" width="108" height="19" rx="9.5" fill="#33475b"/>
-  <path d="M-36-16v15M-18-16v15M0-16v15M18-16v15M36-16v15" stroke="#0003" stroke-width="1.5"/>
+fn skirt_color(shortcuts: [Shortcut]) -> Literal {
+  if shortcuts.has(:shower_curtain) { "#e58bb0" } else { "#33475b" }
 }
 
-pub view LostSkirt() {
+view Skirt(shortcuts: [Shortcut]) {
+  <rect
+    class="skirt"
+    x="-54"
+    y="-18"
+    width="108"
+    height="19"
+    rx="9.5"
+    fill={skirt_color(shortcuts)}
+  />
+  if shortcuts.has(:shower_curtain) {
+    <Clue of={:shower_curtain} x={-42.0} y={-7.0}>
+      <path
+        d="M0 0H86"
+        stroke="#fff"
+        stroke-width="6"
+        stroke-linecap="round"
+        stroke-dasharray="0 14"
+      />
+    </Clue>
+  }
+  if shortcuts.has(:clothes_pegs) {
+    <Clue of={:clothes_pegs} x={-37.0} y={-12.0}>
+      <path d="M0 0H76" stroke="#f6dfa4" stroke-width="14" stroke-dasharray="4 10"/>
+    </Clue>
+  }
+}
+
+pub view LostSkirt(shortcuts: [Shortcut]) {
   <path
     class="lost-skirt"
     d="M92 392q14-16 36-8q22-10 42 2q14 10-6 16q-20-6-34 2q-34 4-38-12Z"
-    fill="#33475b"
+    fill={skirt_color(shortcuts)}
   />
 }
 

@@ -1,15 +1,17 @@
 // Plays a replay as a film, with its commentary and controls.
 import icons { Icon }
 import ../rules/day { Replay }
+import ../story/case { Case }
 import ./flight { Frame, duration, ending_of }
 import ./scene { Scene }
 
 // It starts when it appears, so give it a new `key` to show another film. `on.end` is sent each
 // time that it reaches its last frame.
-pub view Player(replay: Replay, title: Str, on.end) {
+pub view Player(case: Case, replay: Replay, title: Str, on.end) {
   var milliseconds = 0
   var is_playing = not Window.matches_media("(prefers-reduced-motion: reduce)")
 
+  live shortcuts = case.shortcuts_in(replay)
   live ending = ending_of(replay)
   live length = (duration(@ending) * 1000.0).ceil().to_int_clamped(0, 60_000)
   live frame = Frame { ending: @ending, seconds: F64(@milliseconds) / 1000.0 }
@@ -45,7 +47,7 @@ pub view Player(replay: Replay, title: Str, on.end) {
   }
 
   <figure class="player">
-    <Scene replay={replay} frame={@frame}/>
+    <Scene replay={replay} shortcuts={@shortcuts} frame={@frame}/>
     <span class="film-title">{title}</span>
     <figcaption>
       <Icon name={icons.megaphone}/><span class="commentary">{@frame.commentary()}</span>

@@ -1,11 +1,13 @@
 // The flower show at one moment of a replay.
 import ../rules/day { Replay }
+import ../story/shortcuts { Shortcut }
+import ./clues { GroundClues }
 import ./exhibits { Begonias, Burst, CakeStall, Marrows, Pond, RingGate, RingHalf }
 import ./flight { Frame }
 import ./hovercraft { Hovercraft, LostSkirt }
 import ./scenery { At, Backdrop, Bunting, Marquee, Onlooker }
 
-pub view Scene(replay: Replay, frame: Frame) {
+pub view Scene(replay: Replay, shortcuts: [Shortcut], frame: Frame) {
   <svg
     class="scene"
     viewBox="0 0 960 540"
@@ -25,6 +27,7 @@ pub view Scene(replay: Replay, frame: Frame) {
     <Crowd has_arms_up={frame.is_past(:sheds_skirt) or frame.has_stopped()}/>
     <Skid frame={frame}/>
     <RingHalf is_near={false}/>
+    <GroundClues shortcuts={shortcuts}/>
     <CakeStall is_wrecked={frame.is_past(:hits_cakes)}/>
     <Begonias are_flat={frame.since(:leaves_ring) is some(seconds) and seconds > 0.4}/>
     if replay.has(:marrows_outside) {
@@ -33,8 +36,8 @@ pub view Scene(replay: Replay, frame: Frame) {
       </At>
     }
     <Pond fright={frame.since(:hits_pond) else 0.0}/>
-    if frame.is_past(:sheds_skirt) { <LostSkirt/> }
-    <Hovercraft frame={frame}/>
+    if frame.is_past(:sheds_skirt) { <LostSkirt shortcuts={shortcuts}/> }
+    <Hovercraft frame={frame} shortcuts={shortcuts}/>
     if frame.is_past(:hits_pond) {
       <path d="M776 466q16-12 34-2t36 0t36 0t34 0q0 26-70 26t-70-24Z" fill="#79b8d6"/>
     }

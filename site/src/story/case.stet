@@ -1,6 +1,6 @@
 // One case for the inquiry: who did what, what each of them says, and what really led to what.
 import ../rules/changes { Seat, seat_count }
-import ../rules/day { Day, Hazard }
+import ../rules/day { Day, Hazard, Replay }
 import ./favors { Errand, favor_behind }
 import ./script { Script }
 import ./shortcuts { Shortcut }
@@ -60,4 +60,14 @@ pub fn Case.obliged_by(self, asker: Seat) -> List<Seat> {
 // The witnesses whom the inquiry knows of before it has asked anything.
 pub fn Case.first_witnesses(self) -> List<Seat> {
   if @pilot == @scapegoat { [@pilot] } else { [@pilot, @scapegoat] }
+}
+
+// The corners that are cut in a replay.
+pub fn Case.shortcuts_in(self, replay: Replay) -> List<Shortcut> {
+  var taken = List<Shortcut>()
+  for seat, person in @people {
+    if person.deed is :shortcut(shortcut) and replay.repeats(seat) { taken.push(shortcut) }
+  }
+
+  taken
 }
