@@ -20,3 +20,40 @@
 }
 
 body { background: var(--paper); color: var(--ink); }
+
+.page { min-height: 100dvh; padding: 0 max(1rem, 50% - 41rem) 3rem; background: var(--paper); color: var(--ink); }
+
+/* The bunting along the top of the page. */
+.page::before {
+  content: "";
+  display: block;
+  height: 14px;
+  margin-inline: calc(-1 * max(1rem, 50vw - 41rem));
+  background: repeating-linear-gradient(90deg, #d9483b 0 24px, #f6c945 0 48px, #3f7fbf 0 72px, #6da25b 0 96px);
+  mask: conic-gradient(from -36deg at 50% 100%, #000 72deg, #0000 0) 0 0 / 24px 100%;
+}
+
+.masthead { display: flex; align-items: center; gap: 0.8rem; padding-block: 0.6rem; }
+.masthead h1 { color: var(--green); font-size: 1.6rem; }
+.case-number { margin-right: auto; color: var(--faint); white-space: nowrap; }
+
+.kicker { color: var(--red); font-size: 0.75rem; font-weight: 700; letter-spacing: 0.1em; text-transform: uppercase; }
+.pane { display: grid; gap: 1rem; align-content: start; min-width: 0; }
+
+.sheet {
+  padding: 1.2rem;
+  border: 1px solid var(--rule);
+  border-radius: 12px;
+  background: var(--sheet);
+  box-shadow: var(--lift);
+}
+
+.portrait { flex: none; width: var(--portrait, 2.5rem); height: var(--portrait, 2.5rem); border-radius: 50%; }
+
+@keyframes arrive {
+  from { opacity: 0; transform: translateY(6px) scale(0.96); }
+}
+
+@media (prefers-reduced-motion: reduce) {
+  .page * { animation: none !important; transition: none !important; }
+}

@@ -13,7 +13,7 @@ pub fn Errand.script(self) -> Script {
       instead: "looks in the airing cupboard, and finds the tortoise",
       confession: "I called out a search party for my tortoise. He was in the airing cupboard.",
       reason: "He's ninety-one, and he has a history of bolting.",
-      mention: "I'd lost two hours hunting for NAME's tortoise. Something had to give.",
+      mention: "I'd lost two hours hunting for NAME's tortoise, and by then I was past caring.",
     }
     :piano => Script {
       label: "Moved a piano",
@@ -29,7 +29,7 @@ pub fn Errand.script(self) -> Script {
       instead: "lets the tug-of-war team have a lie-in",
       confession: "I got up an extra tug-of-war practice. We lost, to the tree.",
       reason: "Lower Dithering have a new blacksmith.",
-      mention: "I'd promised NAME I'd pull a rope, so I had ten minutes for an hour's job.",
+      mention: "NAME had had me pulling a rope since dawn. I was too tired to think it through.",
     }
     :parsnip_wine => Script {
       label: "Parsnip wine",

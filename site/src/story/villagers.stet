@@ -9,7 +9,7 @@ pub table Villager | called: Str     | role: Str                | post: Str {
   doctor           | "Dr. Rao"       | "village doctor"         | "Captain of the Quiz Team"
   constable        | "P.C. Dobbs"    | "village constable"      | "Father Christmas"
   lady             | "Lady Agatha"   | "of the Hall"            | "Cutter of Ribbons"
-  kevin            | "Young Kevin"   | "paperboy"               | "Deputy Bell Ringer"
+  kevin            | "Young Kevin"   | "paperboy, 34"           | "Deputy Bell Ringer"
   librarian        | "Miss Finch"    | "librarian"              | "Prompter to the Pantomime"
   landlady         | "Big Sandra"    | "landlady of the Trowel" | "Caller of the Bingo"
   beekeeper        | "Mr. Chen"      | "beekeeper"              | "Warden of the Duck Pond"

@@ -1,0 +1,34 @@
+// Which case is open, and what the chair has done in it. The address has the case's number, and the
+// browser keeps the moves.
+import json { Json }
+import router
+import storage
+import ./rules/inquiry { Inquiry, Move }
+import ./story/case { CaseNumber }
+import ./story/generate { generate }
+
+// It has a Labrador in it, which makes it a good one to begin with.
+const first_case = 45
+
+data Saved { latest: CaseNumber = first_case, moves: Map<Int, List<Move>> = Map() }
+Saved is Json
+
+live saved = storage.slot("hovercraft-inquiry", Saved {})
+
+// This is only read once, so that playing another case in another tab leaves this one alone.
+var latest_at_load = @saved.value.latest
+
+pub live number: CaseNumber = number_in_address() else @latest_at_load
+pub live case = generate(@number)
+pub live inquiry = Inquiry(@case, @saved.value.moves.get(@number) else [])
+
+fn number_in_address() -> CaseNumber? { CaseNumber.of(try (try router.query("case")).to_int()) }
+
+pub fn play(move: Move) {
+  if not @inquiry.allows(move) { return }
+  played = @number
+  @saved.change(it => {
+    it.latest = played
+    it.moves.get_or_insert(played, []).push(move)
+  })
+}

@@ -1,0 +1,29 @@
+// Steps that the page tests share. Most of them play case 45, which goes like this:
+// - Major Blythe's favor led to Young Kevin's nail, which made the motor run away.
+// - Lady Agatha's tortoise led to Desmond's Labrador and Miss Finch's pegs. It took both to lose
+//   the skirt.
+// - Mrs. Pargeter's jam led Rev. Okafor to leave the gate, but the ring was open anyway.
+// - Big Sandra and Mr. Chen each did enough to put the marrows outside.
+import test_tabs { BrowserTab, css, open_tab }
+
+pub fn open_inquiry(address: Str = "/") -> BrowserTab {
+  tab = open_tab(address)
+  tab.click("Open the inquiry")
+  tab
+}
+
+pub fn ask_everything(tab: BrowserTab) {
+  tab.click("What did you do that day?")
+  tab.click("Why did you do that?")
+  tab.click("Who else had a hand in it?")
+}
+
+pub fn hear_everyone(address: Str = "/") -> BrowserTab {
+  tab = open_inquiry(address)
+  for _ in 0..9 {
+    ask_everything(tab)
+    tab.click(css("#move-on"))
+  }
+
+  tab
+}
