@@ -33,11 +33,15 @@ body { background: var(--paper); color: var(--ink); }
   mask: conic-gradient(from -36deg at 50% 100%, #000 72deg, #0000 0) 0 0 / 24px 100%;
 }
 
+h2, h3 { margin: 0; font-family: var(--font-heading); font-weight: 700; }
+h2 { font-size: 1.25rem; }
+
 .masthead { display: flex; align-items: center; gap: 0.8rem; padding-block: 0.6rem; }
 .masthead h1 { color: var(--green); font-size: 1.6rem; }
 .case-number { margin-right: auto; color: var(--faint); white-space: nowrap; }
 
 .kicker { color: var(--red); font-size: 0.75rem; font-weight: 700; letter-spacing: 0.1em; text-transform: uppercase; }
+.desk { display: grid; grid-template-columns: minmax(0, 1fr) minmax(0, 1fr); gap: 1.5rem; align-items: start; }
 .pane { display: grid; gap: 1rem; align-content: start; min-width: 0; }
 
 .sheet {
@@ -48,10 +52,18 @@ body { background: var(--paper); color: var(--ink); }
   box-shadow: var(--lift);
 }
 
+.pinboard { container-type: inline-size; display: grid; gap: 0.7rem; padding: 1rem; }
+.pinboard > header { display: flex; flex-wrap: wrap; align-items: baseline; justify-content: space-between; gap: 0 1rem; }
+.pinboard > header p { color: var(--faint); font-size: 0.85rem; }
+
 .portrait { flex: none; width: var(--portrait, 2.5rem); height: var(--portrait, 2.5rem); border-radius: 50%; }
 
 @keyframes arrive {
   from { opacity: 0; transform: translateY(6px) scale(0.96); }
+}
+
+@media (max-width: 900px) {
+  .desk { grid-template-columns: minmax(0, 1fr); }
 }
 
 @media (prefers-reduced-motion: reduce) {

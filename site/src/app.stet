@@ -1,5 +1,6 @@
 import ./game
 import ./rules/changes { Seat }
+import ./views/board { Board }
 import ./views/hearing { Hearing }
 import ./views/opening { Opening }
 
@@ -20,7 +21,16 @@ view Sitting() {
 
   <main>
     if @has_begun {
-      <div class="pane"><Hearing witness={edit @witness}/></div>
+      <div class="desk">
+        <div class="pane"><Hearing witness={edit @witness}/></div>
+        <section class="sheet pinboard">
+          <header>
+            <h2>"What led to what"</h2>
+            <p>"A dotted arrow is only somebody's word for it."</p>
+          </header>
+          <Board on.pick={@witness = value}/>
+        </section>
+      </div>
     } else {
       <Opening on.begin={@has_begun = true}/>
     }

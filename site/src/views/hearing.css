@@ -53,7 +53,9 @@ li { margin: 0; }
 .speech { font: 1.1rem/1.3 var(--font-heading); }
 header .speech { margin-top: 0.3rem; font-style: italic; }
 .asked { margin-bottom: 0.25rem; color: var(--faint); font-size: 0.82rem; font-weight: 600; }
-.question { width: 100%; min-height: 3rem; justify-content: start; font-size: 1rem; }
+.question { width: 100%; min-height: 3rem; justify-content: start; border: 1px solid var(--rule); border-radius: 10px; background: none; font-size: 1rem; }
+.question:enabled { border-color: var(--green); background: #fff; color: var(--green); font-weight: 600; }
+.question:enabled:hover { background: var(--pale-green); }
 
 blockquote {
   --portrait: 2.4rem;

@@ -1,0 +1,140 @@
+// The chain of favors and shortcuts, as far as the inquiry has uncovered it.
+import icons { Icon }
+import ../game
+import ../rules/changes { Changes, Seat }
+import ../rules/day { Fate, Hazard, Replay, accident }
+import ../story/hazards { averted, happened }
+import ./layout { Place, hazard_column, place_of, place_of_hazard, reading_order }
+import ./portrait { Portrait }
+
+// `replay` is the run of the day to show, and `selected` the cards that are held down.
+pub view Board(replay: Replay = accident, selected: Changes = [], on.pick: Seat) {
+  <div class="board" class.deep={hazard_column(game.case) == 3}>
+    for seat in reading_order(game.case) {
+      <ExcuseArrow seat={seat}/>
+      <Cell place={place_of(game.case, seat)}>
+        if game.inquiry.knows_deed(seat) {
+          <Card
+            seat={seat}
+            fate={replay.fates[seat]}
+            is_selected={selected.has(seat)}
+            on.pick={on.pick(seat)}
+          />
+        } else {
+          <div class="unknown" aria-hidden="true">"?"</div>
+        }
+      </Cell>
+      <HazardArrow seat={seat}/>
+    }
+    for hazard in Hazard.all {
+      <Cell place={place_of_hazard(game.case, hazard)}>
+        <HazardCard hazard={hazard} has_happened={replay.has(hazard)}/>
+      </Cell>
+    }
+  </div>
+  <p class="upshot" class.spared={replay.spares_marrows()}>
+    if replay.spares_marrows() {
+      "The marrows are saved."
+    } else {
+      "It took all four to flatten the marrows."
+    }
+  </p>
+}
+
+// Until the findings are published, the board only has the witnesses' word for a link.
+type Link = alleged | real | imagined
+
+fn link_if(is_real: Bool) -> Link {
+  if not game.inquiry.is_published { :alleged } else if is_real { :real } else { :imagined }
+}
+
+table link_words(link: Link) -> Str {
+  :alleged  => "is said to have led to"
+  :real     => "led to"
+  :imagined => "did not lead to"
+}
+
+view ExcuseArrow(seat: Seat) {
+  asker = game.case.people[seat].excuse else return
+
+  if not game.inquiry.knows_reason(seat) { return }
+
+  link = link_if(game.case.day.prompts[seat] == asker)
+
+  <Arrow
+    into={place_of(game.case, seat)}
+    link={link}
+    label="{game.case.name(asker)}'s request {link_words(link)} {game.case.name(seat)}'s decision"
+  />
+}
+
+view HazardArrow(seat: Seat) {
+  hazard = game.case.people[seat].deed.hazard() else return
+
+  if not game.inquiry.knows_deed(seat) { return }
+
+  link = link_if(game.case.day.causes[Int(hazard)].involves(seat))
+
+  <Arrow
+    into={Place { ..place_of(game.case, seat), column: hazard_column(game.case) }}
+    link={link}
+    label="{game.case.name(seat)}'s decision {link_words(link)} this: {happened(hazard)}"
+  />
+}
+
+// The grid has a narrow column for arrows between each two columns of cards.
+view Cell(place: Place, children: view()) {
+  <div
+    class="cell"
+    style.grid-column-start={place.column * 2 + 1}
+    style.grid-row-start={place.row + 1}
+    style.grid-row-end={place.row + place.rows + 1}
+  >
+    children()
+  </div>
+}
+
+view Arrow(into: Place, link: Link, label: Str) {
+  <svg
+    class="arrow {link.name}"
+    viewBox="0 0 28 20"
+    role="img"
+    aria-label={label}
+    style.grid-column-start={into.column * 2}
+    style.grid-row-start={into.row + 1}
+  >
+    <path class="shaft" d="M1 10H25"/>
+    <path d={if link == :imagined { "M9 5l10 10M9 15l10-10" } else { "M20 4l6 6l-6 6" }}/>
+  </svg>
+}
+
+view Card(seat: Seat, fate: Fate, is_selected: Bool, on.pick) {
+  <button class="plain decision {fate.name}" aria-pressed={is_selected} on.click={on.pick()}>
+    <Portrait villager={game.case.people[seat].villager}/>
+    <span class="words">
+      <span class="who">{game.case.name(seat)}</span>
+      <span class="deed">{game.case.script(seat).label}</span>
+      match fate {
+        :changed => <span class="fate">"Changed"</span>
+        :knocked_on => <span class="fate">"No longer happens"</span>
+        :as_on_the_day => {}
+      }
+    </span>
+  </button>
+}
+
+table icon_of(hazard: Hazard) -> icons.Drawing {
+  :runaway_motor   => icons.gauge
+  :lost_skirt      => icons.wind
+  :open_ring       => icons.fence
+  :marrows_outside => icons.tent
+}
+
+view HazardCard(hazard: Hazard, has_happened: Bool) {
+  <div class="hazard" class.averted={not has_happened}>
+    <Icon name={icon_of(hazard)}/>
+    <span>
+      if has_happened { {happened(hazard)} } else { {averted(hazard)} }
+    </span>
+  </div>
+}
