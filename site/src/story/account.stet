@@ -1,0 +1,83 @@
+// The clerk's account of a reenactment. It only tells of what the inquiry has heard or seen.
+import ../rules/changes { Changes, Seat, alone, together }
+import ../rules/inquiry { Inquiry }
+import ../rules/record { Record }
+import ./case { Case, all_seats }
+
+// How people behave differently, in the order in which they do it.
+pub fn differences(inquiry: Inquiry, changes: Changes) -> List<Text> {
+  if changes.is_empty() { return ["Everyone does just what they did on the day."] }
+
+  case = inquiry.case
+  replay = case.day.reenact(changes)
+  var lines = List<Text>()
+  for seat, person in case.people {
+    if not inquiry.knows_deed(seat) { continue }
+    has_lost_excuse = person.excuse is some(asker) and not replay.repeats(asker)
+    match replay.fates[seat] {
+      :changed => lines.push("{case.name(seat)} {case.script(seat).instead}.")
+      :knocked_on => lines.push("So {case.name(seat)} {case.script(seat).instead}.")
+      :as_on_the_day if has_lost_excuse and inquiry.knows_reason(seat) => {
+        lines.push("{case.name(seat)} now has no excuse, and does the same thing anyway.")
+      }
+      :as_on_the_day => {}
+    }
+  }
+
+  lines
+}
+
+// What a reenactment shows, when it's set beside the others on the record.
+pub fn remark(case: Case, record: Record, changes: Changes) -> Text {
+  is_saved = case.day.is_saved_by(changes)
+  match changes {
+    [only] if is_saved => "That shows that {case.name(only)} mattered alone."
+    [only] => remark_on_failure(case, record, only)
+    [first, second] if is_saved => remark_on_pair(case, record, first, second)
+    [_, _] => "Even changing both isn't enough, so neither of them mattered alone."
+    else => "With nothing changed, it's the same accident, down to the last begonia."
+  }
+}
+
+fn remark_on_failure(case: Case, record: Record, seat: Seat) -> Text {
+  partners = all_seats.filter(other => {
+    record.has(together(seat, other)) and case.day.is_saved_by(together(seat, other))
+  })
+
+  if partners.is_empty() {
+    return "Either {case.name(seat)} made no difference, or only mattered in a pair."
+  }
+
+  names = listed(partners.map(partner => case.name(partner)))
+  "Changing {case.name(seat)} isn't enough alone. Beside the pair that worked, that shows that {names} mattered."
+}
+
+fn remark_on_pair(case: Case, record: Record, first: Seat, second: Seat) -> Text {
+  tried = [first, second].filter(seat => record.has(alone(seat)))
+  if tried.is_empty() {
+    return "But which change did it? This counts against neither until you try them alone."
+  }
+
+  if tried.size == 2 and not tried.any(seat => case.day.is_saved_by(alone(seat))) {
+    return "Neither change was enough alone, so {case.name(first)} and {case.name(second)} mattered as a pair."
+  }
+
+  "{weight_against(case, record, first, second)} {weight_against(case, record, second, first)}"
+}
+
+// What a pair that saved the marrows says about one of its two.
+fn weight_against(case: Case, record: Record, seat: Seat, partner: Seat) -> Text {
+  (name, other) = (case.name(seat), case.name(partner))
+  if record.evidence(seat) is not none { return "The record shows that {name} mattered." }
+  if record.has(alone(partner)) {
+    return "This shows nothing against {name}, as changing {other} was enough."
+  }
+
+  "It won't count against {name} until you try {other} alone."
+}
+
+// As in "A, B and C".
+pub fn listed(names: [Text]) -> Text {
+  if names.size < 2 { return names.join("") }
+  "{names[..names.size - 1].join(", ")} and {names[names.size - 1]}"
+}

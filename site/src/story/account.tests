@@ -1,0 +1,48 @@
+import ../rules/inquiry { Move }
+import ./generate { generate }
+
+// Case 45 is set out in views/steps.tests. The remark is on the last reenactment.
+fn remark_after(held: [Changes]) -> Text {
+  case = generate(45)
+  var record = Record(case.day)
+  for changes in held { _ = record.add(changes) }
+  remark(case, record, held[held.size - 1])
+}
+
+test "the clerk says what one change shows" {
+  expect remark_after([[3]]) == "That shows that Young Kevin mattered alone."
+  expect remark_after([[7]]) == "Either Big Sandra made no difference, or only mattered in a pair."
+  expect remark_after([[7, 8], [7]]).ends_with("that shows that Mr. Chen mattered.")
+}
+
+test "the clerk says what a pair shows, and what's still missing" {
+  expect remark_after([[6, 7]]).starts_with("Even changing both isn't enough")
+  expect remark_after([[7, 8]]).starts_with("But which change did it?")
+  expect remark_after([[7], [8], [7, 8]]).ends_with("Big Sandra and Mr. Chen mattered as a pair.")
+  expect remark_after([[7], [7, 8]])
+    == "It won't count against Big Sandra until you try Mr. Chen alone. The record shows that Mr. Chen mattered."
+  expect remark_after([[3], [3, 6]])
+    == "The record shows that Young Kevin mattered. This shows nothing against Rev. Okafor, as changing Young Kevin was enough."
+}
+
+test "if a pair fails, then so does each of its two" (number: u8, one: Seat, other: Seat) {
+  day = generate(Int(number) + 1).day
+  expect day.is_saved_by(together(one, other)) or not day.is_saved_by(alone(one))
+}
+
+test "the account leaves out those who haven't been heard" {
+  moves: List<Move> = [:ask(4, :what), :ask(4, :why), :ask(0, :what)]
+  expect differences(Inquiry(generate(45), moves), [0]) == [
+    "Lady Agatha looks in the airing cupboard, and finds the tortoise.",
+    "So Desmond flies without the Labrador.",
+  ]
+}
+
+test "a false excuse is exposed" {
+  expect differences(Inquiry(generate(2), [:publish]), [1]) == [
+    "Mr. Chen concedes the croquet.",
+    "P.C. Dobbs now has no excuse, and does the same thing anyway.",
+  ]
+}
+
+expect listed([]) == "" and listed(["A"]) == "A" and listed(["A", "B", "C"]) == "A, B and C"
