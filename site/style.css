@@ -33,6 +33,7 @@ body { background: var(--paper); color: var(--ink); }
   mask: conic-gradient(from -36deg at 50% 100%, #000 72deg, #0000 0) 0 0 / 24px 100%;
 }
 
+p { margin: 0; }
 h2, h3 { margin: 0; font-family: var(--font-heading); font-weight: 700; }
 h2 { font-size: 1.25rem; }
 
@@ -41,6 +42,8 @@ h2 { font-size: 1.25rem; }
 .case-number { margin-right: auto; color: var(--faint); white-space: nowrap; }
 
 .kicker { color: var(--red); font-size: 0.75rem; font-weight: 700; letter-spacing: 0.1em; text-transform: uppercase; }
+.saved { color: #26722f; }
+.flattened { color: var(--red); }
 .desk { display: grid; grid-template-columns: minmax(0, 1fr) minmax(0, 1fr); gap: 1.5rem; align-items: start; }
 .pane { display: grid; gap: 1rem; align-content: start; min-width: 0; }
 
@@ -63,7 +66,9 @@ h2 { font-size: 1.25rem; }
 }
 
 @media (max-width: 900px) {
-  .desk { grid-template-columns: minmax(0, 1fr); }
+  .saved { color: #26722f; }
+.flattened { color: var(--red); }
+.desk { grid-template-columns: minmax(0, 1fr); }
 }
 
 @media (prefers-reduced-motion: reduce) {

@@ -7,9 +7,10 @@ import ./scene { Scene }
 
 // It starts when it appears, so give it a new `key` to show another film. `on.end` is sent each
 // time that it reaches its last frame.
-pub view Player(case: Case, replay: Replay, title: Str, on.end) {
+pub view Player(case: Case, replay: Replay, title: Str, starts_at_end: Bool = false, on.end) {
   var milliseconds = 0
-  var is_playing = not Window.matches_media("(prefers-reduced-motion: reduce)")
+  var is_playing =
+    not starts_at_end and not Window.matches_media("(prefers-reduced-motion: reduce)")
 
   live shortcuts = case.shortcuts_in(replay)
   live ending = ending_of(replay)

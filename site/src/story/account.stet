@@ -16,7 +16,10 @@ pub fn differences(inquiry: Inquiry, changes: Changes) -> List<Text> {
     has_lost_excuse = person.excuse is some(asker) and not replay.repeats(asker)
     match replay.fates[seat] {
       :changed => lines.push("{case.name(seat)} {case.script(seat).instead}.")
-      :knocked_on => lines.push("So {case.name(seat)} {case.script(seat).instead}.")
+      :knocked_on => {
+        opening = if replay.fates[..seat].has(:knocked_on) { "And" } else { "So" }
+        lines.push("{opening} {case.name(seat)} {case.script(seat).instead}.")
+      }
       :as_on_the_day if has_lost_excuse and inquiry.knows_reason(seat) => {
         lines.push("{case.name(seat)} now has no excuse, and does the same thing anyway.")
       }

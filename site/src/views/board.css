@@ -41,7 +41,8 @@
 .who { color: var(--faint); font-size: 0.75rem; }
 .deed { font-size: 0.88rem; font-weight: 600; }
 .deep .deed { font-size: 0.8rem; }
-.fate { color: var(--blue); font-size: 0.7rem; font-weight: 700; }
+.fate, .stamp { font-size: 0.7rem; font-weight: 700; }
+.fate { color: var(--blue); }
 
 .arrow { align-self: center; width: 100%; fill: none; stroke: var(--faint); stroke-width: 2; stroke-linecap: round; stroke-linejoin: round; }
 .alleged .shaft, .imagined .shaft { stroke-dasharray: 1 4.5; }
@@ -76,10 +77,11 @@
 }
 
 @container (max-width: 34rem) {
-  .board, .board.deep { --arrow: 1rem; --portrait: 1.9rem; }
-  .deep .decision { flex-direction: column; justify-content: center; gap: 0.15rem; padding-inline: 0.15rem; text-align: center; }
+  .board, .board.deep { --arrow: 1rem; --portrait: 1.7rem; }
+  .decision { flex-direction: column; justify-content: center; gap: 0.15rem; padding-inline: 0.15rem; text-align: center; }
   .deed { font-size: 0.76rem; }
   .deep .deed, .deep .hazard, .who { font-size: 0.68rem; }
+  .fate, .stamp { font-size: 0.64rem; }
   .deep .hazard { padding-inline: 0.1rem; }
   .hazard { font-size: 0.74rem; }
 }

@@ -1,14 +1,15 @@
 // The chain of favors and shortcuts, as far as the inquiry has uncovered it.
 import icons { Icon }
 import ../game
-import ../rules/changes { Changes, Seat }
+import ../rules/changes { Changes, Seat, alone }
 import ../rules/day { Fate, Hazard, Replay, accident }
 import ../story/hazards { averted, happened }
 import ./layout { Place, hazard_column, place_of, place_of_hazard, reading_order }
 import ./portrait { Portrait }
 
-// `replay` is the run of the day to show, and `selected` the cards that are held down.
-pub view Board(replay: Replay = accident, selected: Changes = [], on.pick: Seat) {
+// `replay` is the run of the day to show, and `selected` the cards that are held down. A card
+// has a stamp if changing it alone is among the reenactments that have been `seen`.
+pub view Board(replay: Replay = accident, selected: Changes = [], seen: [Changes], on.pick: Seat) {
   <div class="board" class.deep={hazard_column(game.case) == 3}>
     for seat in reading_order(game.case) {
       <ExcuseArrow seat={seat}/>
@@ -18,6 +19,7 @@ pub view Board(replay: Replay = accident, selected: Changes = [], on.pick: Seat)
             seat={seat}
             fate={replay.fates[seat]}
             is_selected={selected.has(seat)}
+            is_tried={seen.has(alone(seat))}
             on.pick={on.pick(seat)}
           />
         } else {
@@ -108,7 +110,7 @@ view Arrow(into: Place, link: Link, label: Str) {
   </svg>
 }
 
-view Card(seat: Seat, fate: Fate, is_selected: Bool, on.pick) {
+view Card(seat: Seat, fate: Fate, is_selected: Bool, is_tried: Bool, on.pick) {
   <button class="plain decision {fate.name}" aria-pressed={is_selected} on.click={on.pick()}>
     <Portrait villager={game.case.people[seat].villager}/>
     <span class="words">
@@ -117,7 +119,11 @@ view Card(seat: Seat, fate: Fate, is_selected: Bool, on.pick) {
       match fate {
         :changed => <span class="fate">"Changed"</span>
         :knocked_on => <span class="fate">"No longer happens"</span>
-        :as_on_the_day => {}
+        :as_on_the_day if not is_tried => {}
+        :as_on_the_day if game.case.day.is_saved_by(alone(seat)) => <span class="stamp saved">
+          "Alone: saved"
+        </span>
+        :as_on_the_day => <span class="stamp flattened">"Alone: flattened"</span>
       }
     </span>
   </button>

@@ -38,5 +38,7 @@ test "the Enter key alone gets through a witness, and on to the next" {
 
 test "following the button reaches every witness" {
   tab = hear_everyone()
+  expect tab.is_visible("Pick one or two decisions to change.")
+  tab.click("Witnesses")
   expect tab.count(css(".bench .name")) == 9 and tab.count(css(".bench .count")) == 0
 }

@@ -27,3 +27,11 @@ pub fn hear_everyone(address: Str = "/") -> BrowserTab {
 
   tab
 }
+
+pub fn pick(tab: BrowserTab, name: Str) { tab.click(css(".decision .who", text: name)) }
+
+pub fn reenact(tab: BrowserTab, names: [Str]) {
+  for name in names { pick(tab, name) }
+  tab.click("Reenact")
+  tab.click("Skip to the end")
+}

@@ -1,0 +1,3 @@
+.minutes { --background: var(--sheet); display: grid; grid-template-columns: minmax(0, 1fr); gap: 0.5rem; padding-block: 0.9rem; }
+header { display: flex; align-items: baseline; justify-content: space-between; gap: 1rem; }
+.minutes :global(td), .minutes :global(td) button { white-space: normal; text-align: start; }

@@ -1,0 +1,60 @@
+// The table of reenactments that have been held.
+import fields
+import extra/data_table
+import ../game
+import ../rules/changes { Changes }
+import ../scene/flight { ending_of }
+import ../story/account { listed }
+
+data Minute { number: Int, changed: Text, ending: Text, marrows: Text }
+Minute is fields.Fields
+
+fn minute(changes: Changes) -> Minute {
+  replay = game.case.day.reenact(changes)
+  Minute {
+    number: 1 + (game.inquiry.record.held.find(changes) else panic("it isn't on the record")),
+    changed: listed(changes.map(seat => game.case.name(seat))),
+    ending: ending_of(replay).summary,
+    marrows: if replay.spares_marrows() { "Saved" } else { "Flattened" },
+  }
+}
+
+pub view Minutes(seen: List<Changes>, on.watch: Changes) {
+  live columns = [
+    data_table.column("number", "No.", width: 64, numeric: true),
+    data_table.column("changed", "Changed"),
+    data_table.column("ending", "What happened", sortable: false),
+    data_table.column("marrows", "Marrows"),
+  ]
+  live table = data_table.table(seen.map(minute), row => "{row.number}", @columns)
+
+  <section class="sheet minutes">
+    <header>
+      <h2>"The record"</h2>
+      <button class="link" on.click={on.watch([])}>"Reenact it unchanged"</button>
+    </header>
+    if seen.is_empty() {
+      <p class="muted">"Nothing yet. Appeals will be judged by what goes in here."</p>
+    } else {
+      <data_table.Table table={@table} label="Reenactments">
+        view cell(row, field) {
+          match field {
+            "changed" => {
+              <button
+                class="link"
+                aria-label="Watch reenactment {row.number}, {row.changed}"
+                on.click={on.watch(game.inquiry.record.held[row.number - 1])}
+              >
+                {row.changed}
+              </button>
+            }
+            "marrows" => <strong class={if row.marrows == "Saved" { "saved" } else { "flattened" }}>
+              {row.marrows}
+            </strong>
+            else => "{@table.cell_text(row, field)}"
+          }
+        }
+      </data_table.Table>
+    }
+  </section>
+}

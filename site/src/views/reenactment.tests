@@ -1,0 +1,122 @@
+import test_tabs { BrowserTab, css, open_tab, wait }
+import ./steps { hear_everyone, open_inquiry, pick, reenact }
+
+with test_tabs
+
+fn has_clue(tab: BrowserTab, name: Str) -> Bool {
+  tab.count(css(".clue[data-shortcut={name}]")) == 1
+}
+
+test "changing a favor changes what came of it, and nothing else" {
+  tab = hear_everyone()
+  expect has_clue(tab, "passenger") and tab.count(css(".clue")) == 5
+  reenact(tab, ["Lady Agatha"])
+  expect tab.texts(css(".changed .who")) == ["Lady Agatha"]
+  expect tab.texts(css(".knocked_on .who")) == ["Desmond", "Miss Finch"]
+  expect tab.texts(css(".averted")) == ["The skirt stays on"]
+  expect tab.count(css(".clue")) == 4
+    and not has_clue(tab, "passenger")
+    and not has_clue(tab, "clothes_pegs")
+  expect tab.count(css(".skirt")) == 1 and tab.count(css(".marrows.flat")) == 0
+  expect tab.texts(css(".remark"))
+    == ["The marrows are saved. That shows that Lady Agatha mattered alone."]
+}
+
+test "the obvious culprit's clue goes, and the marrows are flattened anyway" {
+  tab = hear_everyone()
+  expect has_clue(tab, "empty_post")
+  reenact(tab, ["Rev. Okafor"])
+  expect not has_clue(tab, "empty_post") and tab.count(css(".averted")) == 0
+  expect tab.count(css(".marrows.flat")) == 1 and tab.count(css(".ring-closed")) == 0
+}
+
+test "the record and the cards show each result" {
+  tab = hear_everyone()
+  reenact(tab, ["Big Sandra"])
+  reenact(tab, ["Young Kevin"])
+  reenact(tab, ["Mr. Chen", "Big Sandra"])
+  expect tab.texts(css("tbody td")) == [
+    "1", "Big Sandra", "Over the marrows and into the pond", "Flattened",
+    "2", "Young Kevin", "A belly flop at walking pace", "Saved",
+    "3", "Big Sandra and Mr. Chen", "Across an empty lawn and into the pond", "Saved",
+  ]
+  expect tab.is_visible("9 reenactments left") and tab.count(css(".spent")) == 3
+  tab.click("Witnesses")
+  expect tab.texts(css(".stamp")) == ["Alone: saved", "Alone: flattened"]
+}
+
+// Everything that varies in the picture, at a few moments of the film.
+fn stills(tab: BrowserTab) -> List<Text> {
+  var found = List<Text>()
+  for time in ["0", "3000", "5200", "7300", "9400"] {
+    tab.type("Position in the film", time)
+    found.push(
+      tab.attribute(css(".hovercraft > g"), "transform") else panic("there's no hovercraft")
+    )
+    found.push(tab.texts(css(".commentary")).join(""))
+    found.push(
+      "{tab.count(css(".clue"))} clues, {tab.count(css(".flat"))} flat, {tab.count(css(".scene *"))} shapes"
+    )
+  }
+
+  found
+}
+
+test "unchanged, the film is the accident's, even after other reenactments" {
+  accident_stills = stills(open_tab("/"))
+  tab = hear_everyone()
+  reenact(tab, ["Desmond", "Young Kevin"])
+  tab.click("Reenact it unchanged")
+  expect stills(tab) == accident_stills
+  expect tab.is_visible("11 reenactments left")
+}
+
+test "a result is kept back until its film ends, but isn't lost by leaving" {
+  tab = hear_everyone()
+  pick(tab, "Desmond")
+  tab.click("Reenact")
+  expect tab.count(css(".remark, .averted, tbody tr")) == 0
+  wait(9s)
+  expect tab.count(css(".remark, .averted, tbody tr")) == 3
+
+  pick(tab, "Mr. Chen")
+  tab.click("Reenact")
+  tab.reload()
+  expect tab.count(css("tbody tr")) == 2 and tab.is_visible("10 reenactments left")
+}
+
+test "a third decision is refused, and a second click lets one go" {
+  tab = hear_everyone()
+  for name in ["Desmond", "Mr. Chen", "Miss Finch"] { pick(tab, name) }
+  expect tab.is_visible("Only two decisions can change at once. Let go of one first.")
+  expect tab.is_visible("What if Desmond and Mr. Chen had acted differently?")
+  pick(tab, "Desmond")
+  expect tab.texts(css("[aria-pressed=true] .who")) == ["Mr. Chen"]
+}
+
+test "a double click holds one reenactment, and watching it again is free" {
+  tab = hear_everyone()
+  pick(tab, "Desmond")
+  tab.double_click("Reenact")
+  expect tab.texts(css(".film-title")) == ["Reenactment 1"]
+  pick(tab, "Desmond")
+  tab.click("Watch again")
+  tab.click("Watch reenactment 1, Desmond")
+  expect tab.is_visible("11 reenactments left")
+}
+
+test "there's no thirteenth reenactment" {
+  tab = hear_everyone()
+  for name in tab.texts(css(".decision .who")) { reenact(tab, [name]) }
+  for name in ["Mr. Chen", "Miss Finch", "Big Sandra"] { reenact(tab, ["Desmond", name]) }
+  pick(tab, "Mr. Chen")
+  expect not tab.is_disabled("Watch again")
+  pick(tab, "Big Sandra")
+  expect tab.is_disabled("Reenact") and tab.is_visible("The stand-in marrows have run out.")
+}
+
+test "there's nothing to reenact before anyone has owned up" {
+  tab = open_inquiry()
+  tab.click("Reenactments")
+  expect tab.is_visible("First ask a witness what they did.") and tab.is_disabled("Reenact")
+}

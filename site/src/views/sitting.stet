@@ -1,0 +1,65 @@
+// One case, from the accident to the aftermath.
+import widgets/tabs
+import ../game
+import ../rules/changes { Seat }
+import ./board { Board }
+import ./hearing { Hearing }
+import ./opening { Opening }
+import ./reenactment { Reenactment }
+
+table Stage    | title: Str {
+  witnesses    | "Witnesses"
+  reenactments | "Reenactments"
+}
+
+// Someone who comes back to a case finds it where they left off.
+fn stage_reached() -> Stage? {
+  if not game.inquiry.record.held.is_empty() { return :reenactments }
+  if game.inquiry.asked.is_empty() { none } else { :witnesses }
+}
+
+pub view Sitting() {
+  var stage = stage_reached()
+  var witness: Seat = game.case.pilot
+
+  // The button that led here has gone, so the focus starts again from the top.
+  fn go_to(next: Stage) {
+    @stage = next
+    Window.focus("sitting")
+  }
+
+  <main id="sitting" tabindex="-1">
+    if @stage is some(stage) {
+      <tabs.Tabs
+        id="stages"
+        aria-label="Stages of the inquiry"
+        items={Stage.all}
+        selected={stage}
+        on.select={@stage = value}
+      >
+        view label(item) { {item.title} }
+      </tabs.Tabs>
+      <tabs.Panel id="stages">
+        match stage {
+          :witnesses => <Witnesses witness={edit @witness} on.finish={go_to(:reenactments)}/>
+          :reenactments => <Reenactment/>
+        }
+      </tabs.Panel>
+    } else {
+      <Opening on.begin={go_to(:witnesses)}/>
+    }
+  </main>
+}
+
+view Witnesses(edit witness: Seat, on.finish) {
+  <div class="desk witnesses">
+    <div class="pane"><Hearing witness={edit @witness} on.finish={on.finish()}/></div>
+    <section class="sheet pinboard">
+      <header>
+        <h2>"What led to what"</h2>
+        if not game.inquiry.is_published { <p>"A dotted arrow is only somebody's word for it."</p> }
+      </header>
+      <Board seen={game.inquiry.record.held} on.pick={@witness = value}/>
+    </section>
+  </div>
+}
