@@ -1,3 +1,4 @@
+import widgets/dialog
 import widgets/toasts
 import ./game
 import ./views/sitting { Sitting }
@@ -9,6 +10,7 @@ view Page() {
       <span class="case-number">"Case {game.number}"</span>
     </header>
     <Sitting key={game.number}/>
+    <dialog.ConfirmDialog/>
     <toasts.ToastList/>
   </div>
 }

@@ -7,6 +7,7 @@
 
 #film { outline: none; }
 .account { display: grid; gap: 0.5rem; padding-block: 0.9rem; font: 1.05rem/1.3 var(--font-heading); }
+.onward { justify-self: end; }
 .differences { color: var(--blue); }
 .remark { animation: arrive 0.3s; }
 

@@ -14,7 +14,7 @@ import ./minutes { Minutes }
 // `count` numbers the showings, so that the same film can be shown twice running.
 data Showing { changes: Changes, count: Int, is_new: Bool, has_ended: Bool = false }
 
-pub view Reenactment() {
+pub view Reenactment(on.finish) {
   var selected: Changes = []
   var showing: Showing? = none
 
@@ -63,6 +63,11 @@ pub view Reenactment() {
       </div>
       if @showing is some(film) {
         <Account changes={film.changes} has_ended={film.has_ended}/>
+      }
+      if not @seen.is_empty() and not game.inquiry.is_published {
+        <button class="ghost onward" on.click={on.finish()}>
+          "On to the findings" <Icon name={icons.arrow_right}/>
+        </button>
       }
     </div>
     <Minutes seen={@seen} on.watch={show(value)}/>

@@ -3,6 +3,7 @@ import widgets/tabs
 import ../game
 import ../rules/changes { Seat }
 import ./board { Board }
+import ./findings { Findings }
 import ./hearing { Hearing }
 import ./opening { Opening }
 import ./reenactment { Reenactment }
@@ -10,10 +11,12 @@ import ./reenactment { Reenactment }
 table Stage    | title: Str {
   witnesses    | "Witnesses"
   reenactments | "Reenactments"
+  findings     | "Findings"
 }
 
 // Someone who comes back to a case finds it where they left off.
 fn stage_reached() -> Stage? {
+  if game.inquiry.findings.any(finding => finding != :open) { return :findings }
   if not game.inquiry.record.held.is_empty() { return :reenactments }
   if game.inquiry.asked.is_empty() { none } else { :witnesses }
 }
@@ -42,7 +45,8 @@ pub view Sitting() {
       <tabs.Panel id="stages">
         match stage {
           :witnesses => <Witnesses witness={edit @witness} on.finish={go_to(:reenactments)}/>
-          :reenactments => <Reenactment/>
+          :reenactments => <Reenactment on.finish={go_to(:findings)}/>
+          :findings => <Findings/>
         }
       </tabs.Panel>
     } else {

@@ -35,3 +35,8 @@ pub fn reenact(tab: BrowserTab, names: [Str]) {
   tab.click("Reenact")
   tab.click("Skip to the end")
 }
+
+pub fn publish(tab: BrowserTab) {
+  tab.click("Publish the report")
+  tab.click("Publish")
+}

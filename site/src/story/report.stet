@@ -1,0 +1,41 @@
+// The wording of the chair's report, which follows from the findings.
+import ../rules/changes { Seat }
+import ../rules/inquiry { Inquiry }
+import ../rules/verdict { Finding }
+import ./account { listed }
+import ./case { all_seats }
+
+pub table label(finding: Finding) -> Str {
+  :open          => "No finding"
+  :no_difference => "Made no difference"
+  :in_pair       => "Mattered in a pair"
+  :alone         => "Mattered alone"
+}
+
+pub fn paragraphs(inquiry: Inquiry) -> List<Text> {
+  heard = all_seats.count(seat => inquiry.has_confessed(seat)).with_noun("witness", "witnesses")
+  held = inquiry.record.held.size.with_noun("reenactment", "reenactments")
+  opening =
+    "The inquiry has heard {heard}, held {held}, and been shown what is left of the marrows."
+  [opening] + [Finding.alone, :in_pair, :no_difference, :open].filter_map(
+    finding => paragraph(inquiry, finding)
+  )
+}
+
+fn paragraph(inquiry: Inquiry, finding: Finding) -> Text? {
+  seats =
+    all_seats.filter(seat => inquiry.has_confessed(seat) and inquiry.findings[seat] == finding)
+  if seats.is_empty() { return none }
+
+  names = listed(seats.map(seat => inquiry.case.name(seat)))
+  match finding {
+    :alone => "{deeds(inquiry, seats)} But for {if seats.size == 1 { "this" } else { "any one of these acts" }}, the marrows would be with us today. {names} should resign."
+    :in_pair => "{deeds(inquiry, seats)} This told against the marrows only in company with the act of another. {names} should apologize."
+    :no_difference => "The marrows would have been flattened whatever {names} had done, and the village is asked to stop going on about it."
+    :open => "On {names}, the inquiry has yet to make up its mind."
+  }
+}
+
+fn deeds(inquiry: Inquiry, seats: [Seat]) -> Text {
+  seats.map(seat => "{inquiry.case.name(seat)} {inquiry.case.script(seat).did}.").join(" ")
+}

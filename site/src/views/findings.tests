@@ -1,0 +1,47 @@
+import test_tabs { css }
+import ./steps { hear_everyone, open_inquiry, publish, reenact }
+
+with test_tabs
+
+test "each person is shown with the reenactments that changed them" {
+  tab = hear_everyone()
+  reenact(tab, ["Big Sandra"])
+  reenact(tab, ["Big Sandra", "Mr. Chen"])
+  tab.click("On to the findings")
+  expect tab.texts(css(".results span"))[6..]
+    == ["Never reenacted", "Alone: flattened", "With Mr. Chen: saved", "With Big Sandra: saved"]
+}
+
+test "the report is written as the findings are made, and follows a change of mind" {
+  tab = hear_everyone()
+  reenact(tab, ["Desmond"])
+  tab.click("Findings")
+  tab.click("Desmond: Mattered alone")
+  tab.click("Mr. Chen: Mattered alone")
+  tab.click("Mr. Chen: Mattered in a pair")
+  tab.click("Rev. Okafor: Made no difference")
+  tab.reload()
+  expect tab.texts(css(".report li")) == [
+    "The inquiry has heard 9 witnesses, held 1 reenactment, and been shown what is left of the marrows.",
+    "Desmond took a stout Labrador along for the ride. But for this, the marrows would be with us today. Desmond should resign.",
+    "Mr. Chen gave the marrows' space to the dahlias. This told against the marrows only in company with the act of another. Mr. Chen should apologize.",
+    "The marrows would have been flattened whatever Rev. Okafor had done, and the village is asked to stop going on about it.",
+    "On Lady Agatha, Major Blythe, Mrs. Pargeter, Young Kevin, Miss Finch and Big Sandra, the inquiry has yet to make up its mind.",
+  ]
+}
+
+test "publishing asks first, and warns of those who are left out" {
+  tab = open_inquiry()
+  tab.click("What did you do that day?")
+  tab.click("Findings")
+  expect tab.count(css(".person")) == 1
+  tab.click("Desmond: Mattered alone")
+  tab.click("Publish the report")
+  expect tab.has_text(css("dialog"), "no finding on 8 of the nine")
+  tab.press("escape")
+  expect not tab.is_disabled("Desmond: Made no difference")
+
+  publish(tab)
+  tab.click("Findings")
+  expect tab.is_visible("Published") and tab.is_disabled("Desmond: Made no difference")
+}
