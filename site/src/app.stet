@@ -4,7 +4,7 @@ import ./game
 import ./views/sitting { Sitting }
 
 view Page() {
-  <div class="page light">
+  <div id="top" class="page light">
     <header class="masthead">
       <h1>"The Hovercraft Inquiry"</h1>
       <span class="case-number">"Case {game.number}"</span>

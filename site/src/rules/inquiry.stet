@@ -1,6 +1,6 @@
 // An inquiry from its first question to its published findings.
 import json { Json }
-import ../story/case { Case }
+import ../story/case { Case, all_seats }
 import ./changes { Changes, Seat, seat_count }
 import ./record { Record }
 import ./verdict { Finding, Findings }
@@ -36,14 +36,14 @@ pub fn Inquiry.has_asked(self, seat: Seat, question: Question) -> Bool {
 
 pub fn Inquiry.has_confessed(self, seat: Seat) -> Bool { @has_asked(seat, :what) }
 
-pub fn Inquiry.questions_left(self, seat: Seat) -> List<Question> {
-  Question.all.filter(question => not @has_asked(seat, question))
+// Publishing brings the whole story out, whatever the inquiry had heard.
+pub fn Inquiry.knows(self, seat: Seat, question: Question) -> Bool {
+  @is_published or @has_asked(seat, question)
 }
 
-// Publishing brings the whole story out, whatever the inquiry had heard.
-pub fn Inquiry.knows_deed(self, seat: Seat) -> Bool { @is_published or @has_confessed(seat) }
-
-pub fn Inquiry.knows_reason(self, seat: Seat) -> Bool { @is_published or @has_asked(seat, :why) }
+pub fn Inquiry.questions_left(self, seat: Seat) -> List<Question> {
+  Question.all.filter(question => not @knows(seat, question))
+}
 
 // Whether the move is allowed, and would change anything.
 pub fn Inquiry.allows(self, move: Move) -> Bool {
@@ -81,7 +81,10 @@ pub fn Inquiry.play(edit self, move: Move) {
     }
     :reenact(changes) => _ = @record.add(changes)
     :find(seat, finding) => @findings[seat] = finding
-    :publish => @is_published = true
+    :publish => {
+      @is_published = true
+      @summoned = @summoned + all_seats.filter(seat => not @summoned.has(seat))
+    }
   }
 }
 

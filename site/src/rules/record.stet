@@ -20,6 +20,11 @@ pub fn Record.new(day: Day) -> Record {
 // The accident itself is always on the record, so an unchanged reenactment adds nothing to it.
 pub fn Record.has(self, changes: Changes) -> Bool { changes.is_empty() or @held.has(changes) }
 
+// Reenactments are numbered from 1, in the order in which they were held.
+pub fn Record.number_of(self, changes: Changes) -> Int {
+  1 + (@held.find(changes) else panic("that reenactment isn't on the record"))
+}
+
 pub fn Record.remaining(self) -> Int { most_reenactments - @held.size }
 
 // Returns false if it's new and there's no room for it. One that's repeated takes no room.

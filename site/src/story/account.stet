@@ -12,7 +12,7 @@ pub fn differences(inquiry: Inquiry, changes: Changes) -> List<Text> {
   replay = case.day.reenact(changes)
   var lines = List<Text>()
   for seat, person in case.people {
-    if not inquiry.knows_deed(seat) { continue }
+    if not inquiry.knows(seat, :what) { continue }
     has_lost_excuse = person.excuse is some(asker) and not replay.repeats(asker)
     match replay.fates[seat] {
       :changed => lines.push("{case.name(seat)} {case.script(seat).instead}.")
@@ -20,7 +20,7 @@ pub fn differences(inquiry: Inquiry, changes: Changes) -> List<Text> {
         opening = if replay.fates[..seat].has(:knocked_on) { "And" } else { "So" }
         lines.push("{opening} {case.name(seat)} {case.script(seat).instead}.")
       }
-      :as_on_the_day if has_lost_excuse and inquiry.knows_reason(seat) => {
+      :as_on_the_day if has_lost_excuse and inquiry.knows(seat, :why) => {
         lines.push("{case.name(seat)} now has no excuse, and does the same thing anyway.")
       }
       :as_on_the_day => {}

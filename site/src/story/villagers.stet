@@ -25,7 +25,7 @@ pub fn Villager.voice(self) -> Voice {
     :desmond => Voice {
       greeting: "I'd like it minuted that for eleven seconds she flew beautifully.",
       accusation: "The design was sound. NAME was not in the design.",
-      apology: "has built Mr. Gribble an automatic watering can, and has promised not to switch it on",
+      apology: "has built Mr. Gribble an automatic watering can, but has promised not to switch it on",
       grudge: "has named a faulty gasket after NAME",
     }
     :vicar => Voice {
@@ -61,13 +61,13 @@ pub fn Villager.voice(self) -> Voice {
     :lady => Voice {
       greeting: "Will this take long? I've left a horse running.",
       accusation: "One doesn't point. One merely looks at NAME until people understand.",
-      apology: "sent her butler to be sorry on her behalf, and he was seen to weep",
+      apology: "sent her butler to be sorry on her behalf, which he did beautifully",
       grudge: "has begun calling NAME by a slightly wrong name",
     }
     :kevin => Voice {
       greeting: "Is this going to be on my permanent record?",
       accusation: "My mum says it was NAME, and she wasn't even there.",
-      apology: "mumbled something at Mr. Gribble's gate, and has weeded his onions ever since",
+      apology: "weeds Mr. Gribble's onions every evening, without once looking up",
       grudge: "now delivers NAME's paper to the roof",
     }
     :librarian => Voice {
@@ -79,13 +79,13 @@ pub fn Villager.voice(self) -> Voice {
     :landlady => Voice {
       greeting: "Ask what you like, my love, but I open at six.",
       accusation: "The public bar says NAME, and the lounge bar isn't arguing.",
-      apology: "stood Mr. Gribble a pint, and filled it right to the top",
+      apology: "stood Mr. Gribble a pint, filled right to the top",
       grudge: "can no longer see NAME at the bar, even on quiet nights",
     }
     :beekeeper => Voice {
       greeting: "Please speak softly. Some of them have come with me.",
       accusation: "The bees have never cared for NAME, and the bees are seldom wrong.",
-      apology: "left twelve jars of honey on Mr. Gribble's step, and only one bee",
+      apology: "left twelve jars of honey on Mr. Gribble's step, with only one bee",
       grudge: "has told the bees about NAME",
     }
   }

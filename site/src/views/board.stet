@@ -14,7 +14,7 @@ pub view Board(replay: Replay = accident, selected: Changes = [], seen: [Changes
     for seat in reading_order(game.case) {
       <ExcuseArrow seat={seat}/>
       <Cell place={place_of(game.case, seat)}>
-        if game.inquiry.knows_deed(seat) {
+        if game.inquiry.knows(seat, :what) {
           <Card
             seat={seat}
             fate={replay.fates[seat]}
@@ -59,7 +59,7 @@ table link_words(link: Link) -> Str {
 view ExcuseArrow(seat: Seat) {
   asker = game.case.people[seat].excuse else return
 
-  if not game.inquiry.knows_reason(seat) { return }
+  if not game.inquiry.knows(seat, :why) { return }
 
   link = link_if(game.case.day.prompts[seat] == asker)
 
@@ -73,7 +73,7 @@ view ExcuseArrow(seat: Seat) {
 view HazardArrow(seat: Seat) {
   hazard = game.case.people[seat].deed.hazard() else return
 
-  if not game.inquiry.knows_deed(seat) { return }
+  if not game.inquiry.knows(seat, :what) { return }
 
   link = link_if(game.case.day.causes[Int(hazard)].involves(seat))
 

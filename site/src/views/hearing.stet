@@ -85,7 +85,7 @@ view Introduction(seat: Seat) {
 }
 
 view Exchange(seat: Seat, question: Question, on.ask) {
-  if game.inquiry.has_asked(seat, question) {
+  if game.inquiry.knows(seat, question) {
     <p class="asked">{wording(question)}</p>
     <blockquote class="speech">
       <span class="answer">{answer(game.case, seat, question)}</span>

@@ -12,7 +12,7 @@ Minute is fields.Fields
 fn minute(changes: Changes) -> Minute {
   replay = game.case.day.reenact(changes)
   Minute {
-    number: 1 + (game.inquiry.record.held.find(changes) else panic("it isn't on the record")),
+    number: game.inquiry.record.number_of(changes),
     changed: listed(changes.map(seat => game.case.name(seat))),
     ending: ending_of(replay).summary,
     marrows: if replay.spares_marrows() { "Saved" } else { "Flattened" },

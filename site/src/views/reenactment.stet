@@ -14,8 +14,7 @@ import ./minutes { Minutes }
 // `count` numbers the showings, so that the same film can be shown twice running.
 data Showing { changes: Changes, count: Int, is_new: Bool, has_ended: Bool = false }
 
-pub view Reenactment(on.finish) {
-  var selected: Changes = []
+pub view Reenactment(edit selected: Changes, on.finish) {
   var showing: Showing? = none
 
   live replay = game.case.day.reenact(@showing?.changes else [])
@@ -84,8 +83,8 @@ fn can_watch(changes: Changes) -> Bool {
 fn title_of(shown: Changes?) -> Text {
   changes = shown else return "The day itself"
   if changes.is_empty() { return "Nothing changed" }
-  at = game.inquiry.record.held.find(changes) else return "Off the record"
-  "Reenactment {at + 1}"
+  if not game.inquiry.record.has(changes) { return "Off the record" }
+  "Reenactment {game.inquiry.record.number_of(changes)}"
 }
 
 fn prompt(selected: Changes) -> Text {

@@ -1,7 +1,8 @@
 // One case, from the accident to the aftermath.
 import widgets/tabs
 import ../game
-import ../rules/changes { Seat }
+import ../rules/changes { Changes, Seat, alone }
+import ./aftermath { Aftermath }
 import ./board { Board }
 import ./findings { Findings }
 import ./hearing { Hearing }
@@ -12,10 +13,12 @@ table Stage    | title: Str {
   witnesses    | "Witnesses"
   reenactments | "Reenactments"
   findings     | "Findings"
+  aftermath    | "Aftermath"
 }
 
 // Someone who comes back to a case finds it where they left off.
 fn stage_reached() -> Stage? {
+  if game.inquiry.is_published { return :aftermath }
   if game.inquiry.findings.any(finding => finding != :open) { return :findings }
   if not game.inquiry.record.held.is_empty() { return :reenactments }
   if game.inquiry.asked.is_empty() { none } else { :witnesses }
@@ -24,11 +27,13 @@ fn stage_reached() -> Stage? {
 pub view Sitting() {
   var stage = stage_reached()
   var witness: Seat = game.case.pilot
+  var selected: Changes = []
 
   // The button that led here has gone, so the focus starts again from the top.
   fn go_to(next: Stage) {
     @stage = next
     Window.focus("sitting")
+    Window.scroll_to("top")
   }
 
   <main id="sitting" tabindex="-1">
@@ -38,6 +43,7 @@ pub view Sitting() {
         aria-label="Stages of the inquiry"
         items={Stage.all}
         selected={stage}
+        disabled={if game.inquiry.is_published { [] } else { [Int(Stage.aftermath)] }}
         on.select={@stage = value}
       >
         view label(item) { {item.title} }
@@ -45,8 +51,14 @@ pub view Sitting() {
       <tabs.Panel id="stages">
         match stage {
           :witnesses => <Witnesses witness={edit @witness} on.finish={go_to(:reenactments)}/>
-          :reenactments => <Reenactment on.finish={go_to(:findings)}/>
-          :findings => <Findings/>
+          :reenactments => <Reenactment selected={edit @selected} on.finish={go_to(:findings)}/>
+          :findings => <Findings on.publish={go_to(:aftermath)}/>
+          :aftermath => <Aftermath
+            on.pick={
+              @selected = alone(value)
+              go_to(:reenactments)
+            }
+          />
         }
       </tabs.Panel>
     } else {

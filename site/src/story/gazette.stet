@@ -1,0 +1,114 @@
+// What the parish newsletter prints once the findings are out.
+import ../rules/changes { Seat, alone, together }
+import ../rules/day { Hazard }
+import ../rules/inquiry { Inquiry }
+import ../rules/record { true_part }
+import ../rules/verdict { Outcome, Standing, Target, grudge, outcomes }
+import ./account { listed }
+import ./case { Case, all_seats }
+import ./hazards { bad_luck }
+import ./villagers { naming }
+
+pub data Story { seat: Seat, outcome: Outcome, text: Text, grudge: Target? }
+
+pub fn stories(inquiry: Inquiry) -> List<Story> {
+  all = outcomes(inquiry.record, inquiry.findings)
+  all_seats.map(seat => Story {
+    seat,
+    outcome: all[seat],
+    text: story_text(inquiry, seat, all[seat]),
+    grudge: grudge(inquiry.case.day, all, seat),
+  })
+}
+
+pub table headline(standing: Standing) -> Str {
+  :honored   => "Justice for the Marrows"
+  :thanked   => "Inquiry Mostly Right, Village Mostly Speaking"
+  :tolerated => "Report Divides Village"
+  :ousted    => "Inquiry Into Inquiry Demanded"
+}
+
+pub table lead(standing: Standing) -> Str {
+  :honored   => "Everybody got what they deserved, which has never happened here before. Mr. Gribble is to name next year's marrow after the Chair."
+  :thanked   => "A vote of thanks to the Chair was carried, with some coughing. Mr. Gribble has been seen looking at seed catalogs again."
+  :tolerated => "The Chair stays on, as nobody else would do it. There are now two lines at the post office, and they don't mix."
+  :ousted    => "The Chair has resigned, to spend more time indoors with the curtains drawn. Mr. Gribble has taken up fishing."
+}
+
+pub table caption(outcome: Outcome) -> Str {
+  :vindicated           => "is cleared"
+  :apologizes           => "apologizes"
+  :resigns              => "resigns"
+  :left_in_doubt        => "is left in doubt"
+  :gets_away            => "gets away with it"
+  :wins_appeal_innocent => "wins an appeal"
+  :wins_appeal_guilty   => "gets off on appeal"
+  :let_off_lightly      => "is let off lightly"
+  :forced_out           => "is forced out"
+}
+
+fn story_text(inquiry: Inquiry, seat: Seat, outcome: Outcome) -> Text {
+  case = inquiry.case
+  villager = case.people[seat].villager
+  (name, post, apology) = (villager.called, villager.post, villager.voice().apology)
+  match outcome {
+    :vindicated if seat == case.scapegoat =>
+      "{name} made no difference after all. {contrition(inquiry)}"
+    :vindicated => "{name} made no difference, and has had the report framed."
+    :apologizes => "{dismissal(inquiry, seat)} {name} {apology}."
+    :resigns => "{dismissal(inquiry, seat)} {name} has stepped down as {post}, and {apology}."
+    :left_in_doubt =>
+      "{name} made no difference, but the report doesn't say so, and the shop still goes quiet."
+    :gets_away => "{name} mattered, but wasn't blamed, and carries on as {post}, humming."
+    :wins_appeal_innocent => "No reenactment showed that {name} mattered, and none could have. The Chair has had to apologize."
+    :wins_appeal_guilty =>
+      "{name} did matter, but the record failed to show it. {what_was_missing(case, seat)}"
+    :let_off_lightly => "{dismissal(inquiry, seat)} {name} mattered alone, but was only asked to apologize, and {apology}."
+    :forced_out => "{dismissal(inquiry, seat)} But {name} only mattered in a pair, and didn't deserve to lose the post of {post}."
+  }
+}
+
+fn contrition(inquiry: Inquiry) -> Text {
+  accusers = inquiry.accusers().map(seat => inquiry.case.name(seat))
+  "An apology and a sponge cake have arrived from {if accusers.is_empty() { "the village" } else { listed(accusers) }}."
+}
+
+// Cites the reenactments that defeated an appeal.
+fn dismissal(inquiry: Inquiry, seat: Seat) -> Text {
+  match inquiry.record.evidence(seat) else panic("the appeal should have succeeded") {
+    :alone => "The appeal failed on reenactment {inquiry.record.number_of(alone(seat))}."
+    :in_pair(partner) => {
+      numbers = [alone(partner), together(seat, partner)]
+        .map(changes => inquiry.record.number_of(changes))
+        .sorted()
+      "The appeal failed on reenactments {numbers[0]} and {numbers[1]}."
+    }
+  }
+}
+
+fn what_was_missing(case: Case, seat: Seat) -> Text {
+  if true_part(case.day, seat) is some(:in_pair(partner)) {
+    "That needed a reenactment together with {case.name(partner)}, and one of {case.name(partner)} alone."
+  } else {
+    "That needed a reenactment of that one decision, alone."
+  }
+}
+
+pub fn grudge_text(case: Case, seat: Seat, target: Target) -> Text {
+  (name, line) = (case.name(seat), case.people[seat].villager.voice().grudge)
+  match target {
+    :chair => "{name} {naming(line, "the Chair")}."
+    :neighbor(other) => "Left to take the blame, {name} {naming(line, case.name(other))}."
+  }
+}
+
+// What a hazard really came from.
+pub fn explanation(case: Case, hazard: Hazard) -> Text {
+  match case.day.causes[Int(hazard)] {
+    :bad_luck => "That would have happened anyway. {bad_luck(hazard)}"
+    :one(seat) => "That was because {case.name(seat)} {case.script(seat).did}."
+    :both(one, other) =>
+      "It took {case.name(one)} and {case.name(other)} together, so either could have prevented it."
+    :either(one, other) => "{case.name(one)} and {case.name(other)} each did enough, so neither could have prevented it alone."
+  }
+}

@@ -1,0 +1,82 @@
+// The parish newsletter, and the whole truth.
+import ../game
+import ../rules/changes { Seat }
+import ../rules/day { Hazard }
+import ../rules/verdict { standing }
+import ../story/gazette { Story, caption, explanation, grudge_text, headline, lead, stories }
+import ../story/hazards { happened }
+import ./board { Board }
+import ./portrait { Portrait }
+import ./village { Village, mood_of }
+
+// `on.pick` is sent when a card on the board is pressed.
+pub view Aftermath(on.pick: Seat) {
+  live news = stories(game.inquiry)
+  live chair = standing(@news.map(story => story.outcome))
+
+  <article class="sheet gazette">
+    <p class="nameplate">"The Dithering Bugle"</p>
+    <div class="front">
+      <div class="splash">
+        <h2>{headline(@chair)}</h2>
+        <p>{lead(@chair)}</p>
+        <Totals news={@news}/>
+      </div>
+      <Village news={@news}/>
+    </div>
+    <div class="stories">
+      for story in @news key story.seat { <Column story={story}/> }
+    </div>
+  </article>
+  <Truth on.pick={on.pick(value)}/>
+}
+
+view Totals(news: List<Story>) {
+  <dl class="totals">
+    <div>
+      <dt>"Treated fairly"</dt>
+      <dd>"{news.count(story => story.outcome.is_fair)} of {news.size}"</dd>
+    </div>
+    <div><dt>"Appeals won"</dt><dd>"{news.count(story => story.outcome.wins_appeal())}"</dd></div>
+    <div>
+      <dt>"Resignations"</dt>
+      <dd>"{news.count(story => story.outcome is :resigns | :forced_out)}"</dd>
+    </div>
+    <div><dt>"Grudges"</dt><dd>"{news.count(story => story.grudge is not none)}"</dd></div>
+  </dl>
+}
+
+view Column(story: Story) {
+  <section class="story">
+    <header>
+      <Portrait villager={game.case.people[story.seat].villager} mood={mood_of(story)}/>
+      <div>
+        <span class="fairness" class.unfair={not story.outcome.is_fair}>
+          if story.outcome.is_fair { "Fair" } else { "Unfair" }
+        </span>
+        <h3>"{game.case.name(story.seat)} {caption(story.outcome)}"</h3>
+      </div>
+    </header>
+    <p class="news">{story.text}</p>
+    if story.grudge is some(target) {
+      <p class="grudge">{grudge_text(game.case, story.seat, target)}</p>
+    }
+  </section>
+}
+
+view Truth(on.pick: Seat) {
+  <div class="desk">
+    <section class="sheet truth">
+      <h2>"What really happened"</h2>
+      for hazard in Hazard.all {
+        <p><strong>"{happened(hazard)}."</strong> " {explanation(game.case, hazard)}"</p>
+      }
+      <p class="muted">
+        "A solid arrow was a real cause, and a crossed one led nowhere. Press a card to reenact the day without it, off the record."
+      </p>
+    </section>
+    <section class="sheet pinboard" aria-label="What really led to what">
+      <Board seen={[]} on.pick={on.pick(value)}/>
+    </section>
+  </div>
+}

@@ -1,0 +1,106 @@
+import test_tabs { BrowserTab, css, role }
+import ./steps { hear_everyone, open_inquiry, pick, publish, reenact }
+
+with test_tabs
+
+fn find(tab: BrowserTab, finding: Str, names: [Str]) {
+  for name in names { tab.click("{name}: {finding}") }
+}
+
+test "a thorough and fair inquiry leaves the village at peace" {
+  tab = hear_everyone()
+  expect tab.is_disabled("Aftermath")
+  culprits: List<Str> = ["Lady Agatha", "Major Blythe", "Young Kevin", "Desmond", "Miss Finch"]
+  for name in culprits + ["Big Sandra", "Mr. Chen"] { reenact(tab, [name]) }
+  reenact(tab, ["Big Sandra", "Mr. Chen"])
+  tab.click("Findings")
+  find(tab, "Mattered alone", culprits)
+  find(tab, "Mattered in a pair", ["Big Sandra", "Mr. Chen"])
+  find(tab, "Made no difference", ["Rev. Okafor", "Mrs. Pargeter"])
+  publish(tab)
+
+  expect tab.texts(css(".splash h2")) == ["Justice for the Marrows"]
+  expect tab.texts(css(".totals dd")) == ["9 of 9", "0", "5", "0"]
+  expect tab.count(css(".unfair, .grudge, .grudge-arrow")) == 0
+  news = tab.texts(css(".news"))
+  expect news[3].starts_with(
+    "The appeal failed on reenactment 3. Young Kevin has stepped down as Deputy Bell Ringer"
+  )
+  expect news[6].ends_with(
+    "from Lady Agatha, Mrs. Pargeter, Major Blythe, Big Sandra and Miss Finch."
+  )
+  expect news[7].starts_with(
+    "The appeal failed on reenactments 7 and 8. Big Sandra stood Mr. Gribble a pint"
+  )
+}
+
+fn botch_inquiry() -> BrowserTab {
+  tab = hear_everyone()
+  reenact(tab, ["Young Kevin"])
+  reenact(tab, ["Young Kevin", "Rev. Okafor"])
+  reenact(tab, ["Big Sandra", "Mr. Chen"])
+  reenact(tab, ["Big Sandra"])
+  reenact(tab, ["Miss Finch"])
+  tab.click("Findings")
+  find(tab, "Mattered alone", ["Young Kevin", "Mr. Chen", "Desmond"])
+  find(tab, "Mattered in a pair", ["Rev. Okafor", "Big Sandra", "Miss Finch"])
+  find(tab, "Made no difference", ["Major Blythe"])
+  publish(tab)
+  tab
+}
+
+test "a botched inquiry brings appeals and grudges" {
+  tab = botch_inquiry()
+  expect tab.texts(css(".splash h2")) == ["Inquiry Into Inquiry Demanded"]
+  expect tab.texts(css(".story h3")) == [
+    "Lady Agatha gets away with it",
+    "Major Blythe gets away with it",
+    "Mrs. Pargeter is left in doubt",
+    "Young Kevin resigns",
+    "Desmond gets off on appeal",
+    "Miss Finch is let off lightly",
+    "Rev. Okafor wins an appeal",
+    "Big Sandra gets off on appeal",
+    "Mr. Chen is forced out",
+  ]
+  expect tab.texts(css(".totals dd")) == ["1 of 9", "3", "2", "4"]
+  expect tab.texts(css(".grudge")) == [
+    "Left to take the blame, Young Kevin now delivers Major Blythe's paper to the roof.",
+    "Left to take the blame, Miss Finch writes the murderer's name on page one of every book reserved by Lady Agatha.",
+    "Rev. Okafor is praying for the Chair, by name, aloud, every Sunday.",
+    "Mr. Chen has told the bees about the Chair.",
+  ]
+  expect tab.texts(css(".news"))[7].ends_with("together with Mr. Chen, and one of Mr. Chen alone.")
+
+  // The first arrow runs from a third of the way round the circle to a ninth of the way.
+  expect tab.count(css(".grudge-arrow")) == 4
+  expect tab.attribute(css(".grudge-arrow:first-of-type"), "transform")
+    == "translate(82.9 69.0) rotate(-100)"
+}
+
+test "reenactments after publishing are off the record, and alter no appeal" {
+  tab = botch_inquiry()
+  before = tab.texts(css(".story"))
+  pick(tab, "Desmond")
+  tab.click("Reenact")
+  tab.click("Skip to the end")
+  expect tab.texts(css(".film-title, .remark")) == ["Off the record", "The marrows are saved."]
+  expect tab.count(css("tbody tr")) == 5
+  tab.reload()
+  expect tab.texts(css(".story")) == before
+}
+
+test "the whole truth comes out, even if the inquiry heard nobody" {
+  tab = open_inquiry("/?case=2")
+  tab.click("Findings")
+  publish(tab)
+  expect tab.texts(css(".truth p"))[..3] == [
+    "The motor ran away. That would have happened anyway. A wasp had got into the switch.",
+    "The skirt came off. That was because P.C. Dobbs left the croquet hoops in the ring.",
+    "The ring didn't hold. Desmond and Miss Finch each did enough, so neither could have prevented it alone.",
+  ]
+  expect tab.count(css(".arrow.real")) == 7 and tab.count(css(".arrow.imagined")) == 3
+  expect tab.is_visible(role(:img, "Mr. Chen's request did not lead to P.C. Dobbs's decision"))
+  tab.click("Witnesses")
+  expect tab.count(css(".bench .name")) == 9 and tab.count(css(".answer")) == 3
+}
