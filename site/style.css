@@ -37,9 +37,6 @@ p { margin: 0; }
 h2, h3 { margin: 0; font-family: var(--font-heading); font-weight: 700; }
 h2 { font-size: 1.25rem; }
 
-.masthead { display: flex; align-items: center; gap: 0.8rem; padding-block: 0.6rem; }
-.masthead h1 { color: var(--green); font-size: 1.6rem; }
-.case-number { margin-right: auto; color: var(--faint); white-space: nowrap; }
 
 .kicker { color: var(--red); font-size: 0.75rem; font-weight: 700; letter-spacing: 0.1em; text-transform: uppercase; }
 .saved { color: #26722f; }

@@ -1,14 +1,16 @@
+import site
 import widgets/dialog
 import widgets/toasts
 import ./game
+import ./views/masthead { Masthead }
 import ./views/sitting { Sitting }
+
+// The built page works from any folder of a site.
+const config = site.Config { base: "./" }
 
 view Page() {
   <div id="top" class="page light">
-    <header class="masthead">
-      <h1>"The Hovercraft Inquiry"</h1>
-      <span class="case-number">"Case {game.number}"</span>
-    </header>
+    <Masthead/>
     <Sitting key={game.number}/>
     <dialog.ConfirmDialog/>
     <toasts.ToastList/>

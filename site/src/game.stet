@@ -4,7 +4,7 @@ import json { Json }
 import router
 import storage
 import ./rules/inquiry { Inquiry, Move }
-import ./story/case { CaseNumber }
+import ./story/case { CaseNumber, case_count }
 import ./story/generate { generate }
 
 // It has a Labrador in it, which makes it a good one to begin with.
@@ -31,4 +31,17 @@ pub fn play(move: Move) {
     it.latest = played
     it.moves.get_or_insert(played, []).push(move)
   })
+}
+
+pub fn open_case(wanted: CaseNumber) { router.push("?case={wanted}") }
+
+// Opens a case that hasn't been played here, beginning the search at a random one.
+pub fn open_new_case() {
+  start = Random.below(case_count)
+  for step in 0..case_count {
+    candidate = (start + step) % case_count + 1
+    if candidate != @number and not @saved.value.moves.has(candidate) {
+      return open_case(candidate)
+    }
+  }
 }

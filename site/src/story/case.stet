@@ -6,7 +6,9 @@ import ./script { Script }
 import ./shortcuts { Shortcut }
 import ./villagers { Villager }
 
-pub type CaseNumber = Int where 1 <= it <= 9999
+pub const case_count = 9999
+
+pub type CaseNumber = Int where 1 <= it <= case_count
 
 pub type Deed = shortcut(Shortcut) | favor(behind: Shortcut) | errand(Errand)
 

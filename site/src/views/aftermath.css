@@ -11,6 +11,7 @@
 .splash { display: grid; gap: 1rem; }
 .splash h2 { font-size: clamp(2rem, 4.6vw, 3.6rem); line-height: 1; }
 .splash p { max-width: 40rem; font: 1.25rem/1.35 var(--font-heading); }
+.splash button { justify-self: start; min-height: 2.8rem; font-size: 1rem; }
 .totals { display: flex; flex-wrap: wrap; gap: 0.6rem 2.4rem; margin: 0; }
 dt { color: var(--faint); font-size: 0.8rem; }
 dd { margin: 0; font: 700 2rem/1.1 var(--font-heading); }

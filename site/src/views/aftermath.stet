@@ -21,6 +21,7 @@ pub view Aftermath(on.pick: Seat) {
         <h2>{headline(@chair)}</h2>
         <p>{lead(@chair)}</p>
         <Totals news={@news}/>
+        <button class="primary" on.click={game.open_new_case()}>"Chair next year's inquiry"</button>
       </div>
       <Village news={@news}/>
     </div>

@@ -15,9 +15,8 @@ pub view Findings(on.publish) {
   action publish() {
     skip if running
 
-    number = game.number
     is_sure = await dialog.confirm("Publish your findings?", detail: warning(), accept: "Publish")
-    if not is_sure or game.number != number { return }
+    if not is_sure { return }
     game.play(:publish)
     on.publish()
   }

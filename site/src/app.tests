@@ -1,0 +1,117 @@
+import test_tabs { BrowserTab, css, open_tab }
+import ./views/steps { ask_everything, hear_everyone, open_inquiry, pick, publish, reenact }
+
+with test_tabs
+
+fn case_number(tab: BrowserTab) -> Text { tab.texts(css(".case-number")).join("") }
+
+test "a new case starts afresh, and the old one is kept" {
+  tab = open_inquiry()
+  ask_everything(tab)
+  tab.click("New case")
+  expect case_number(tab) != "Case 45" and tab.is_visible("Open the inquiry")
+  tab.click("Go back to it")
+  expect case_number(tab) == "Case 45" and tab.count(css(".answer")) == 3
+}
+
+test "the page comes back to the case that was last played" {
+  tab = open_inquiry("/?case=7")
+  tab.click("Findings")
+  publish(tab)
+  tab.visit("/")
+  expect case_number(tab) == "Case 7" and tab.is_visible("The Dithering Bugle")
+  tab.click("Chair next year's inquiry")
+  expect tab.is_visible("Open the inquiry")
+  tab.back()
+  expect case_number(tab) == "Case 7"
+}
+
+test "a shared link opens the same case, unplayed" {
+  tab = open_inquiry("/?case=812")
+  ask_everything(tab)
+  tab.click("Share")
+  expect (tab.copied() else "").ends_with("/?case=812")
+
+  friend = open_tab("/?case=812", browser: "friend")
+  friend.click("Open the inquiry")
+  ask_everything(friend)
+  expect friend.texts(css(".answer")) == tab.texts(css(".answer"))
+}
+
+test "a number that isn't a case's opens the first case" {
+  for query in ["0", "10000", "marrow", ""] {
+    expect case_number(open_tab("/?case={query}")) == "Case 45"
+  }
+}
+
+test "two tabs share one record, and publishing in one closes it in both" {
+  first = hear_everyone()
+  second = open_tab("/")
+  second.click("Reenactments")
+  pick(second, "Mr. Chen")
+  reenact(first, ["Desmond"])
+  reenact(second, [])
+  expect first.is_visible("10 reenactments left") and second.is_visible("10 reenactments left")
+
+  pick(second, "Miss Finch")
+  first.click("Findings")
+  publish(first)
+  reenact(second, [])
+  expect second.is_visible("Off the record") and second.count(css("tbody tr")) == 2
+}
+
+test "playing another case in another tab leaves this one alone" {
+  first = open_inquiry()
+  ask_everything(open_inquiry("/?case=7"))
+  expect case_number(first) == "Case 45"
+}
+
+test "going back while the question is up publishes nothing" {
+  tab = open_inquiry()
+  ask_everything(tab)
+  tab.click("New case")
+  tab.click("Open the inquiry")
+  tab.click("Findings")
+  tab.click("Publish the report")
+  tab.back()
+  expect tab.count(css("dialog")) == 0
+  expect case_number(tab) == "Case 45" and tab.is_disabled("Aftermath")
+}
+
+test "a damaged save starts again, and the game goes on when nothing can be saved" {
+  tab = open_tab("/")
+  tab.store(:local, "hovercraft-inquiry", `{"moves":[[45,[{"reenact":[[1,2,3]]}]]]}`)
+  tab.reload()
+  tab.set_storage_full(true)
+  tab.click("Open the inquiry")
+  ask_everything(tab)
+  expect tab.count(css(".answer")) == 3
+}
+
+test "the rules open and close" {
+  tab = open_tab("/")
+  tab.click("Rules")
+  expect tab.has_text(css("dialog"), "stand-in marrows for 12 reenactments")
+  tab.click("Quite so")
+  expect tab.count(css("dialog")) == 0
+}
+
+test "every stage fits a small phone, even with the longest chain" {
+  set_time_limit(2m)
+  tab = hear_everyone("/?case=4")
+  tab.resize(340, 700)
+  reenact(tab, ["P.C. Dobbs"])
+  tab.click("Findings")
+  publish(tab)
+  for stage in ["Witnesses", "Reenactments", "Findings", "Aftermath"] {
+    tab.click(stage)
+    expect not tab.overflows_horizontally(css("html"))
+  }
+}
+
+test "random clicking never breaks the page" {
+  set_time_limit(2m)
+  tab = hear_everyone()
+  tab.set_frame_rate(4)
+  tab.run_random_steps(80)
+}

@@ -1,0 +1,7 @@
+.masthead { display: flex; flex-wrap: wrap; align-items: baseline; gap: 0 0.8rem; padding-top: 0.6rem; }
+h1 { color: var(--green); font-size: 1.6rem; }
+.case-number { margin-right: auto; color: var(--faint); white-space: nowrap; }
+.tools { display: flex; align-self: center; margin-inline: -0.6rem; }
+h2 { font-size: 1.5rem; }
+ol { margin-block: 1rem; padding-left: 1.3rem; list-style: decimal; }
+li + li { margin-top: 0.6rem; }
