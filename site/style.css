@@ -21,14 +21,14 @@
 
 body { background: var(--paper); color: var(--ink); }
 
-.page { min-height: 100dvh; padding: 0 max(1rem, 50% - 41rem) 3rem; background: var(--paper); color: var(--ink); }
+.page { min-height: 100dvh; padding: 14px max(1rem, 50% - 41rem) 3rem; background: var(--paper); color: var(--ink); }
 
 /* The bunting along the top of the page. */
 .page::before {
   content: "";
-  display: block;
+  position: absolute;
+  inset: 0 0 auto;
   height: 14px;
-  margin-inline: calc(-1 * max(1rem, 50vw - 41rem));
   background: repeating-linear-gradient(90deg, #d9483b 0 24px, #f6c945 0 48px, #3f7fbf 0 72px, #6da25b 0 96px);
   mask: conic-gradient(from -36deg at 50% 100%, #000 72deg, #0000 0) 0 0 / 24px 100%;
 }

@@ -24,9 +24,9 @@ pub view Player(case: Case, replay: Replay, title: Str, starts_at_end: Bool = fa
     on.end()
   }
 
-  fn play() {
+  fn play_or_pause() {
     if @milliseconds == @length { @milliseconds = 0 }
-    @is_playing = true
+    @is_playing = not @is_playing
   }
 
   // Someone who has asked for less motion starts at the end, and can still press Play.
@@ -54,15 +54,13 @@ pub view Player(case: Case, replay: Replay, title: Str, starts_at_end: Bool = fa
       <Icon name={icons.megaphone}/><span class="commentary">{@frame.commentary()}</span>
     </figcaption>
     <div class="controls">
-      if @is_playing {
-        <button class="ghost icon" aria-label="Pause" on.click={@is_playing = false}>
-          <Icon name={icons.pause}/>
-        </button>
-      } else {
-        <button class="ghost icon" aria-label="Play" on.click={play()}>
-          <Icon name={icons.play}/>
-        </button>
-      }
+      <button
+        class="ghost icon"
+        aria-label={if @is_playing { "Pause" } else { "Play" }}
+        on.click={play_or_pause()}
+      >
+        <Icon name={if @is_playing { icons.pause } else { icons.play }}/>
+      </button>
       <input
         type="range"
         aria-label="Position in the film"

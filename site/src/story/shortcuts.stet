@@ -49,11 +49,11 @@ pub fn Shortcut.script(self) -> Script {
     }
     :generator => Script {
       label: "Used the generator",
-      did: "charged it from the fairground generator",
-      instead: "charges it slowly, from the vestry",
-      confession: "I charged it from the fairground generator. The needle went round twice.",
+      did: "charged the batteries from the fairground generator",
+      instead: "charges the batteries slowly, from the vestry",
+      confession: "I charged the batteries from the fairground generator. The needle went round twice.",
       reason: "The slow way takes nine hours, and this took four seconds.",
-      mention: "I saw NAME walking away from the big generator with hair on end.",
+      mention: "I saw NAME walking away from the big generator, smoking slightly.",
     }
     :passenger => Script {
       label: "Took a passenger",

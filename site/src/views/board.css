@@ -7,7 +7,7 @@
   row-gap: 0.45rem;
 }
 
-.board.deep { --arrow: 1.3rem; --portrait: 2rem; grid-template-columns: var(--card) var(--card) var(--card) minmax(0, 0.66fr); }
+.board.deep { --arrow: 1.3rem; --portrait: 2rem; grid-template-columns: var(--card) var(--card) var(--card) minmax(0, 0.76fr); }
 .cell { display: grid; }
 
 .unknown {

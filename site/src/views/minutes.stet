@@ -21,7 +21,7 @@ fn minute(changes: Changes) -> Minute {
 
 pub view Minutes(seen: List<Changes>, on.watch: Changes) {
   live columns = [
-    data_table.column("number", "No.", width: 64, numeric: true),
+    data_table.column("number", "No.", sortable: false),
     data_table.column("changed", "Changed"),
     data_table.column("ending", "What happened", sortable: false),
     data_table.column("marrows", "Marrows"),

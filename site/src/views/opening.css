@@ -23,5 +23,6 @@ button { min-height: 3rem; padding-inline: 1.6rem; font-size: 1.05rem; }
 }
 
 @media (max-width: 900px) {
-  .opening { display: flex; flex-direction: column-reverse; align-items: stretch; gap: 1.2rem; padding-top: 0; }
+  .opening { display: flex; flex-direction: column-reverse; align-items: stretch; gap: 1.2rem; padding-top: 0.6rem; }
+  ol { order: 1; }
 }
