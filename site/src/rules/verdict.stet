@@ -68,17 +68,18 @@ pub fn outcomes(record: Record, findings: Findings) -> List<Outcome> {
 
 pub type Target = chair | neighbor(Seat)
 
-// Whoever was treated too harshly resents the chair. Whoever was punished fairly, or lightly,
-// resents an accomplice who wasn't punished at all.
+// Whoever deserved better resents the chair. Whoever was punished fairly, or lightly, resents an
+// accomplice who wasn't punished at all.
 pub fn grudge(day: Day, all: [Outcome], seat: Seat) -> Target? {
   require all.size == seat_count
-  claim (result == some(:chair)) == (all[seat] is :wins_appeal_innocent | :forced_out)
+  claim (result == some(:chair))
+    == (all[seat] is :left_in_doubt | :wins_appeal_innocent | :forced_out)
   claim if result is some(:neighbor(other)) { all[seat].is_punished and all[other].escapes() }
 
   // A report that's fair to everyone leaves no grudges.
   claim if all.all(each => each.is_fair) { result is none }
 
-  if all[seat] is :wins_appeal_innocent | :forced_out { return :chair }
+  if all[seat] is :left_in_doubt | :wins_appeal_innocent | :forced_out { return :chair }
   if not all[seat].is_punished { return none }
   for other in 0..seat_count {
     if all[other].escapes() and are_accomplices(day, seat, other) { return :neighbor(other) }

@@ -46,6 +46,7 @@ test "accomplices resent the one who got away, and the wronged resent the chair"
   var findings = fair_findings
   findings[4] = :no_difference
   findings[8] = :alone
+  expect grudges(full_record(), [:open; 9]) == [(8, :chair)]
   expect grudges(full_record(), findings) == [(2, :neighbor(4)), (5, :neighbor(4)), (8, :chair)]
 }
 

@@ -102,6 +102,13 @@ pub fn grudge_text(case: Case, seat: Seat, target: Target) -> Text {
   }
 }
 
+// Mr. Gribble has a grudge of his own, if anyone who mattered went unpunished.
+pub fn growers_grudge(news: [Story]) -> Text? {
+  escaped = news.count(story => story.outcome.escapes())
+  if escaped == 0 { return none }
+  "Mr. Gribble is sure that {escaped.with_noun("culprit", "culprits")} went free, and has moved his compost heap up against the Chair's fence."
+}
+
 // What a hazard really came from.
 pub fn explanation(case: Case, hazard: Hazard) -> Text {
   match case.day.causes[Int(hazard)] {

@@ -21,7 +21,7 @@ dd { margin: 0; font: 700 2rem/1.1 var(--font-heading); }
 .story header { display: flex; align-items: center; gap: 0.7rem; margin: 0; }
 .story h3 { font-size: 1.15rem; line-height: 1.15; }
 .story p, .truth p:not(.muted) { font: 1.02rem/1.35 var(--font-heading); }
-.story .grudge { color: var(--red); font-style: italic; }
+.gazette .grudge { color: var(--red); font-style: italic; }
 .fairness { color: var(--green); font-size: 0.7rem; font-weight: 700; letter-spacing: 0.08em; text-transform: uppercase; }
 .unfair { color: var(--red); }
 .truth { display: grid; gap: 0.9rem; }

@@ -3,7 +3,9 @@ import ../game
 import ../rules/changes { Seat }
 import ../rules/day { Hazard }
 import ../rules/verdict { standing }
-import ../story/gazette { Story, caption, explanation, grudge_text, headline, lead, stories }
+import ../story/gazette {
+  Story, caption, explanation, growers_grudge, grudge_text, headline, lead, stories,
+}
 import ../story/hazards { happened }
 import ./board { Board }
 import ./portrait { Portrait }
@@ -20,6 +22,7 @@ pub view Aftermath(on.pick: Seat) {
       <div class="splash">
         <h2>{headline(@chair)}</h2>
         <p>{lead(@chair)}</p>
+        if growers_grudge(@news) is some(grudge) { <p class="grudge">{grudge}</p> }
         <Totals news={@news}/>
         <button class="primary" on.click={game.open_new_case()}>"Chair next year's inquiry"</button>
       </div>
@@ -33,6 +36,9 @@ pub view Aftermath(on.pick: Seat) {
 }
 
 view Totals(news: List<Story>) {
+  growers = if growers_grudge(news) is none { 0 } else { 1 }
+  grudges = growers + news.count(story => story.grudge is not none)
+
   <dl class="totals">
     <div>
       <dt>"Treated fairly"</dt>
@@ -43,7 +49,7 @@ view Totals(news: List<Story>) {
       <dt>"Resignations"</dt>
       <dd>"{news.count(story => story.outcome is :resigns | :forced_out)}"</dd>
     </div>
-    <div><dt>"Grudges"</dt><dd>"{news.count(story => story.grudge is not none)}"</dd></div>
+    <div><dt>"Grudges"</dt><dd>"{grudges}"</dd></div>
   </dl>
 }
 

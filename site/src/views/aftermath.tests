@@ -63,8 +63,10 @@ test "a botched inquiry brings appeals and grudges" {
     "Big Sandra gets off on appeal",
     "Mr. Chen is forced out",
   ]
-  expect tab.texts(css(".totals dd")) == ["1 of 9", "3", "2", "4"]
+  expect tab.texts(css(".totals dd")) == ["1 of 9", "3", "2", "6"]
   expect tab.texts(css(".grudge")) == [
+    "Mr. Gribble is sure that 4 culprits went free, and has moved his compost heap up against the Chair's fence.",
+    "Mrs. Pargeter now finds that every parcel for the Chair needs folding.",
     "Left to take the blame, Young Kevin now delivers Major Blythe's paper to the roof.",
     "Left to take the blame, Miss Finch writes the murderer's name on page one of every book reserved by Lady Agatha.",
     "Rev. Okafor is praying for the Chair, by name, aloud, every Sunday.",
@@ -72,9 +74,9 @@ test "a botched inquiry brings appeals and grudges" {
   ]
   expect tab.texts(css(".news"))[7].ends_with("together with Mr. Chen, and one of Mr. Chen alone.")
 
-  // The first arrow runs from a third of the way round the circle to a ninth of the way.
-  expect tab.count(css(".grudge-arrow")) == 4
-  expect tab.attribute(css(".grudge-arrow:first-of-type"), "transform")
+  // The second arrow runs from a third of the way round the circle to a ninth of the way.
+  expect tab.count(css(".grudge-arrow")) == 5
+  expect tab.attribute(css(".grudge-arrow:nth-of-type(2)"), "transform")
     == "translate(82.9 69.0) rotate(-100)"
 }
 

@@ -8,8 +8,7 @@ import ./portrait { Mood, Portrait }
 
 pub fn mood_of(story: Story) -> Mood {
   if story.grudge is not none { return :cross }
-  if story.outcome.is_punished { return :sorry }
-  if story.outcome == :left_in_doubt { :calm } else { :glad }
+  if story.outcome.is_punished { :sorry } else { :glad }
 }
 
 // In hundredths of the drawing's width.
