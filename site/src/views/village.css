@@ -29,4 +29,5 @@
   line-height: 1.1;
 }
 
-.grudge-arrow { fill: none; stroke: var(--red); stroke-width: 0.9; stroke-linecap: round; stroke-linejoin: round; }
+.grudge-arrow { fill: none; stroke: #a35a10; stroke-width: 0.9; stroke-linecap: round; stroke-linejoin: round; }
+.at-chair { stroke: var(--red); }

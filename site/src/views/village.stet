@@ -43,17 +43,25 @@ view Spot(at: Target, children: view()) {
   <div class="spot" class.upper={y < 50.0} style.left="{x}%" style.top="{y}%">children()</div>
 }
 
-// A jagged arrow, which stops short of the faces at its ends.
+// The arrow is drawn along its own x axis, and stops short of the faces at its ends.
 view Grudge(holder: Seat, target: Target) {
   (x, y) = position(:neighbor(holder))
   (to_x, to_y) = position(target)
   (across, down) = (to_x - x, to_y - y)
   length = (across * across + down * down).sqrt()
-  degrees = down.atan2(across) * 57.296
 
-  <path
-    class="grudge-arrow"
-    transform="translate({x.to_fixed(1)} {y.to_fixed(1)}) rotate({degrees.to_fixed(0)})"
-    d="M7 0H{(length / 2.0 - 3.0).to_fixed(1)}l1-1.6l2 3.2l1-1.6H{(length - 8.5).to_fixed(1)}m-2.4-2l2.4 2l-2.4 2"
-  />
+  // One between neighbors bends to pass halfway between the chair and the circle.
+  to_middle = (across * (50.0 - y) - down * (50.0 - x)) / length
+  bend = if target == :chair { 0.0 } else if to_middle > 0.0 { to_middle - 21.0 } else { to_middle + 21.0 }
+  slope = (2.0 * bend).atan2(length / 2.0)
+  (gap_x, gap_y) = (8.5 * slope.cos(), 8.5 * slope.sin())
+
+  <g class="grudge-arrow" class.at-chair={target == :chair} transform={placed(x, y, down.atan2(across))}>
+    <path d="M{gap_x} {gap_y}Q{length / 2.0} {2.0 * bend} {length - gap_x} {gap_y}"/>
+    <path d="M-2.4-2L0 0l-2.4 2" transform={placed(length - gap_x, gap_y, -slope)}/>
+  </g>
+}
+
+fn placed(x: F64, y: F64, radians: F64) -> Text {
+  "translate({x.to_fixed(1)} {y.to_fixed(1)}) rotate({(radians * 57.296).to_fixed(0)})"
 }
