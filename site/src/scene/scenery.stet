@@ -96,7 +96,7 @@ pub view Marquee(children: view()) {
     />
     <rect x="-135" y="-82" width="270" height="82" fill="#f6edd8"/>
     <path d="M-82 0V-78H82V0Z" fill="#6b6552"/>
-    children()
+    <g class="indoors">children()</g>
     <path d="M-84-80h34Q-58-40-84-24ZM84-80H50Q58-40 84-24Z" fill="#fffaf0"/>
     <path d="M-146-80L-60-142Q0-126 60-142L146-80Z" fill="#fffaf0"/>
     <path

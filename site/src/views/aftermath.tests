@@ -74,6 +74,9 @@ test "a botched inquiry brings appeals and grudges" {
   ]
   expect tab.texts(css(".news"))[7].ends_with("together with Mr. Chen, and one of Mr. Chen alone.")
 
+  expect tab.count(css(".village [data-mood=cross]")) == 5
+  expect tab.count(css(".village [data-mood=glad]")) == 4
+
   // The second arrow runs from a third of the way round the circle to a ninth of the way.
   expect tab.count(css(".grudge-arrow")) == 5
   expect tab.attribute(css(".grudge-arrow:nth-of-type(2)"), "transform")

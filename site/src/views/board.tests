@@ -1,5 +1,5 @@
 import test_tabs { css, role }
-import ./steps { hear_everyone, open_inquiry }
+import ./steps { hear_everyone, open_inquiry, pick }
 
 with test_tabs
 
@@ -32,4 +32,22 @@ test "the whole board reads in chains, and doesn't give away which links are rea
     "Let dahlias spread",
   ]
   expect tab.count(css(".arrow")) == 10 and tab.count(css(".arrow.alleged")) == 10
+}
+
+test "a card calls its witness back" {
+  tab = hear_everyone()
+  tab.click("Witnesses")
+  pick(tab, "Mr. Chen")
+  expect tab.texts(css(".box h2")) == ["Mr. Chen beekeeper"]
+}
+
+test "an arrow is drawn level with its two cards, and between them" {
+  tab = hear_everyone()
+  asker = tab.bounding_box(css(".decision .who", text: "Mrs. Pargeter"))
+  obliged = tab.bounding_box(css(".decision .who", text: "Rev. Okafor"))
+  arrow = tab.bounding_box(
+    role(:img, "Mrs. Pargeter's request is said to have led to Rev. Okafor's decision")
+  )
+  expect asker.x < arrow.x < obliged.x
+  expect (arrow.y - asker.y).abs() < 20.0 and (arrow.y - obliged.y).abs() < 20.0
 }

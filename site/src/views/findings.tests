@@ -21,6 +21,8 @@ test "the report is written as the findings are made, and follows a change of mi
   tab.click("Mr. Chen: Mattered in a pair")
   tab.click("Rev. Okafor: Made no difference")
   tab.reload()
+  expect tab.texts(css(".choices [aria-pressed=true]"))
+    == ["Mattered alone", "Made no difference", "Mattered in a pair"]
   expect tab.texts(css(".report li")) == [
     "The inquiry has heard 9 witnesses, held 1 reenactment, and been shown what is left of the marrows.",
     "Desmond took a stout Labrador along for the ride. But for this, the marrows would be with us today. Desmond should resign.",

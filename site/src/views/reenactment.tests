@@ -41,6 +41,8 @@ test "the record and the cards show each result" {
     "3", "Big Sandra and Mr. Chen", "Across an empty lawn and into the pond", "Saved",
   ]
   expect tab.is_visible("9 reenactments left") and tab.count(css(".spent")) == 3
+  tab.click("Watch reenactment 2, Young Kevin")
+  expect tab.texts(css(".film-title, .changed .who")) == ["Young Kevin", "Reenactment 2"]
   tab.click("Witnesses")
   expect tab.texts(css(".stamp")) == ["Alone: saved", "Alone: flattened"]
 }
@@ -119,4 +121,15 @@ test "there's nothing to reenact before anyone has owned up" {
   tab = open_inquiry()
   tab.click("Reenactments")
   expect tab.is_visible("First ask a witness what they did.") and tab.is_disabled("Reenact")
+}
+
+test "the picture and the board show a ring that's secure, and marrows that are indoors" {
+  tab = hear_everyone("/?case=2")
+  expect tab.count(css(".ring-closed, .indoors .marrows")) == 0
+  expect tab.texts(css(".upshot")) == ["It took all four to flatten the marrows."]
+  reenact(tab, ["Young Kevin", "Rev. Okafor"])
+  expect tab.count(css(".ring-closed")) == 1
+  expect tab.count(css(".marrows")) == 1 and tab.count(css(".indoors .marrows")) == 1
+  expect tab.texts(css(".averted")) == ["The ring is secure", "The marrows stay indoors"]
+  expect tab.texts(css(".upshot")) == ["The marrows are saved."]
 }

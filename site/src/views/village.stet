@@ -52,11 +52,22 @@ view Grudge(holder: Seat, target: Target) {
 
   // One between neighbors bends to pass halfway between the chair and the circle.
   to_middle = (across * (50.0 - y) - down * (50.0 - x)) / length
-  bend = if target == :chair { 0.0 } else if to_middle > 0.0 { to_middle - 21.0 } else { to_middle + 21.0 }
+  bend = if target == :chair {
+    0.0
+  } else if to_middle > 0.0 {
+    to_middle - 21.0
+  } else {
+    to_middle + 21.0
+  }
+
   slope = (2.0 * bend).atan2(length / 2.0)
   (gap_x, gap_y) = (8.5 * slope.cos(), 8.5 * slope.sin())
 
-  <g class="grudge-arrow" class.at-chair={target == :chair} transform={placed(x, y, down.atan2(across))}>
+  <g
+    class="grudge-arrow"
+    class.at-chair={target == :chair}
+    transform={placed(x, y, down.atan2(across))}
+  >
     <path d="M{gap_x} {gap_y}Q{length / 2.0} {2.0 * bend} {length - gap_x} {gap_y}"/>
     <path d="M-2.4-2L0 0l-2.4 2" transform={placed(length - gap_x, gap_y, -slope)}/>
   </g>
