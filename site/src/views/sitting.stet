@@ -68,7 +68,7 @@ pub view Sitting() {
 }
 
 view Witnesses(edit witness: Seat, on.finish) {
-  <div class="desk witnesses">
+  <div class="desk">
     <div class="pane"><Hearing witness={edit @witness} on.finish={on.finish()}/></div>
     <section class="sheet pinboard">
       <header>
