@@ -29,7 +29,7 @@ These are proved, for any day and any record of reenactments.
 - Unchanged, a reenactment has the same decisions and mishaps as the accident.
 - A reenactment changes the selected decisions, those that came from them by a chain of favors, and no others. A mishap is never averted unless one of those decisions was among its causes.
 - A blamed person wins their appeal just when the inquiry's reenactments fail to show that they mattered, alone or in a pair.
-- Nobody is made to resign or apologize if their decision made no difference, alone or in any pair.
+- Nobody is made to resign or to apologize for the accident if their decision made no difference, alone or in any pair.
 - If everyone is treated fairly, none of the nine holds a grudge.
 - The record never has more than twelve reenactments, and no move alters it or the findings once they're published.
 - The film's ending is the one over the marrows just when the reenactment flattens them.
