@@ -1,4 +1,9 @@
-import test_tabs { BrowserTab, css, open_tab }
+import test_tabs { BrowserTab, css, open_blank_tab, open_tab }
+import ./rules/day { Hazard }
+import ./story/case { all_seats }
+import ./story/gazette { explanation }
+import ./story/generate { generate }
+import ./story/hazards { happened }
 import ./views/steps { ask_everything, hear_everyone, open_inquiry, pick, publish, reenact }
 
 with test_tabs
@@ -36,6 +41,38 @@ test "a shared link opens the same case, unplayed" {
   friend.click("Open the inquiry")
   ask_everything(friend)
   expect friend.texts(css(".answer")) == tab.texts(css(".answer"))
+}
+
+// The game wrote this when it first came out.
+const early_save = `{"latest":812,"moves":[[812,[`
+  + `{"ask":[6,"what"]},{"ask":[6,"why"]},{"ask":[6,"who_else"]},`
+  + `{"ask":[7,"what"]},{"ask":[7,"why"]},{"ask":[7,"who_else"]},`
+  + `{"reenact":[6]},{"reenact":[6,7]},`
+  + `{"find":[6,"in_pair"]},{"find":[7,"no_difference"]},{"find":[7,"alone"]},"publish"]]]}`
+
+test "a game that was saved by the first version opens as it was left" {
+  tab = open_blank_tab()
+  tab.store(:local, "hovercraft-inquiry", early_save)
+  tab.visit("/")
+  expect case_number(tab) == "Case 812"
+  expect tab.texts(css(".story h3"))[5..8]
+    == ["Mr. Chen is left in doubt", "Desmond is let off lightly", "Rev. Okafor wins an appeal"]
+  tab.click("Reenactments")
+  expect tab.texts(css("tbody button")) == ["Desmond", "Desmond and Rev. Okafor"]
+}
+
+// The fingerprints are taken from native code, and the page runs as JavaScript.
+test "the page draws the same case from a number as the other tests do" {
+  number = each(1, 2, 4, 1234, 5000, 9999)
+  case = generate(number)
+  tab = open_inquiry("/?case={number}")
+  tab.click("Findings")
+  publish(tab)
+  expect tab.texts(css(".village .name")) == all_seats.map(seat => case.name(seat))
+  expect tab.texts(css(".truth p"))[..4]
+    == Hazard.all.map(hazard => "{happened(hazard)}. {explanation(case, hazard)}")
+  expect tab.count(css(".arrow.real[aria-label*=request]"))
+    == case.day.prompts.count(prompt => prompt is not none)
 }
 
 test "a number that isn't a case's opens the first case" {
