@@ -1,4 +1,5 @@
 // Makes up a case from its number. A number always gives the same case, so people can share one.
+// fingerprints.tests fails if a change here alters any of them.
 import random { Rng }
 import ../rules/changes { Seat, seat_count }
 import ../rules/day { Cause, Day, Hazard }
@@ -52,6 +53,10 @@ pub fn generate(number: CaseNumber) -> Case {
   case
 }
 
+// Stet promises that `float`, `below`, `sample` and `shuffle` repeat from one release to the next.
+// It doesn't promise that of `chance`, so only those four are used here.
+fn happens(edit rng: Rng, chance: F64) -> Bool { rng.float() < chance }
+
 // They're in the order of their hazards, and just one is the pilot's.
 fn draw_shortcuts(edit rng: Rng, plot: [Shape]) -> List<Shortcut> {
   var shortcuts = List<Shortcut>()
@@ -86,7 +91,7 @@ fn cast(edit rng: Rng, shortcuts: [Shortcut]) -> List<Person> {
 
 // Only the first seat can keep its errand, so no chain is longer than three.
 fn add_favors(edit rng: Rng, edit people: List<Person>, count: Int) {
-  keeps_errand = count == 3 or rng.chance(0.5)
+  keeps_errand = count == 3 or happens(edit rng, 0.5)
   first = if keeps_errand { 1 } else { 0 }
   for at, obliged in rng.sample(all_seats[count..], count - first) {
     :shortcut(shortcut) = people[obliged].deed else panic("the last seats have the shortcuts")
@@ -116,7 +121,7 @@ fn draw_errand_runners(edit rng: Rng, people: [Person]) -> List<Seat> {
 fn draw_day(edit rng: Rng, plot: [Shape], people: [Person]) -> Day {
   var prompts: [Seat?; seat_count] = [none; seat_count]
   for seat, person in people {
-    if rng.chance(chance_that_excuse_is_true) { prompts[seat] = person.excuse }
+    if happens(edit rng, chance_that_excuse_is_true) { prompts[seat] = person.excuse }
   }
 
   var causes = [Cause.bad_luck; 4]
@@ -136,7 +141,7 @@ fn draw_day(edit rng: Rng, plot: [Shape], people: [Person]) -> Day {
 
 // The village is right now and then, so that the chair can't just assume the opposite.
 fn draw_scapegoat(edit rng: Rng, people: [Person], day: Day) -> Seat {
-  is_wrong = rng.chance(chance_that_village_is_wrong)
+  is_wrong = happens(edit rng, chance_that_village_is_wrong)
   choices = all_seats.filter(seat => {
     is_cause = day.causes.any(cause => cause.involves(seat))
     people[seat].deed is :shortcut(_) and is_cause != is_wrong
