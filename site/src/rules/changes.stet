@@ -9,7 +9,11 @@ pub type Seat = Int where 0 <= it < seat_count
 // Up to two decisions. A pair is kept in order, so that there's only one way to write it.
 pub type Changes = List<Seat> where it.size < 2 or (it.size == 2 and it[0] < it[1])
 
-pub fn alone(seat: Seat) -> Changes { [seat] }
+pub fn alone(seat: Seat) -> Changes {
+  claim every other: Seat { result.has(other) == (other == seat) }
+
+  [seat]
+}
 
 // Somebody who is paired with themselves is alone.
 pub fn together(one: Seat, other: Seat) -> Changes {

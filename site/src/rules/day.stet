@@ -1,5 +1,5 @@
 // What led to what on the day of the show, and how the day goes when it's reenacted.
-import ./changes { Changes, Seat, seat_count }
+import ./changes { Changes, Seat, alone, seat_count, together }
 
 // The four things that went wrong. It took all of them to flatten the marrows.
 pub type Hazard = runaway_motor | lost_skirt | open_ring | marrows_outside
@@ -57,16 +57,35 @@ pub spec fn Day.is_downstream(self, seat: Seat, changes: Changes) -> Bool {
   changes.has(seat) or (@prompts[seat] is some(earlier) and @is_downstream(earlier, changes))
 }
 
+// Whether the changes put a hazard right. It's the rule that `Cause.is_met` is checked against, so
+// it mustn't call that.
+pub spec fn Day.averts(self, hazard: Hazard, changes: Changes) -> Bool {
+  match @causes[Int(hazard)] {
+    :bad_luck => false
+    :one(only) => @is_downstream(only, changes)
+    // It took the two of them, so one could have prevented it.
+    :both(one, other) => @is_downstream(one, changes) or @is_downstream(other, changes)
+    // Each did enough, so neither could have prevented it alone.
+    :either(one, other) => @is_downstream(one, changes) and @is_downstream(other, changes)
+  }
+}
+
 pub fn Day.reenact(self, changes: Changes) -> Replay {
-  // Unchanged, it's the accident.
-  claim if changes.is_empty() { result == accident }
+  // Unchanged, it's the accident, in which every decision was made and everything went wrong.
+  claim if changes.is_empty() {
+    result == accident
+      and result.fates.all(fate => fate == :as_on_the_day)
+      and result.hazards.all(has_happened => has_happened)
+  }
 
   // The selected decisions change, and so do their consequences, and no others.
   claim every seat: Seat { (result.fates[seat] == :changed) == changes.has(seat) }
-  claim every seat: Seat { result.repeats(seat) == not @is_downstream(seat, changes) }
-  claim every hazard: Hazard {
-    result.has(hazard) == @causes[Int(hazard)].is_met(result.fates)
+  claim every seat: Seat {
+    (result.fates[seat] == :as_on_the_day) == not @is_downstream(seat, changes)
   }
+
+  // Just those hazards go that the changes put right.
+  claim every hazard: Hazard { result.has(hazard) == not @averts(hazard, changes) }
 
   // Nothing is put right unless a change led to it.
   claim every hazard: Hazard {
@@ -88,4 +107,31 @@ pub fn Day.reenact(self, changes: Changes) -> Replay {
   replay
 }
 
-pub fn Day.is_saved_by(self, changes: Changes) -> Bool { @reenact(changes).spares_marrows() }
+pub fn Day.is_saved_by(self, changes: Changes) -> Bool {
+  claim result == any hazard: Hazard { @averts(hazard, changes) }
+
+  @reenact(changes).spares_marrows()
+}
+
+// A second change never undoes the good of the first. The clerk relies on this, in saying that if a
+// pair fails then neither of its two mattered alone.
+pub proof fn second_change_does_no_harm(day: Day, seat: Seat, other: Seat) {
+  claim if day.is_saved_by(alone(seat)) { day.is_saved_by(together(seat, other)) }
+
+  prove every later: Seat {
+    if day.is_downstream(later, alone(seat)) { day.is_downstream(later, together(seat, other)) }
+  } by {
+    more_changes_reach_further(day, later, alone(seat), together(seat, other))
+  }
+}
+
+proof fn more_changes_reach_further(day: Day, seat: Seat, fewer: Changes, more: Changes) {
+  require every changed: Seat {
+    if fewer.has(changed) { more.has(changed) }
+  }
+
+  claim if day.is_downstream(seat, fewer) { day.is_downstream(seat, more) }
+  decreases seat
+
+  if day.prompts[seat] is some(earlier) { more_changes_reach_further(day, earlier, fewer, more) }
+}
