@@ -22,9 +22,21 @@ pub type Inquiry {
   pub readonly is_published: Bool = false,
 }
   claim @record.day == @case.day
+  // Only those who were summoned have answered, and nobody has said why before saying what.
+  claim every asking in @asked {
+    @summoned.has(asking.0) and (asking.1 != :why or @asked.has((asking.0, :what)))
+  }
+  // No decision is reenacted or judged before it has come out.
+  claim every changes in @record.held {
+    every seat in changes { @asked.has((seat, :what)) }
+  }
+  claim every seat: Seat { @findings[seat] == :open or @asked.has((seat, :what)) }
 
 // A move that isn't allowed is skipped, so a saved game that was edited can't get round the rules.
 pub fn Inquiry.new(case: Case, moves: [Move]) -> Inquiry {
+  claim result.case == case
+  claim result.is_published == moves.has(:publish)
+
   var inquiry = Inquiry { case, record: Record(case.day), summoned: case.first_witnesses() }
   for move in moves { inquiry.play(move) }
   inquiry
@@ -66,10 +78,59 @@ pub fn Inquiry.play(edit self, move: Move) {
   // Once the findings are out, nothing can alter them or the evidence that they're judged by.
   claim if old @is_published { identical(self, old self) }
 
-  // Only a reenactment adds to the record, and nothing alters the day.
-  claim @record.day == old @record.day
-  claim @record.held == old @record.held
-    or (move is :reenact(changes) and @record.held == old @record.held + [changes])
+  // The page offers and saves just the moves that do something. None alters the case or the day.
+  claim old @allows(move) == (self != old self)
+  claim @case == old @case and @record.day == old @record.day
+
+  spec is_sitting = not old @is_published
+  claim @is_published == (not is_sitting or move == :publish)
+
+  // A new reenactment of decisions that have come out goes on the record, if it has fewer than
+  // twelve. Nothing else alters the record.
+  claim if is_sitting
+      and move is :reenact(changes)
+      and changes.size > 0
+      and not (old @record.held).has(changes)
+      and old @record.held.size < 12
+      and changes.all(seat => (old @asked).has((seat, :what))) {
+    @record.held == old @record.held + [changes]
+  } else {
+    @record.held == old @record.held
+  }
+
+  // A finding on someone who has owned up is entered against them. Nothing else alters theirs.
+  claim every seat: Seat {
+    if is_sitting
+        and move is :find(named, finding)
+        and named == seat
+        and (old @asked).has((seat, :what)) {
+      @findings[seat] == finding
+    } else {
+      @findings[seat] == old @findings[seat]
+    }
+  }
+
+  // A witness who's been summoned answers each question once, and says what before why. No other
+  // answer is heard, and none is forgotten.
+  claim if is_sitting
+      and move is :ask(seat, question)
+      and (old @summoned).has(seat)
+      and not (old @asked).has((seat, question))
+      and (question != :why or (old @asked).has((seat, :what))) {
+    @asked == old @asked + [(seat, question)]
+  } else {
+    @asked == old @asked
+  }
+
+  // Until the findings are out, it takes a new answer that names someone to summon them.
+  claim if not @is_published {
+    every seat: Seat {
+      spec is_named = move is :ask(witness, question)
+        and @asked != old @asked
+        and named_by(@case, witness, question) == seat
+      @summoned.has(seat) == ((old @summoned).has(seat) or is_named)
+    }
+  }
 
   if not @allows(move) { return }
   match move {
