@@ -9,7 +9,7 @@ pub type Part = alone | in_pair(partner: Seat)
 
 // Only the changes are kept. Their results come from the day, so they can't be misreported.
 pub type Record { pub readonly day: Day, pub readonly held: List<Changes> = [] }
-  claim @held.size <= most_reenactments
+  claim @held.size <= 12
 
 pub fn Record.new(day: Day) -> Record {
   claim result.day == day and result.held.is_empty()
@@ -22,6 +22,8 @@ pub fn Record.has(self, changes: Changes) -> Bool { changes.is_empty() or @held.
 
 // Reenactments are numbered from 1, in the order in which they were held.
 pub fn Record.number_of(self, changes: Changes) -> Int {
+  claim @held.get(result - 1) == changes
+
   1 + (@held.find(changes) else panic("that reenactment isn't on the record"))
 }
 

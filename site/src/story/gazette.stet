@@ -3,7 +3,7 @@ import ../rules/changes { Seat, alone, together }
 import ../rules/day { Hazard }
 import ../rules/inquiry { Inquiry }
 import ../rules/record { true_part }
-import ../rules/verdict { Outcome, Standing, Target, grudge, outcomes }
+import ../rules/verdict { Outcome, Standing, Target, grudge, outcome, outcomes }
 import ./account { listed }
 import ./case { Case, all_seats }
 import ./hazards { bad_luck }
@@ -12,6 +12,15 @@ import ./villagers { naming }
 pub data Story { seat: Seat, outcome: Outcome, text: Text, grudge: Target? }
 
 pub fn stories(inquiry: Inquiry) -> List<Story> {
+  // There's a story on each person, which goes by their own finding and the inquiry's own record.
+  claim result.size == 9
+  claim every seat: Seat {
+    result[seat].seat == seat
+      and result[seat].outcome == outcome(inquiry.record, seat, inquiry.findings[seat])
+      and result[seat].grudge
+        == grudge(inquiry.case.day, outcomes(inquiry.record, inquiry.findings), seat)
+  }
+
   all = outcomes(inquiry.record, inquiry.findings)
   all_seats.map(seat => Story {
     seat,
