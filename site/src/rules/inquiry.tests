@@ -1,4 +1,4 @@
-import ../story/case { CaseNumber }
+import ../story/case { CaseNumber, case_count }
 import ../story/generate { generate }
 import ../story/testimony { answer }
 
@@ -12,8 +12,8 @@ fn hear_everyone(case: Case) -> Inquiry {
   inquiry
 }
 
-test "asking every question brings all nine before the inquiry" (number: CaseNumber) {
-  inquiry = hear_everyone(generate(number))
+test "asking every question brings all nine before the inquiry" {
+  inquiry = hear_everyone(generate(each(1..=case_count)))
   expect inquiry.summoned.sorted() == [0, 1, 2, 3, 4, 5, 6, 7, 8]
   expect inquiry.asked.size == 27
   expect inquiry.accusers().size >= 3
