@@ -2,6 +2,7 @@
 import json { Json }
 import ../story/case { Case, all_seats }
 import ./changes { Changes, Seat, seat_count }
+import ./day { Fate, Replay }
 import ./record { Record }
 import ./verdict { Finding, Findings }
 
@@ -51,6 +52,42 @@ pub fn Inquiry.has_confessed(self, seat: Seat) -> Bool { @has_asked(seat, :what)
 // Publishing brings the whole story out, whatever the inquiry had heard.
 pub fn Inquiry.knows(self, seat: Seat, question: Question) -> Bool {
   @is_published or @has_asked(seat, question)
+}
+
+// Who someone says put them up to it, once they've been asked.
+pub fn Inquiry.known_excuse(self, seat: Seat) -> Seat? {
+  if @knows(seat, :why) { @case.people[seat].excuse } else { none }
+}
+
+// What becomes of a decision in a replay, once that decision has come out.
+pub fn Inquiry.known_fate(self, replay: Replay, seat: Seat) -> Fate? {
+  if @knows(seat, :what) { replay.fates[seat] } else { none }
+}
+
+// Two unpublished inquiries that have heard and seen the same. Their cases may differ in all else,
+// so whatever comes out the same for every such two gives nothing away. This mustn't call `knows`
+// or the two functions above, which it's there to check.
+pub spec fn Inquiry.looks_like(self, other: Inquiry) -> Bool {
+  are_both_sitting = not @is_published and not other.is_published
+  have_same_moves = @summoned == other.summoned
+    and @asked == other.asked
+    and @record.held == other.record.held
+    and @findings == other.findings
+  have_same_witnesses = every seat in @summoned {
+    (person, twin) = (@case.people[seat], other.case.people[seat])
+    person.villager == twin.villager
+      and (not @asked.has((seat, :what)) or person.deed == twin.deed)
+      and (not @asked.has((seat, :why)) or person.excuse == twin.excuse)
+  }
+
+  have_same_results = every changes in @record.held {
+    (replay, twin) = (@case.day.reenact(changes), other.case.day.reenact(changes))
+    replay.hazards == twin.hazards and every seat: Seat {
+      not @asked.has((seat, :what)) or replay.fates[seat] == twin.fates[seat]
+    }
+  }
+
+  are_both_sitting and have_same_moves and have_same_witnesses and have_same_results
 }
 
 pub fn Inquiry.questions_left(self, seat: Seat) -> List<Question> {

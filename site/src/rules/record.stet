@@ -63,7 +63,7 @@ pub fn Record.evidence(self, seat: Seat) -> Part? {
   none
 }
 
-fn Record.saw_saved(self, changes: Changes) -> Bool {
+pub fn Record.saw_saved(self, changes: Changes) -> Bool {
   @held.has(changes) and @day.is_saved_by(changes)
 }
 

@@ -1,33 +1,35 @@
 // The clerk's account of a reenactment. It only tells of what the inquiry has heard or seen.
 import ../rules/changes { Changes, Seat, alone, together }
+import ../rules/day { Replay }
 import ../rules/inquiry { Inquiry }
 import ../rules/record { Record }
 import ./case { Case, all_seats }
+
+part account_secrecy
 
 // How people behave differently, in the order in which they do it.
 pub fn differences(inquiry: Inquiry, changes: Changes) -> List<Text> {
   if changes.is_empty() { return ["Everyone does just what they did on the day."] }
 
+  replay = inquiry.case.day.reenact(changes)
+  all_seats.filter_map(seat => difference(inquiry, replay, seat))
+}
+
+fn difference(inquiry: Inquiry, replay: Replay, seat: Seat) -> Text? {
   case = inquiry.case
-  replay = case.day.reenact(changes)
-  var lines = List<Text>()
-  for seat, person in case.people {
-    if not inquiry.knows(seat, :what) { continue }
-    has_lost_excuse = person.excuse is some(asker) and not replay.repeats(asker)
-    match replay.fates[seat] {
-      :changed => lines.push("{case.name(seat)} {case.script(seat).instead}.")
-      :knocked_on => {
-        opening = if replay.fates[..seat].has(:knocked_on) { "And" } else { "So" }
-        lines.push("{opening} {case.name(seat)} {case.script(seat).instead}.")
-      }
-      :as_on_the_day if has_lost_excuse and inquiry.knows(seat, :why) => {
-        lines.push("{case.name(seat)} now has no excuse, and does the same thing anyway.")
-      }
-      :as_on_the_day => {}
+  match try inquiry.known_fate(replay, seat) {
+    :changed => "{case.name(seat)} {case.script(seat).instead}."
+    :knocked_on => {
+      follows_another =
+        all_seats.any(other => other < seat and inquiry.known_fate(replay, other) == :knocked_on)
+      "{if follows_another { "And" } else { "So" }} {case.name(seat)} {case.script(seat).instead}."
+    }
+    :as_on_the_day => {
+      asker = try inquiry.known_excuse(seat)
+      if inquiry.known_fate(replay, asker) is none | some(:as_on_the_day) { return none }
+      "{case.name(seat)} now has no excuse, and does the same thing anyway."
     }
   }
-
-  lines
 }
 
 // What a reenactment shows, when it's set beside the others on the record.
@@ -43,16 +45,17 @@ pub fn remark(case: Case, record: Record, changes: Changes) -> Text {
 }
 
 fn remark_on_failure(case: Case, record: Record, seat: Seat) -> Text {
-  partners = all_seats.filter(other => {
-    record.has(together(seat, other)) and case.day.is_saved_by(together(seat, other))
-  })
-
+  partners = partners_in_saving(record, seat)
   if partners.is_empty() {
     return "Either {case.name(seat)} made no difference, or only mattered in a pair."
   }
 
-  names = listed(partners.map(partner => case.name(partner)))
+  names = names_of(case, partners)
   "Changing {case.name(seat)} isn't enough alone. Beside the pair that worked, that shows that {names} mattered."
+}
+
+fn partners_in_saving(record: Record, seat: Seat) -> List<Seat> {
+  all_seats.filter(other => record.saw_saved(together(seat, other)))
 }
 
 fn remark_on_pair(case: Case, record: Record, first: Seat, second: Seat) -> Text {
@@ -78,6 +81,8 @@ fn weight_against(case: Case, record: Record, seat: Seat, partner: Seat) -> Text
 
   "It won't count against {name} until you try {other} alone."
 }
+
+pub fn names_of(case: Case, seats: [Seat]) -> Text { listed(seats.map(seat => case.name(seat))) }
 
 // As in "A, B and C".
 pub fn listed(names: [Text]) -> Text {

@@ -38,11 +38,32 @@ test "the account leaves out those who haven't been heard" {
   ]
 }
 
+test "the account doesn't hint that someone who hasn't been heard was knocked on" {
+  // Miss Finch is reached by way of Rev. Okafor and Mr. Chen, and Desmond is never asked.
+  moves: List<Move> = [
+    :ask(6, :who_else), :ask(8, :who_else), :ask(5, :what), :ask(5, :why), :ask(0, :what),
+  ]
+  expect differences(Inquiry(generate(45), moves), [0]) == [
+    "Lady Agatha looks in the airing cupboard, and finds the tortoise.",
+    "So Miss Finch bolts the skirt on properly.",
+  ]
+  expect differences(Inquiry(generate(45), moves + [Move.ask(4, :what)]), [0])[1..]
+    == ["So Desmond flies without the Labrador.", "And Miss Finch bolts the skirt on properly."]
+}
+
 test "a false excuse is exposed" {
   expect differences(Inquiry(generate(2), [:publish]), [1]) == [
     "Mr. Chen concedes the croquet.",
     "P.C. Dobbs now has no excuse, and does the same thing anyway.",
   ]
+}
+
+test "an excuse that nobody has asked about isn't exposed" {
+  // In case 42, Desmond and Young Kevin both blame Big Sandra's piano, but Kevin's excuse is false.
+  moves: List<Move> = [:ask(7, :what), :ask(7, :why), :ask(0, :what), :ask(8, :what)]
+  expect differences(Inquiry(generate(42), moves), [0]).size == 2
+  expect differences(Inquiry(generate(42), moves + [Move.ask(8, :why)]), [0])[2..]
+    == ["Young Kevin now has no excuse, and does the same thing anyway."]
 }
 
 expect listed([]) == "" and listed(["A"]) == "A" and listed(["A", "B", "C"]) == "A, B and C"

@@ -21,9 +21,11 @@ pub data Person {
   sighting: Seat?,
 }
 
+pub type People = List<Person> where it.size == seat_count
+
 pub data Case {
   number: CaseNumber,
-  people: List<Person>,
+  people: People,
   day: Day,
   pilot: Seat,
   // The village has decided that it was this person's fault.

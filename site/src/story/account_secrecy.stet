@@ -1,0 +1,107 @@
+// The proof that the clerk only tells of what the inquiry has heard or seen.
+part of account
+
+// The account of a reenactment on the record gives away nothing that hasn't come out.
+pub proof fn account_keeps_secrets(one: Inquiry, other: Inquiry, changes: Changes) {
+  require one.looks_like(other) and one.record.has(changes)
+  claim differences(one, changes) == differences(other, changes)
+
+  if changes.is_empty() { return }
+  lines_agree(one, other, one.case.day.reenact(changes), other.case.day.reenact(changes), all_seats)
+}
+
+// Nor does the remark on it, so it never tells how a reenactment that wasn't held would have gone.
+pub proof fn remark_keeps_secrets(one: Inquiry, other: Inquiry, changes: Changes) {
+  require one.looks_like(other) and one.record.has(changes)
+  claim remark(one.case, one.record, changes) == remark(other.case, other.record, changes)
+
+  results_agree(one, other)
+  prove every seat in changes { identical(one.case.name(seat), other.case.name(seat)) }
+  match changes {
+    [only] => remarks_on_failure_agree(one, other, only)
+    [first, second] => remarks_on_pair_agree(one, other, first, second)
+    else => {}
+  }
+}
+
+proof fn lines_agree(one: Inquiry, other: Inquiry, replay: Replay, twin: Replay, seats: [Seat]) {
+  require one.looks_like(other)
+  require every seat: Seat { one.known_fate(replay, seat) == other.known_fate(twin, seat) }
+  claim seats.filter_map(seat => difference(one, replay, seat))
+    == seats.filter_map(seat => difference(other, twin, seat))
+
+  if seats.is_empty() { return }
+  lines_agree(one, other, replay, twin, seats[..seats.size - 1])
+  line_agrees(one, other, replay, twin, seats[seats.size - 1])
+}
+
+proof fn line_agrees(one: Inquiry, other: Inquiry, replay: Replay, twin: Replay, seat: Seat) {
+  require one.looks_like(other)
+  require every each: Seat { one.known_fate(replay, each) == other.known_fate(twin, each) }
+  claim difference(one, replay, seat) == difference(other, twin, seat)
+}
+
+proof fn results_agree(one: Inquiry, other: Inquiry) {
+  require one.looks_like(other)
+  claim every changes: Changes {
+    if one.record.has(changes) {
+      one.case.day.is_saved_by(changes) == other.case.day.is_saved_by(changes)
+    }
+  }
+}
+
+proof fn remarks_on_failure_agree(one: Inquiry, other: Inquiry, seat: Seat) {
+  require one.looks_like(other) and one.has_confessed(seat)
+  claim remark_on_failure(one.case, one.record, seat)
+    == remark_on_failure(other.case, other.record, seat)
+
+  partners_agree(one, other, seat)
+  names_agree(one, other, partners_in_saving(one.record, seat))
+  prove identical(one.case.name(seat), other.case.name(seat))
+}
+
+proof fn partners_agree(one: Inquiry, other: Inquiry, seat: Seat) {
+  require one.looks_like(other)
+
+  spec partners = partners_in_saving(one.record, seat)
+  claim identical(partners, partners_in_saving(other.record, seat))
+  claim every partner in partners { one.has_confessed(partner) }
+
+  results_agree(one, other)
+  filter_same(
+    all_seats,
+    partner => one.record.saw_saved(together(seat, partner)),
+    partner => other.record.saw_saved(together(seat, partner)),
+  )
+}
+
+pub proof fn names_agree(one: Inquiry, other: Inquiry, seats: [Seat]) {
+  require one.looks_like(other) and every seat in seats { one.has_confessed(seat) }
+  claim identical(names_of(one.case, seats), names_of(other.case, seats))
+
+  map_same(seats, seat => one.case.name(seat), seat => other.case.name(seat))
+}
+
+proof fn remarks_on_pair_agree(one: Inquiry, other: Inquiry, first: Seat, second: Seat) {
+  require one.looks_like(other) and one.has_confessed(first) and one.has_confessed(second)
+  claim remark_on_pair(one.case, one.record, first, second)
+    == remark_on_pair(other.case, other.record, first, second)
+
+  results_agree(one, other)
+  weights_agree(one, other, first, second)
+  weights_agree(one, other, second, first)
+  filter_same(
+    [first, second],
+    seat => one.record.has(alone(seat)),
+    seat => other.record.has(alone(seat)),
+  )
+}
+
+proof fn weights_agree(one: Inquiry, other: Inquiry, seat: Seat, partner: Seat) {
+  require one.looks_like(other) and one.has_confessed(seat) and one.has_confessed(partner)
+  claim weight_against(one.case, one.record, seat, partner)
+    == weight_against(other.case, other.record, seat, partner)
+
+  results_agree(one, other)
+  prove one.record.allows_appeal(seat) == other.record.allows_appeal(seat)
+}
