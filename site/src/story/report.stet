@@ -2,7 +2,7 @@
 import ../rules/changes { Seat }
 import ../rules/inquiry { Inquiry }
 import ../rules/verdict { Finding }
-import ./account { listed }
+import ./account { names_agree, names_of }
 import ./case { all_seats }
 
 pub table label(finding: Finding) -> Str {
@@ -23,11 +23,10 @@ pub fn paragraphs(inquiry: Inquiry) -> List<Text> {
 }
 
 fn paragraph(inquiry: Inquiry, finding: Finding) -> Text? {
-  seats =
-    all_seats.filter(seat => inquiry.has_confessed(seat) and inquiry.findings[seat] == finding)
+  seats = found_so(inquiry, finding)
   if seats.is_empty() { return none }
 
-  names = listed(seats.map(seat => inquiry.case.name(seat)))
+  names = names_of(inquiry.case, seats)
   match finding {
     :alone => "{deeds(inquiry, seats)} But for {if seats.size == 1 { "this" } else { "any one of these acts" }}, the marrows would be with us today. {names} should resign."
     :in_pair => "{deeds(inquiry, seats)} This told against the marrows only in company with the act of another. {names} should apologize."
@@ -36,6 +35,44 @@ fn paragraph(inquiry: Inquiry, finding: Finding) -> Text? {
   }
 }
 
+fn found_so(inquiry: Inquiry, finding: Finding) -> List<Seat> {
+  all_seats.filter(seat => inquiry.has_confessed(seat) and inquiry.findings[seat] == finding)
+}
+
 fn deeds(inquiry: Inquiry, seats: [Seat]) -> Text {
   seats.map(seat => "{inquiry.case.name(seat)} {inquiry.case.script(seat).did}.").join(" ")
+}
+
+// The draft of the report gives away nothing that hasn't come out.
+pub proof fn report_keeps_secrets(one: Inquiry, other: Inquiry) {
+  require one.looks_like(other)
+  claim paragraphs(one) == paragraphs(other)
+
+  count_same(all_seats, seat => one.has_confessed(seat), seat => other.has_confessed(seat))
+  prove every finding: Finding {
+    identical(paragraph(one, finding), paragraph(other, finding))
+  } by {
+    paragraph_agrees(one, other, finding)
+  }
+}
+
+proof fn paragraph_agrees(one: Inquiry, other: Inquiry, finding: Finding) {
+  require one.looks_like(other)
+  claim identical(paragraph(one, finding), paragraph(other, finding))
+
+  seats = found_so(one, finding)
+  prove identical(seats, found_so(other, finding))
+  names_agree(one, other, seats)
+  deeds_agree(one, other, seats)
+}
+
+proof fn deeds_agree(one: Inquiry, other: Inquiry, seats: [Seat]) {
+  require one.looks_like(other) and every seat in seats { one.has_confessed(seat) }
+  claim identical(deeds(one, seats), deeds(other, seats))
+
+  map_same(
+    seats,
+    seat => "{one.case.name(seat)} {one.case.script(seat).did}.",
+    seat => "{other.case.name(seat)} {other.case.script(seat).did}.",
+  )
 }
