@@ -4,16 +4,19 @@ import ../game
 import ../rules/changes { Changes, Seat, alone }
 import ../rules/day { Fate, Hazard, Replay, accident }
 import ../story/hazards { averted, happened }
-import ./layout { Place, hazard_column, place_of, place_of_hazard, reading_order }
+import ./layout { Layout, Place }
 import ./portrait { Portrait }
 
 // `replay` is the run of the day to show, and `selected` the cards that are held down. A card
 // has a stamp if changing it alone is among the reenactments that have been `seen`.
 pub view Board(replay: Replay = accident, selected: Changes = [], seen: [Changes], on.pick: Seat) {
-  <div class="board" class.deep={hazard_column(game.case) == 3}>
-    for seat in reading_order(game.case) {
-      <ExcuseArrow seat={seat}/>
-      <Cell place={place_of(game.case, seat)}>
+  live layout = Layout(game.inquiry)
+
+  <div class="board" class.deep={@layout.hazard_column() == 3}>
+    for seat in @layout.reading_order() {
+      place = @layout.place_of(seat)
+      <ExcuseArrow seat={seat} place={place}/>
+      <Cell place={place}>
         if game.inquiry.knows(seat, :what) {
           <Card
             seat={seat}
@@ -26,10 +29,10 @@ pub view Board(replay: Replay = accident, selected: Changes = [], seen: [Changes
           <div class="unknown" aria-hidden="true">"?"</div>
         }
       </Cell>
-      <HazardArrow seat={seat}/>
+      <HazardArrow seat={seat} into={Place { ..place, column: @layout.hazard_column() }}/>
     }
     for hazard in Hazard.all {
-      <Cell place={place_of_hazard(game.case, hazard)}>
+      <Cell place={@layout.place_of_hazard(hazard)}>
         <HazardCard hazard={hazard} has_happened={replay.has(hazard)}/>
       </Cell>
     }
@@ -56,21 +59,18 @@ table link_words(link: Link) -> Str {
   :imagined => "did not lead to"
 }
 
-view ExcuseArrow(seat: Seat) {
-  asker = game.case.people[seat].excuse else return
-
-  if not game.inquiry.knows(seat, :why) { return }
-
+view ExcuseArrow(seat: Seat, place: Place) {
+  asker = game.inquiry.known_excuse(seat) else return
   link = link_if(game.case.day.prompts[seat] == asker)
 
   <Arrow
-    into={place_of(game.case, seat)}
+    into={place}
     link={link}
     label="{game.case.name(asker)}'s request {link_words(link)} {game.case.name(seat)}'s decision"
   />
 }
 
-view HazardArrow(seat: Seat) {
+view HazardArrow(seat: Seat, into: Place) {
   hazard = game.case.people[seat].deed.hazard() else return
 
   if not game.inquiry.knows(seat, :what) { return }
@@ -78,7 +78,7 @@ view HazardArrow(seat: Seat) {
   link = link_if(game.case.day.causes[Int(hazard)].involves(seat))
 
   <Arrow
-    into={Place { ..place_of(game.case, seat), column: hazard_column(game.case) }}
+    into={into}
     link={link}
     label="{game.case.name(seat)}'s decision {link_words(link)} this: {happened(hazard)}"
   />

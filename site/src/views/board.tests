@@ -15,7 +15,9 @@ test "a card comes with a confession, and an arrow into it with the excuse" {
   expect tab.is_visible(
     role(:img, "Lady Agatha's request is said to have led to Desmond's decision")
   )
-  expect tab.count(css(".unknown")) == 8
+
+  // Five more corners were cut, and Lady Agatha has been named. The other favors have no card yet.
+  expect tab.count(css(".unknown")) == 6
 }
 
 test "the whole board reads in chains, and doesn't give away which links are real" {

@@ -6,11 +6,11 @@ import ../rules/changes { Changes, Seat }
 import ../rules/verdict { Finding }
 import ../story/case { all_seats }
 import ../story/report { label, paragraphs }
-import ./layout { reading_order }
+import ./layout { Layout }
 import ./portrait { Mood, Portrait }
 
 pub view Findings(on.publish) {
-  live heard = reading_order(game.case).filter(seat => game.inquiry.has_confessed(seat))
+  live heard = Layout(game.inquiry).reading_order().filter(seat => game.inquiry.has_confessed(seat))
 
   action publish() {
     skip if running
