@@ -8,6 +8,8 @@ import ./views/sitting { Sitting }
 // The built page works from any folder of a site.
 const config = site.Config { base: "./" }
 
+with game.Cases = game.Generator {}
+
 view Page() {
   <div id="top" class="page light">
     <Masthead/>

@@ -4,11 +4,17 @@ import json { Json }
 import router
 import storage
 import ./rules/inquiry { Inquiry, Move }
-import ./story/case { CaseNumber, case_count }
+import ./story/case { Case, CaseNumber, case_count }
 import ./story/generate { generate }
 
 // It has a Labrador in it, which makes it a good one to begin with.
 const first_case = 45
+
+// Where cases come from. A test can swap in one with other secrets, and see that nothing shows it.
+pub port Cases { numbered(number: CaseNumber) pure -> Case }
+
+pub data Generator {}
+pub Generator is Cases { fn numbered(self, number: CaseNumber) -> Case { generate(number) } }
 
 data Saved { latest: CaseNumber = first_case, moves: Map<Int, List<Move>> = Map() }
 Saved is Json
@@ -19,7 +25,7 @@ live saved = storage.slot("hovercraft-inquiry", Saved {})
 var latest_at_load = @saved.value.latest
 
 pub live number: CaseNumber = number_in_address() else @latest_at_load
-pub live case = generate(@number)
+pub live case = Cases.numbered(@number)
 pub live inquiry = Inquiry(@case, @saved.value.moves.get(@number) else [])
 
 fn number_in_address() -> CaseNumber? { CaseNumber.of(try (try router.query("case")).to_int()) }
