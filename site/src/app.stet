@@ -8,6 +8,9 @@ import ./views/sitting { Sitting }
 // The built page works from any folder of a site.
 const config = site.Config { base: "./" }
 
+// Publishing can't be undone, so the page always asks first.
+claim before game.play(move) { move != :publish or dialog.confirm returned true }
+
 with game.Cases = game.Generator {}
 
 view Page() {

@@ -11,10 +11,15 @@ import ./story/generate { generate }
 const first_case = 45
 
 // Where cases come from. A test can swap in one with other secrets, and see that nothing shows it.
-pub port Cases { numbered(number: CaseNumber) pure -> Case }
+pub port Cases {
+  numbered(number: CaseNumber) pure -> Case
+}
 
 pub data Generator {}
-pub Generator is Cases { fn numbered(self, number: CaseNumber) -> Case { generate(number) } }
+
+pub Generator is Cases {
+  fn numbered(self, number: CaseNumber) -> Case { generate(number) }
+}
 
 data Saved { latest: CaseNumber = first_case, moves: Map<Int, List<Move>> = Map() }
 Saved is Json
