@@ -1,4 +1,7 @@
 import test_tabs { css, open_tab, wait }
+import ../rules/day { accident }
+import ../story/generate { generate }
+import ../story/shortcuts { Shortcut }
 
 with test_tabs
 
@@ -24,4 +27,20 @@ test "the film can be paused, skipped, wound back and played again" {
   tab.click("Skip to the end")
   tab.click("Play")
   expect tab.count(css(".lost-skirt")) == 0
+}
+
+// The board has a blank card for each shortcut from the start, which is only fair if this holds.
+test "the film of the accident shows a clue to each shortcut, and no others" {
+  var shown = Set<Shortcut>()
+  for number in [2, 4, 42, 45] {
+    tab = open_tab("/?case={number}")
+    taken = generate(number).shortcuts_in(accident)
+    expect tab.count(css(".clue")) == taken.size
+    for shortcut in taken {
+      expect tab.count(css(".clue[data-shortcut={shortcut.name}]")) == 1
+      shown.add(shortcut)
+    }
+  }
+
+  expect shown.size == Shortcut.all.size
 }
