@@ -57,7 +57,6 @@ proof fn remarks_on_failure_agree(one: Inquiry, other: Inquiry, seat: Seat) {
 
   partners_agree(one, other, seat)
   names_agree(one, other, partners_in_saving(one.record, seat))
-  prove identical(one.case.name(seat), other.case.name(seat))
 }
 
 proof fn partners_agree(one: Inquiry, other: Inquiry, seat: Seat) {
@@ -78,8 +77,6 @@ proof fn partners_agree(one: Inquiry, other: Inquiry, seat: Seat) {
 pub proof fn names_agree(one: Inquiry, other: Inquiry, seats: [Seat]) {
   require one.looks_like(other) and every seat in seats { one.has_confessed(seat) }
   claim identical(names_of(one.case, seats), names_of(other.case, seats))
-
-  map_same(seats, seat => one.case.name(seat), seat => other.case.name(seat))
 }
 
 proof fn remarks_on_pair_agree(one: Inquiry, other: Inquiry, first: Seat, second: Seat) {

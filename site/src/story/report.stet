@@ -61,7 +61,6 @@ proof fn paragraph_agrees(one: Inquiry, other: Inquiry, finding: Finding) {
   claim identical(paragraph(one, finding), paragraph(other, finding))
 
   seats = found_so(one, finding)
-  prove identical(seats, found_so(other, finding))
   names_agree(one, other, seats)
   deeds_agree(one, other, seats)
 }
