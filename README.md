@@ -21,25 +21,56 @@ It's written in Stet, whose pages are experimental. This one has only been tried
 - **A decision has to be selected to be shown to matter.** A reenactment isn't evidence against someone whose decision only fell away as a consequence.
 - **"Alone" means that changing that one decision saves the marrows.** So where a mishap needed two people, each mattered alone. They mattered in a pair where either would have been enough.
 - **The limit of twelve** isn't in the brief. It's there so that the chair has to choose. Repeats and the unchanged day are free, and so is anything after publishing, which counts for nothing.
+- **What may the page tell before publishing?** Only what the inquiry has heard or reenacted. The film of the accident counts as seen, and it has a clue to each shortcut, so the board starts with a blank card for each. A favor gets its card when someone gives it as an excuse. The order in which people made their decisions is no secret.
 
 ## The rules that it keeps
 
-These are proved, for any day and any record of reenactments.
+### Proved
+
+These hold for any case and any moves, and not just for the generated cases.
+
+**Reenactments**
 
 - Unchanged, a reenactment has the same decisions and mishaps as the accident.
-- A reenactment changes the selected decisions, those that came from them by a chain of favors, and no others. A mishap is never averted unless one of those decisions was among its causes.
+- A reenactment changes the selected decisions, those that came from them by a chain of favors, and no others.
+- A mishap is averted just when those decisions include its one cause, one of two that were both needed, or both of two that each did enough. Bad luck is never averted.
+- The marrows are saved just when a mishap is averted, and a second change never undoes that. The ending that's chosen for the film is the one over the marrows just when they aren't saved.
+
+**Moves**
+
+- A witness answers just when they've been summoned, once for each question, and says what before why. Until publishing, only an answer that names someone adds them to the first witnesses.
+- A new reenactment of decisions that have come out goes on the record, unless that has twelve already. No other move alters the record.
+- A finding on someone who has owned up is entered against them, and no other move alters theirs.
+- No move alters the case, and none alters anything once the findings are published.
+- The page publishes only after the chair has said yes. This one rests on Stet's experimental model of a page.
+
+**The aftermath**
+
 - A blamed person wins their appeal just when the inquiry's reenactments fail to show that they mattered, alone or in a pair.
+- Someone who loses an appeal loses their post if they were found to have mattered alone, and has to apologize if in a pair. Nobody else is punished.
 - Nobody is made to resign or to apologize for the accident if their decision made no difference, alone or in any pair.
-- If everyone is treated fairly, none of the nine holds a grudge.
-- The record never has more than twelve reenactments, and no move alters it or the findings once they're published.
-- The film's ending is the one over the marrows just when the reenactment flattens them.
+- Just those resent the chair who were left in doubt, blamed though innocent, or forced out unfairly. Anyone else resents a neighbor just when they were punished and an accomplice escaped, and it's such an accomplice whom they resent.
+- If everyone is treated fairly, none of the nine holds a grudge. The chair is honored just then, and is ousted if fewer than five were.
+- The outcome and the grudge in each of the newsletter's stories go by that person's own finding and the inquiry's own record.
 
-The claims take a case's causes as given, and say nothing about what's drawn. So the rest is only tested:
+**Secrets**
 
-- How two causes of one mishap combine, which punishment fits which finding, who resents whom, and what becomes of the chair.
-- That in each of the 9,999 cases, a careful chair can show who mattered within twelve reenactments, knowing only what the page tells them.
-- On a sample of cases, that questioning reaches all nine people, and that someone mattered alone, someone in a pair and someone not at all.
-- The page itself: the board, the film, the record, the report and the newsletter, as well as saving, two tabs at once and a phone's width. An unchanged reenactment's film is compared with the accident's at five moments.
+- Two unpublished inquiries that have heard and seen the same get the same account and remark from the clerk for each reenactment on the record, the same draft report and the same layout of the board, however their cases differ otherwise. `Inquiry.looks_like` says what "the same" covers.
+
+### Only tested
+
+The claims take a case as given, and say nothing about what's drawn, or whether the words are right.
+
+- **In all 9,999 cases:**
+  - The number gives the case that it always has. Fingerprints cover who did what, the excuses, the sightings and the real causes, but not the wording.
+  - Questioning reaches all nine people, and someone mattered alone, someone in a pair and someone not at all.
+  - A careful chair, who sees only the testimony and their own twelve reenactments, can tell "alone" from "in a pair" from "no difference", treat all nine fairly and be honored.
+- **That the rest of the page keeps the secrets.** In nine inquiries, each stage shows the same words and as many shapes for the real case as for a twin with other secrets, and in three the cards' places are compared too. The case is worked out in the browser, so nothing hides it from someone who reads the code.
+- **Saves:** that a list of moves is replayed into the same inquiry, that a save from the first version still opens, and that two tabs share one.
+- Whom an answer names, which accomplice is resented if several escaped, Mr. Gribble's grudge, and the rest of what becomes of the chair.
+- **The page itself:** the board, the film, the record, the report and the newsletter, and a phone's width. An unchanged reenactment's film is compared with the accident's at five moments.
+
+As it runs, the page checks that a saved game's seats and pairs are well formed, and starts again if they aren't.
 
 ## The code
 
@@ -50,7 +81,8 @@ The claims take a case's causes as given, and say nothing about what's drawn. So
 | scene/ | The hovercraft's flight, the drawings and the film player |
 | views/ | The four stages of the inquiry, and their page tests |
 | game.stet | Which case is open, and saving |
+| secrecy.tests | The test of the page against twins of its cases |
 
-A saved game is a case's number and a list of moves. So a change to what `generate` draws, or to the lists that it draws from, changes the cases behind people's saves and links.
+A saved game is a case's number and a list of moves. So a change to what `generate` draws, or to the lists that it draws from, changes the cases behind people's saves and links. story/fingerprints.tests fails if that happens, and the cure is to undo the change.
 
 It uses Stet's look, icons, tabs, dialogs, toasts and data table. It leaves out extra/tree_view, since the board's chains branch and join again, and extra/zoomable, since the film is only there to be watched whole. It's always light, as the show was in the afternoon.
