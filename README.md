@@ -38,7 +38,7 @@ These hold for any case and any moves, and not just for the generated cases.
 
 **Moves**
 
-- A witness answers just when they've been summoned, once for each question, and says what before why. Until publishing, only an answer that names someone adds them to the first witnesses.
+- A witness answers just when they've been summoned, once for each question, and says what before why. Until publishing, a move summons someone just when it draws an answer that names them.
 - A new reenactment of decisions that have come out goes on the record, unless that has twelve already. No other move alters the record.
 - A finding on someone who has owned up is entered against them, and no other move alters theirs.
 - No move alters the case, and none alters anything once the findings are published.
