@@ -103,6 +103,25 @@ test "playing another case in another tab leaves this one alone" {
   expect case_number(first) == "Case 45"
 }
 
+test "a reload keeps the tab's own case, whatever has been played in another" {
+  first = open_inquiry()
+  ask_everything(first)
+  ask_everything(open_inquiry("/?case=7"))
+  first.reload()
+  expect case_number(first) == "Case 45"
+}
+
+test "Back finds an adjourned case, even after a reload" {
+  tab = open_inquiry()
+  ask_everything(tab)
+  tab.click("New case")
+  tab.click("Open the inquiry")
+  ask_everything(tab)
+  tab.reload()
+  tab.back()
+  expect case_number(tab) == "Case 45" and tab.count(css(".answer")) == 3
+}
+
 test "going back while the question is up publishes nothing" {
   tab = open_inquiry()
   ask_everything(tab)
