@@ -1,0 +1,51 @@
+// The page has no list of cases, so the browser's history is the way back to one.
+import test_tabs { BrowserTab, css, open_tab }
+
+with test_tabs
+
+type Step = ask | new_case | visit_plain_address | reload | back | forward | play_elsewhere
+
+fn case_shown(tab: BrowserTab) -> Text { tab.texts(css(".case-number")).join("") }
+
+// Makes a move in the open case, unless one has been made already.
+fn ask(tab: BrowserTab) {
+  if not tab.is_visible("Open the inquiry") { return }
+  tab.click("Open the inquiry")
+  tab.click("What did you do that day?")
+}
+
+test "each place in a tab's history goes on showing the case that it first showed" (
+  starts_plain: Bool,
+  steps: [Step; 8],
+) {
+  set_time_limit(2m)
+  tab = open_tab(if starts_plain { "/" } else { "/?case=marrow" })
+  var history: List<Text> = [case_shown(tab)], at = 0
+  for i, step in steps {
+    match step {
+      :ask => ask(tab)
+      :new_case | :visit_plain_address => {
+        if step == :new_case { tab.click("New case") } else { tab.visit("/?from={i}") }
+        history = history[..=at] + [case_shown(tab)]
+        at += 1
+      }
+      :reload => tab.reload()
+      :back if at > 0 => {
+        tab.back()
+        at -= 1
+      }
+      :forward if at < history.size - 1 => {
+        tab.forward()
+        at += 1
+      }
+      :back | :forward => {}
+      :play_elsewhere => {
+        other = open_tab("/?case={100 + i}")
+        ask(other)
+        other.close()
+      }
+    }
+
+    expect case_shown(tab) == history[at]
+  }
+}
