@@ -26,14 +26,19 @@ Saved is Json
 
 live saved = storage.slot("hovercraft-inquiry", Saved {})
 
-// This is only read once, so that playing another case in another tab leaves this one alone.
-var latest_at_load = @saved.value.latest
-
-pub live number: CaseNumber = number_in_address() else @latest_at_load
+pub live number: CaseNumber = number_in_address() else @saved.value.latest
 pub live case = Cases.numbered(@number)
 pub live inquiry = Inquiry(@case, @saved.value.moves.get(@number) else [])
 
 fn number_in_address() -> CaseNumber? { CaseNumber.of(try (try router.query("case")).to_int()) }
+
+// An address with no case in it means the latest, which changes with a move in any tab. So the
+// number is written in at once, and a reload or Back then finds the same case.
+task put_number_in_address {
+  run while number_in_address() is none
+
+  router.replace("?case={@number}")
+}
 
 pub fn play(move: Move) {
   if not @inquiry.allows(move) { return }

@@ -1,4 +1,5 @@
 // The page has no list of cases, so the browser's history is the way back to one.
+import random
 import test_tabs { BrowserTab, css, open_tab }
 
 with test_tabs
@@ -14,14 +15,15 @@ fn ask(tab: BrowserTab) {
   tab.click("What did you do that day?")
 }
 
-test "each place in a tab's history goes on showing the case that it first showed" (
-  starts_plain: Bool,
-  steps: [Step; 8],
-) {
+// Each step may load a page, so this draws a few long sessions and not hundreds of short ones.
+test "each place in a tab's history goes on showing the case that it first showed" {
   set_time_limit(2m)
-  tab = open_tab(if starts_plain { "/" } else { "/?case=marrow" })
+  seed = each(1..=8)
+  var rng = random.new(seed)
+  tab = open_tab(if seed % 2 == 0 { "/" } else { "/?case=marrow" })
   var history: List<Text> = [case_shown(tab)], at = 0
-  for i, step in steps {
+  for i in 0..16 {
+    step = Step.all[rng.below(Step.all.size)]
     match step {
       :ask => ask(tab)
       :new_case | :visit_plain_address => {
