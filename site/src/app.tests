@@ -144,6 +144,15 @@ test "a damaged save starts again, and the game goes on when nothing can be save
   expect tab.count(css(".answer")) == 3
 }
 
+test "the newsletter goes when the browser forgets that the findings were published" {
+  tab = open_inquiry()
+  tab.click("Findings")
+  publish(tab)
+  expect tab.is_visible("What really happened")
+  tab.store(:local, "hovercraft-inquiry", none)
+  expect not tab.is_visible("What really happened") and tab.is_visible("Open the inquiry")
+}
+
 test "the rules open and close" {
   tab = open_tab("/")
   tab.click("Rules")
