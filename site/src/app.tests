@@ -153,6 +153,34 @@ test "the newsletter goes when the browser forgets that the findings were publis
   expect not tab.is_visible("What really happened") and tab.is_visible("Open the inquiry")
 }
 
+// What a newcomer would see of the opening, and then of each stage.
+fn look_round(tab: BrowserTab) -> List<Text> {
+  var seen: List<Text> = [tab.screen()]
+  for target in ["Open the inquiry", "Reenactments", "Findings"] {
+    tab.click(target)
+    seen.push(tab.screen())
+  }
+
+  seen
+}
+
+test "once a save has gone, nothing is left of it at any stage" {
+  set_time_limit(2m)
+  stage = each("Witnesses", "Reenactments", "Findings", "Aftermath")
+  tab = open_blank_tab()
+  tab.store(:local, "hovercraft-inquiry", early_save)
+  tab.visit("/")
+  tab.click("Witnesses")
+  pick(tab, "Rev. Okafor")
+  tab.click(stage)
+  if stage == "Reenactments" { reenact(tab, ["Rev. Okafor"]) }
+  if stage is "Reenactments" | "Aftermath" { pick(tab, "Desmond") }
+  if stage == "Aftermath" { tab.click(stage) }
+
+  tab.store(:local, "hovercraft-inquiry", if each(true, false) { none } else { "marrow" })
+  expect look_round(tab) == look_round(open_tab("/?case=812", browser: "newcomer"))
+}
+
 test "the rules open and close" {
   tab = open_tab("/")
   tab.click("Rules")
