@@ -177,8 +177,19 @@ test "once a save has gone, nothing is left of it at any stage" {
   if stage is "Reenactments" | "Aftermath" { pick(tab, "Desmond") }
   if stage == "Aftermath" { tab.click(stage) }
 
-  tab.store(:local, "hovercraft-inquiry", if each(true, false) { none } else { "marrow" })
+  tab.store(:local, "hovercraft-inquiry", none)
   expect look_round(tab) == look_round(open_tab("/?case=812", browser: "newcomer"))
+}
+
+test "an open page keeps its game if the save is damaged, and mends that at the next move" {
+  tab = open_inquiry()
+  tab.click("What did you do that day?")
+  before = tab.screen()
+  tab.store(:local, "hovercraft-inquiry", "marrow")
+  expect tab.screen() == before
+  tab.click("Why did you do that?")
+  tab.reload()
+  expect tab.count(css(".answer")) == 2
 }
 
 test "the rules open and close" {
