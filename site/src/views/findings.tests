@@ -32,6 +32,13 @@ test "the report is written as the findings are made, and follows a change of mi
   ]
 }
 
+test "the report counts a witness who has only told on someone else" {
+  tab = open_inquiry()
+  tab.click("Who else had a hand in it?")
+  tab.click("Findings")
+  expect tab.texts(css(".report li"))[0].starts_with("The inquiry has heard 1 witness,")
+}
+
 test "publishing asks first, and warns of those who are left out" {
   tab = open_inquiry()
   tab.click("What did you do that day?")
