@@ -49,6 +49,8 @@ pub fn Inquiry.has_asked(self, seat: Seat, question: Question) -> Bool {
 
 pub fn Inquiry.has_confessed(self, seat: Seat) -> Bool { @has_asked(seat, :what) }
 
+pub fn Inquiry.has_spoken(self, seat: Seat) -> Bool { @asked.any(asking => asking.0 == seat) }
+
 // Publishing brings the whole story out, whatever the inquiry had heard.
 pub fn Inquiry.knows(self, seat: Seat, question: Question) -> Bool {
   @is_published or @has_asked(seat, question)

@@ -13,7 +13,7 @@ pub table label(finding: Finding) -> Str {
 }
 
 pub fn paragraphs(inquiry: Inquiry) -> List<Text> {
-  heard = all_seats.count(seat => inquiry.has_confessed(seat)).with_noun("witness", "witnesses")
+  heard = all_seats.count(seat => inquiry.has_spoken(seat)).with_noun("witness", "witnesses")
   held = inquiry.record.held.size.with_noun("reenactment", "reenactments")
   opening =
     "The inquiry has heard {heard}, held {held}, and been shown what is left of the marrows."
@@ -48,7 +48,7 @@ pub proof fn report_keeps_secrets(one: Inquiry, other: Inquiry) {
   require one.looks_like(other)
   claim paragraphs(one) == paragraphs(other)
 
-  count_same(all_seats, seat => one.has_confessed(seat), seat => other.has_confessed(seat))
+  count_same(all_seats, seat => one.has_spoken(seat), seat => other.has_spoken(seat))
   prove every finding: Finding {
     identical(paragraph(one, finding), paragraph(other, finding))
   } by {
