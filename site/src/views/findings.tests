@@ -26,7 +26,7 @@ test "the report is written as the findings are made, and follows a change of mi
   expect tab.texts(css(".report li")) == [
     "The inquiry has heard 9 witnesses, held 1 reenactment, and been shown what is left of the marrows.",
     "Desmond took a stout Labrador along for the ride. But for this, the marrows would be with us today. Desmond should resign.",
-    "Mr. Chen gave the marrows' space to the dahlias. This told against the marrows only in company with the act of another. Mr. Chen should apologize.",
+    "Mr. Chen gave the marrows' space to the dahlias. To save the marrows, another would have had to act differently too. Mr. Chen should apologize.",
     "The marrows would have been flattened whatever Rev. Okafor had done, and the village is asked to stop going on about it.",
     "On Lady Agatha, Major Blythe, Mrs. Pargeter, Young Kevin, Miss Finch and Big Sandra, the inquiry has yet to make up its mind.",
   ]
