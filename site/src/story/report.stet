@@ -29,7 +29,7 @@ fn paragraph(inquiry: Inquiry, finding: Finding) -> Text? {
   names = names_of(inquiry.case, seats)
   match finding {
     :alone => "{deeds(inquiry, seats)} But for {if seats.size == 1 { "this" } else { "any one of these acts" }}, the marrows would be with us today. {names} should resign."
-    :in_pair => "{deeds(inquiry, seats)} This told against the marrows only in company with the act of another. {names} should apologize."
+    :in_pair => "{deeds(inquiry, seats)} To save the marrows, another would have had to act differently too. {names} should apologize."
     :no_difference => "The marrows would have been flattened whatever {names} had done, and the village is asked to stop going on about it."
     :open => "On {names}, the inquiry has yet to make up its mind."
   }

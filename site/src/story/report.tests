@@ -37,13 +37,6 @@ fn is_true(words: Str, day: Day, seats: [Seat]) -> Bool {
     return seats.all(seat => day.is_saved_by(alone(seat)))
   }
 
-  if words.contains("only in company with the act of another") {
-    return seats.all(seat => {
-      undone = undone_by(day, [seat])
-      day.causes.any(cause => cause is :both(one, other) and (undone.has(one) or undone.has(other)))
-    })
-  }
-
   if words.contains("To save the marrows, another would have had to act differently too") {
     return seats.all(seat => {
       not day.is_saved_by(alone(seat)) and all_seats.any(other => {
