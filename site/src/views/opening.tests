@@ -44,3 +44,10 @@ test "the film of the accident shows a clue to each shortcut, and no others" {
 
   expect shown.size == Shortcut.all.size
 }
+
+test "an arrow key moves the film far enough to see" {
+  tab = open_tab("/")
+  tab.type("Position in the film", "5000")
+  for _ in 0..10 { tab.press_in("Position in the film", "right") }
+  expect tab.value("Position in the film") == "5500"
+}
