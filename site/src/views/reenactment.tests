@@ -1,4 +1,5 @@
 import test_tabs { BrowserTab, css, open_tab, wait }
+import ../scene/flight { Ending }
 import ./steps { hear_everyone, open_inquiry, pick, reenact }
 
 with test_tabs
@@ -132,4 +133,28 @@ test "the picture and the board show a ring that's secure, and marrows that are 
   expect tab.count(css(".marrows")) == 1 and tab.count(css(".indoors .marrows")) == 1
   expect tab.texts(css(".averted")) == ["The ring is secure", "The marrows stay indoors"]
   expect tab.texts(css(".upshot")) == ["The marrows are saved."]
+}
+
+test "keys wind through a film of any ending in 200 presses, and right to its result" {
+  set_time_limit(2m)
+  films: List<(Int, List<Str>)> = [
+    (45, ["Young Kevin", "Desmond"]), (45, ["Young Kevin"]), (45, ["Desmond"]),
+    (2, ["Desmond", "Miss Finch"]), (45, ["Big Sandra", "Mr. Chen"]), (45, ["Rev. Okafor"]),
+  ]
+  ending = each(Ending.all)
+  (number, names) = films[Int(ending)]
+  tab = hear_everyone("/?case={number}")
+  for name in names { pick(tab, name) }
+  tab.click("Reenact")
+
+  tab.press_in("Position in the film", "right")
+  step = position(tab)
+  expect tab.count(css(".remark")) == 0
+  tab.press("end")
+  expect tab.texts(css("tbody td"))[2] == ending.summary and tab.is_disabled("Skip to the end")
+  expect position(tab) <= 200 * step
+}
+
+fn position(tab: BrowserTab) -> Int {
+  tab.value("Position in the film").to_int() else panic("the slider has no number")
 }
