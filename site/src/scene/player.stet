@@ -5,6 +5,10 @@ import ../story/case { Case }
 import ./flight { Frame, duration, ending_of }
 import ./scene { Scene }
 
+// How far an arrow key moves the film, in milliseconds. A film's length is a whole number of these,
+// or the slider couldn't reach its end.
+const slider_step = 50
+
 // It starts when it appears, so give it a new `key` to show another film. `on.end` is sent each
 // time that it reaches its last frame.
 pub view Player(case: Case, replay: Replay, title: Str, starts_at_end: Bool = false, on.end) {
@@ -14,7 +18,8 @@ pub view Player(case: Case, replay: Replay, title: Str, starts_at_end: Bool = fa
 
   live shortcuts = case.shortcuts_in(replay)
   live ending = ending_of(replay)
-  live length = (duration(@ending) * 1000.0).ceil().to_int_clamped(0, 60_000)
+  live steps = (duration(@ending) * 1000.0 / F64(slider_step)).ceil().to_int_clamped(0, 1200)
+  live length = @steps * slider_step
   live frame = Frame { ending: @ending, seconds: F64(@milliseconds) / 1000.0 }
 
   fn go_to(time: Int) {
@@ -66,6 +71,7 @@ pub view Player(case: Case, replay: Replay, title: Str, starts_at_end: Bool = fa
         aria-label="Position in the film"
         min="0"
         max={@length}
+        step={slider_step}
         value={@milliseconds}
         on.input={
           @is_playing = false
