@@ -38,6 +38,13 @@ pub fn Inquiry.new(case: Case, moves: [Move]) -> Inquiry {
   claim result.case == case
   claim result.is_published == moves.has(:publish)
 
+  // Nothing is heard, held or found that the chair didn't ask for.
+  claim every asking in result.asked { moves.has(:ask(asking.0, asking.1)) }
+  claim every changes in result.record.held { moves.has(:reenact(changes)) }
+  claim every seat: Seat {
+    result.findings[seat] == :open or moves.has(:find(seat, result.findings[seat]))
+  }
+
   var inquiry = Inquiry { case, record: Record(case.day), summoned: case.first_witnesses() }
   for move in moves { inquiry.play(move) }
   inquiry

@@ -98,6 +98,11 @@ pub fn true_part(day: Day, seat: Seat) -> Part? {
       day.is_saved_by(alone(partner)) or not day.is_saved_by(together(seat, partner))
     })
 
+  // The newsletter names this partner, as the one whom the chair should have tried.
+  claim if result is some(:in_pair(partner)) {
+    day.is_saved_by(together(seat, partner)) and not day.is_saved_by(alone(partner))
+  }
+
   if day.is_saved_by(alone(seat)) { return :alone }
   for partner in 0..seat_count {
     if day.is_saved_by(together(seat, partner)) and not day.is_saved_by(alone(partner)) {
