@@ -10,6 +10,7 @@ const config = site.Config { base: "./" }
 
 // Publishing can't be undone, so the page always asks first.
 claim before game.play(move) { move != :publish or dialog.confirm returned true }
+claim never uses Storage.set except [game.play]
 
 with game.Cases = game.Generator {}
 

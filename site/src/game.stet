@@ -24,6 +24,17 @@ pub Generator is Cases {
 data Saved { latest: CaseNumber = first_case, moves: Map<Int, List<Move>> = Map() }
 Saved is Json
 
+fn Saved.add(edit self, number: CaseNumber, move: Move) {
+  // The move goes on the end of its own case's list, and no other move is added or lost.
+  claim @moves.get(number) == ((old @moves).get(number) else []) + [move]
+  claim every other: Int {
+    other == number or @moves.get(other) == (old @moves).get(other)
+  }
+
+  @latest = number
+  @moves.get_or_insert(number, []).push(move)
+}
+
 live saved = storage.slot("hovercraft-inquiry", Saved {})
 
 pub live number: CaseNumber = number_in_address() else @saved.value.latest
@@ -43,10 +54,7 @@ task put_number_in_address {
 pub fn play(move: Move) {
   if not @inquiry.allows(move) { return }
   played = @number
-  @saved.change(it => {
-    it.latest = played
-    it.moves.get_or_insert(played, []).push(move)
-  })
+  @saved.change(it => it.add(played, move))
 }
 
 pub fn open_case(wanted: CaseNumber) { router.push("?case={wanted}") }
