@@ -37,7 +37,6 @@ p { margin: 0; }
 h2, h3 { margin: 0; font-family: var(--font-heading); font-weight: 700; }
 h2 { font-size: 1.25rem; }
 
-
 .kicker { color: var(--red); font-size: 0.75rem; font-weight: 700; letter-spacing: 0.1em; text-transform: uppercase; }
 .saved { color: #26722f; }
 .flattened { color: var(--red); }
@@ -63,9 +62,7 @@ h2 { font-size: 1.25rem; }
 }
 
 @media (max-width: 900px) {
-  .saved { color: #26722f; }
-.flattened { color: var(--red); }
-.desk { grid-template-columns: minmax(0, 1fr); }
+  .desk { grid-template-columns: minmax(0, 1fr); }
 }
 
 @media (prefers-reduced-motion: reduce) {
