@@ -17,7 +17,8 @@ It's written in Stet, whose pages are experimental. This one has only been tried
 
 ## Where the brief was open
 
-- **What shows that someone mattered in a pair?** Here it takes two reenactments: one where changing both people saves the marrows, and one where changing just the partner doesn't. Otherwise anyone could be framed by a pairing with a real culprit.
+- **What shows that someone mattered in a pair?** Here it takes two reenactments: one where changing both people saves the marrows, and one where changing just the partner doesn't. Otherwise anyone could be framed by a pairing with a real culprit. A pair that failed doesn't stand in for the second of those, though the clerk concludes from it that neither mattered alone.
+- **An appeal is about whether someone mattered, and not how.** So a finding of "alone" stands against someone whom the record shows to have mattered only in a pair. They're forced out, which counts as unfair.
 - **A decision has to be selected to be shown to matter.** A reenactment isn't evidence against someone whose decision only fell away as a consequence.
 - **"Alone" means that changing that one decision saves the marrows.** So where a mishap needed two people, each mattered alone. They mattered in a pair where either would have been enough.
 - **The limit of twelve** isn't in the brief. It's there so that the chair has to choose. Repeats and the unchanged day are free, and so is anything after publishing, which counts for nothing.
@@ -42,7 +43,9 @@ These hold for any case and any moves, and not just for the generated cases.
 - A new reenactment of decisions that have come out goes on the record, unless that has twelve already. No other move alters the record.
 - A finding on someone who has owned up is entered against them, and no other move alters theirs.
 - No move alters the case, and none alters anything once the findings are published.
-- The page publishes only after the chair has said yes. This one rests on Stet's experimental model of a page.
+- An inquiry that's replayed from a save has no answer, reenactment or finding that isn't among its moves, and is published just when they say so.
+- Adding a move to a save puts it at the end of its own case's list, and leaves every other case's alone.
+- Only `game.play` saves anything, and it's told to publish only after a yes in a dialog. This one rests on Stet's experimental model of a page. That it saves the move that it's given, and what the dialog asks, are only tested.
 
 **The aftermath**
 
@@ -65,12 +68,14 @@ The claims take a case as given, and say nothing about what's drawn, or whether 
   - The number gives the case that it always has. Fingerprints cover who did what, the excuses, the sightings and the real causes, but not the wording.
   - Questioning reaches all nine people, and someone mattered alone, someone in a pair and someone not at all.
   - A careful chair, who sees only the testimony and their own twelve reenactments, can tell "alone" from "in a pair" from "no difference", treat all nine fairly and be honored.
-- **That the rest of the page keeps the secrets.** In nine inquiries, each stage shows the same words and as many shapes for the real case as for a twin with other secrets, and in three the cards' places are compared too. The case is worked out in the browser, so nothing hides it from someone who reads the code.
-- **Saves:** that a list of moves is replayed into the same inquiry, that a save from the first version still opens, and that two tabs share one.
+  - A report with fair findings says only what's true of those whom it names, by the test's own reading of each wording.
+- **That the rest of the page keeps the secrets.** In nine inquiries, each stage shows the same words and as many shapes for the real case as for a twin with other secrets, and in three the cards' places are compared too. A leak by color alone would get past that. The case is worked out in the browser, so nothing hides it from someone who reads the code.
+- **Saves:** that replaying a list of moves leaves out none that was allowed, that a save from the first version still opens, that two tabs share one, and that the page goes back to its opening if the save is cleared.
+- That each place in a tab's history keeps its case, through reloads and moves in other tabs.
 - Whom an answer names, which accomplice is resented if several escaped, Mr. Gribble's grudge, and the rest of what becomes of the chair.
 - **The page itself:** the board, the film, the record, the report and the newsletter, and a phone's width. An unchanged reenactment's film is compared with the accident's at five moments.
 
-As it runs, the page checks that a saved game's seats and pairs are well formed, and starts again if they aren't.
+As it runs, the page checks that a saved game's seats and pairs are well formed, and starts again if they aren't. That goes for all the cases at once, with no notice. At the next move, the text that couldn't be read is kept under `hovercraft-inquiry.unread`.
 
 ## The code
 
@@ -81,6 +86,7 @@ As it runs, the page checks that a saved game's seats and pairs are well formed,
 | scene/ | The hovercraft's flight, the drawings and the film player |
 | views/ | The four stages of the inquiry, and their page tests |
 | game.stet | Which case is open, and saving |
+| history.tests | The test of reloads, Back and Forward |
 | secrecy.tests | The test of the page against twins of its cases |
 
 A saved game is a case's number and a list of moves. So a change to what `generate` draws, or to the lists that it draws from, changes the cases behind people's saves and links. story/fingerprints.tests fails if that happens, and the cure is to undo the change.
