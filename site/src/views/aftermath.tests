@@ -83,6 +83,81 @@ test "a botched inquiry brings appeals and grudges" {
     == "translate(82.9 69.0) rotate(-100)"
 }
 
+// The heading and the news of one person's story.
+fn story_on(tab: BrowserTab, name: Str) -> Text {
+  headings = tab.texts(css(".story h3"))
+  at = headings.find_where(heading => heading.starts_with(name)) else panic("there's no such story")
+  "{headings[at]}. {tab.texts(css(".news"))[at]}"
+}
+
+fn blame_after_failed_pair(tries_chen_alone: Bool) -> BrowserTab {
+  tab = hear_everyone()
+  reenact(tab, ["Rev. Okafor", "Mr. Chen"])
+  reenact(tab, ["Big Sandra", "Mr. Chen"])
+  expect tab.has_text(css(".remark"), "The record shows that Big Sandra mattered.")
+  expect not tab.has_text(css(".remark"), "Mr. Chen mattered")
+  if tries_chen_alone { reenact(tab, ["Mr. Chen"]) }
+
+  tab.click("Witnesses")
+  expect tab.count(css(".stamp")) == if tries_chen_alone { 1 } else { 0 }
+  tab.click("Findings")
+  find(tab, "Mattered in a pair", ["Rev. Okafor", "Big Sandra", "Mr. Chen"])
+  publish(tab)
+  tab
+}
+
+test "a pair counts against someone whose partner has failed in another pair" {
+  tab = blame_after_failed_pair(false)
+  expect story_on(tab, "Big Sandra")
+    .contains("apologizes. The appeal failed on reenactments 1 and 2.")
+  expect story_on(tab, "Mr. Chen").contains("gets off on appeal")
+  expect story_on(tab, "Rev. Okafor").contains("wins an appeal")
+}
+
+test "a partner's failure alone is cited ahead of their failure in a pair" {
+  expect story_on(blame_after_failed_pair(true), "Big Sandra")
+    .contains("apologizes. The appeal failed on reenactments 2 and 3.")
+}
+
+test "a failed pair counts when it comes after the pair that worked" {
+  tab = hear_everyone()
+  reenact(tab, ["Big Sandra", "Mr. Chen"])
+  reenact(tab, ["Mrs. Pargeter", "Big Sandra"])
+  expect tab.has_text(css(".remark"), "that shows that Mr. Chen mattered.")
+  reenact(tab, ["Rev. Okafor", "Mr. Chen"])
+  tab.click("Findings")
+  find(tab, "Mattered in a pair", ["Big Sandra", "Mr. Chen"])
+  publish(tab)
+  expect story_on(tab, "Mr. Chen")
+    .contains("apologizes. The appeal failed on reenactments 1 and 2.")
+  expect story_on(tab, "Big Sandra")
+    .contains("apologizes. The appeal failed on reenactments 1 and 3.")
+}
+
+test "two pairs can bring down someone who mattered alone, but not their innocent partner" {
+  tab = hear_everyone()
+  reenact(tab, ["Rev. Okafor", "Mr. Chen"])
+  reenact(tab, ["Young Kevin", "Rev. Okafor"])
+  tab.click("Findings")
+  find(tab, "Mattered alone", ["Young Kevin"])
+  find(tab, "Mattered in a pair", ["Rev. Okafor"])
+  publish(tab)
+  expect story_on(tab, "Young Kevin")
+    .contains("resigns. The appeal failed on reenactments 1 and 2.")
+  expect story_on(tab, "Rev. Okafor").contains("wins an appeal")
+}
+
+test "a partner whose decision only fell away hasn't been seen to fail" {
+  tab = hear_everyone()
+  reenact(tab, ["Mrs. Pargeter"])
+  expect tab.texts(css(".knocked_on .who")) == ["Rev. Okafor"]
+  reenact(tab, ["Young Kevin", "Rev. Okafor"])
+  tab.click("Findings")
+  find(tab, "Mattered alone", ["Young Kevin"])
+  publish(tab)
+  expect story_on(tab, "Young Kevin").contains("gets off on appeal")
+}
+
 test "reenactments after publishing are off the record, and alter no appeal" {
   tab = botch_inquiry()
   before = tab.texts(css(".story"))
