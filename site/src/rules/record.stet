@@ -77,8 +77,7 @@ pub fn Record.allows_appeal(self, seat: Seat) -> Bool {
   spec is_shown_in_pair = any partner: Seat {
     @held.has(together(seat, partner))
       and @day.is_saved_by(together(seat, partner))
-      and @held.has(alone(partner))
-      and not @day.is_saved_by(alone(partner))
+      and any failure in @held { failure.has(partner) and not @day.is_saved_by(failure) }
   }
 
   claim result == not (is_shown_alone or is_shown_in_pair)
