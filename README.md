@@ -17,9 +17,10 @@ It's written in Stet, whose pages are experimental. This one has only been tried
 
 ## Where the brief was open
 
-- **What shows that someone mattered in a pair?** Here it takes two reenactments: one where changing both people saves the marrows, and one where changing just the partner doesn't. Otherwise anyone could be framed by a pairing with a real culprit. A pair that failed doesn't stand in for the second of those, though the clerk concludes from it that neither mattered alone.
+- **What shows that someone mattered in a pair?** Here it takes two reenactments: one where changing both people saves the marrows, and one that flattens them though the partner was selected, alone or in another pair. They can come in either order. Without the second, anyone could be framed by a pairing with a real culprit.
+- **A lost appeal cites the plainest evidence.** That's the person's own reenactment alone, or else a pair whose partner failed alone, or else a pair and the first other pair in which that partner failed. A card's "Alone" stamp always needs that very reenactment.
 - **An appeal is about whether someone mattered, and not how.** So a finding of "alone" stands against someone whom the record shows to have mattered only in a pair. They're forced out, which counts as unfair.
-- **A decision has to be selected to be shown to matter.** A reenactment isn't evidence against someone whose decision only fell away as a consequence.
+- **A decision has to be selected to be shown to matter.** A reenactment isn't evidence against someone whose decision only fell away as a consequence, and doesn't show that they failed as a partner.
 - **"Alone" means that changing that one decision saves the marrows.** So where a mishap needed two people, each mattered alone. They mattered in a pair where either would have been enough.
 - **The limit of twelve** isn't in the brief. It's there so that the chair has to choose. Repeats and the unchanged day are free, and so is anything after publishing, which counts for nothing.
 - **What may the page tell before publishing?** Only what the inquiry has heard or reenacted. The film of the accident counts as seen, and it has a clue to each shortcut, so the board starts with a blank card for each. A favor gets its card when someone gives it as an excuse. The order in which people made their decisions is no secret.
@@ -49,7 +50,7 @@ These hold for any case and any moves, and not just for the generated cases.
 
 **The aftermath**
 
-- A blamed person wins their appeal just when the inquiry's reenactments fail to show that they mattered, alone or in a pair.
+- A blamed person wins their appeal just when the inquiry's reenactments fail to show that they mattered. They show it if that person's change saved the marrows alone, or with a partner who was selected in any reenactment that flattened them.
 - Someone who loses an appeal loses their post if they were found to have mattered alone, and has to apologize if in a pair. Nobody else is punished.
 - Nobody is made to resign or to apologize for the accident if their decision made no difference, alone or in any pair.
 - Just those resent the chair who were left in doubt, blamed though innocent, or forced out unfairly. Anyone else resents a neighbor just when they were punished and an accomplice escaped, and it's such an accomplice whom they resent.
@@ -69,6 +70,7 @@ The claims take a case as given, and say nothing about what's drawn, or whether 
   - Questioning reaches all nine people, and someone mattered alone, someone in a pair and someone not at all.
   - A careful chair, who sees only the testimony and their own twelve reenactments, can tell "alone" from "in a pair" from "no difference", treat all nine fairly and be honored.
   - A report with fair findings says only what's true of those whom it names, by the test's own reading of each wording.
+- **The words on appeals,** in drawn cases and records: the clerk names everyone whom a reenactment counts against, and nobody who could appeal, and a lost appeal cites reenactments that show it.
 - **That the rest of the page keeps the secrets.** In nine inquiries, each stage shows the same words and as many shapes for the real case as for a twin with other secrets, and in three the cards' places are compared too. A leak by color alone would get past that. The case is worked out in the browser, so nothing hides it from someone who reads the code.
 - **Saves:** that replaying a list of moves leaves out none that was allowed, that a save from the first version still opens, that two tabs share one, and that the page goes back to its opening if the save is cleared.
 - That each place in a tab's history keeps its case, through reloads and moves in other tabs.

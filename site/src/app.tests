@@ -207,6 +207,7 @@ test "the rules open and close" {
   tab = open_tab("/")
   tab.click("Rules")
   expect tab.has_text(css("dialog"), "stand-in marrows for 12 reenactments")
+  expect tab.has_text(css("dialog"), "any reenactment that flattened them, alone or in a pair")
   tab.click("Quite so")
   expect tab.count(css("dialog")) == 0
 }

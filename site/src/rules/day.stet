@@ -1,5 +1,5 @@
 // What led to what on the day of the show, and how the day goes when it's reenacted.
-import ./changes { Changes, Seat, alone, seat_count, together }
+import ./changes { Changes, Seat, alone, seat_count }
 
 // The four things that went wrong. It took all of them to flatten the marrows.
 pub type Hazard = runaway_motor | lost_skirt | open_ring | marrows_outside
@@ -113,15 +113,16 @@ pub fn Day.is_saved_by(self, changes: Changes) -> Bool {
   @reenact(changes).spares_marrows()
 }
 
-// A second change never undoes the good of the first. The clerk relies on this, in saying that if a
-// pair fails then neither of its two mattered alone.
-pub proof fn second_change_does_no_harm(day: Day, seat: Seat, other: Seat) {
-  claim if day.is_saved_by(alone(seat)) { day.is_saved_by(together(seat, other)) }
+// A second change never undoes the good of the first. The clerk and the appeals rely on this: if a
+// pair fails, then neither of its two mattered alone.
+pub proof fn second_change_does_no_harm(day: Day, seat: Seat, changes: Changes) {
+  require changes.has(seat)
+  claim if day.is_saved_by(alone(seat)) { day.is_saved_by(changes) }
 
   prove every later: Seat {
-    if day.is_downstream(later, alone(seat)) { day.is_downstream(later, together(seat, other)) }
+    if day.is_downstream(later, alone(seat)) { day.is_downstream(later, changes) }
   } by {
-    more_changes_reach_further(day, later, alone(seat), together(seat, other))
+    more_changes_reach_further(day, later, alone(seat), changes)
   }
 }
 

@@ -1,11 +1,15 @@
 // The reenactments that the inquiry has held, what they show, and whose appeal would succeed.
 import ./changes { Changes, Seat, alone, seat_count, together }
-import ./day { Day }
+import ./day { Day, second_change_does_no_harm }
 
 pub const most_reenactments = 12
 
 // How a decision mattered. In a pair, the marrows are only saved if the partner's changes too.
 pub type Part = alone | in_pair(partner: Seat)
+
+// What shows that a decision mattered: its change saved the marrows alone, or did so with a partner
+// who was also selected in `failure`, which flattened them.
+pub type Evidence = alone | in_pair(partner: Seat, failure: Changes)
 
 // Only the changes are kept. Their results come from the day, so they can't be misreported.
 pub type Record { pub readonly day: Day, pub readonly held: List<Changes> = [] }
@@ -47,20 +51,45 @@ pub fn Record.add(edit self, changes: Changes) -> Bool {
 
 // What the record shows about a decision. A pair that saved the marrows isn't enough by itself,
 // since the partner's change may have done all the work. The record has to rule that out.
-pub fn Record.evidence(self, seat: Seat) -> Part? {
+pub fn Record.evidence(self, seat: Seat) -> Evidence? {
   claim (result == some(:alone)) == @saw_saved(alone(seat))
-  claim if result is some(:in_pair(partner)) {
-    @saw_saved(together(seat, partner)) and @saw_flattened(alone(partner))
+  claim if result is some(:in_pair(partner, failure)) {
+    @saw_saved(together(seat, partner)) and @saw_flattened(failure) and failure.has(partner)
+  }
+
+  // However it was shown, the partner's change really isn't enough by itself.
+  claim if result is some(:in_pair(partner, _)) { not @day.is_saved_by(alone(partner)) }
+
+  // A failure alone is the plainer evidence, so a failed pair is only used if no partner has one.
+  claim if result is some(:in_pair(_, failure)) and failure.size == 2 {
+    not any other: Seat {
+      @saw_saved(together(seat, other)) and @saw_flattened(alone(other))
+    }
   }
 
   if @saw_saved(alone(seat)) { return :alone }
   for partner in 0..seat_count {
     if @saw_saved(together(seat, partner)) and @saw_flattened(alone(partner)) {
-      return :in_pair(partner)
+      return :in_pair(partner, alone(partner))
+    }
+  }
+
+  for partner in 0..seat_count {
+    if @saw_saved(together(seat, partner)) and @first_failure(partner) is some(failure) {
+      proof second_change_does_no_harm(@day, partner, failure)
+      return :in_pair(partner, failure)
     }
   }
 
   none
+}
+
+// Whether this decision was selected in a reenactment that flattened the marrows, alone or in a
+// pair. Either way, changing it isn't enough by itself.
+pub fn Record.saw_fail(self, seat: Seat) -> Bool { @first_failure(seat) is not none }
+
+fn Record.first_failure(self, seat: Seat) -> Changes? {
+  @held.first_where(changes => changes.has(seat) and not @day.is_saved_by(changes))
 }
 
 pub fn Record.saw_saved(self, changes: Changes) -> Bool {

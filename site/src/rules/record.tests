@@ -10,15 +10,23 @@ test "a reenactment is no evidence against those whom it only knocked on" {
   expect record_of([[0]]).allows_appeal(1) and record_of([[0]]).allows_appeal(3)
 }
 
-test "a pair counts against someone only once the partner has failed alone" {
+test "a pair counts against someone only once the partner has failed" {
   expect record_of([[4, 5]]).allows_appeal(4) and record_of([[4, 5]]).allows_appeal(5)
   expect record_of([[4, 5], [4]]).allows_appeal(4)
-  expect record_of([[4, 5], [4]]).evidence(5) == some(:in_pair(4))
-  expect record_of([[5], [4, 5], [4]]).evidence(4) == some(:in_pair(5))
+  expect record_of([[4, 5], [4]]).evidence(5) == some(:in_pair(4, [4]))
+  expect record_of([[5], [4, 5], [4]]).evidence(4) == some(:in_pair(5, [5]))
+  expect record_of([[4, 5], [4, 8]]).allows_appeal(4)
+  expect record_of([[4, 5], [4, 8], [2, 4]]).evidence(5) == some(:in_pair(4, [4, 8]))
+}
+
+test "any partner who failed alone comes before one who only failed in a pair" {
+  expect record_of([[2, 8], [2, 5], [4, 5], [4]]).evidence(5) == some(:in_pair(4, [4]))
+  expect record_of([[4], [4, 5], [2, 5], [2]]).evidence(5) == some(:in_pair(2, [2]))
 }
 
 test "a bystander can't be framed by a pairing with a real culprit" {
   expect record_of([[3, 8], [3], [8]]).allows_appeal(8)
+  expect record_of([[3, 8], [4, 8]]).allows_appeal(8)
 }
 
 test "the truth about the sample day" {

@@ -39,13 +39,13 @@ pub fn remark(case: Case, record: Record, changes: Changes) -> Text {
     [only] if is_saved => "That shows that {case.name(only)} mattered alone."
     [only] => remark_on_failure(case, record, only)
     [first, second] if is_saved => remark_on_pair(case, record, first, second)
-    [_, _] => "Even changing both isn't enough, so neither of them mattered alone."
+    [first, second] => remark_on_failed_pair(case, record, first, second)
     else => "With nothing changed, it's the same accident, down to the last begonia."
   }
 }
 
 fn remark_on_failure(case: Case, record: Record, seat: Seat) -> Text {
-  partners = partners_in_saving(record, seat)
+  partners = partners_in_saving(record, alone(seat))
   if partners.is_empty() {
     return "Either {case.name(seat)} made no difference, or only mattered in a pair."
   }
@@ -54,21 +54,33 @@ fn remark_on_failure(case: Case, record: Record, seat: Seat) -> Text {
   "Changing {case.name(seat)} isn't enough alone. Beside the pair that worked, that shows that {names} mattered."
 }
 
-fn partners_in_saving(record: Record, seat: Seat) -> List<Seat> {
-  all_seats.filter(other => record.saw_saved(together(seat, other)))
+fn remark_on_failed_pair(case: Case, record: Record, first: Seat, second: Seat) -> Text {
+  failure = "Even changing both isn't enough, so neither of them mattered alone."
+  partners = partners_in_saving(record, together(first, second))
+  if partners.is_empty() { return failure }
+  "{failure} Beside the pair that worked, that shows that {names_of(case, partners)} mattered."
+}
+
+// Those who saved the marrows in a pair with one of these.
+fn partners_in_saving(record: Record, seats: Changes) -> List<Seat> {
+  all_seats.filter(other => seats.any(seat => record.saw_saved(together(seat, other))))
 }
 
 fn remark_on_pair(case: Case, record: Record, first: Seat, second: Seat) -> Text {
-  tried = [first, second].filter(seat => record.has(alone(seat)))
-  if tried.is_empty() {
-    return "But which change did it? This counts against neither until you try them alone."
+  if not is_known_alone(record, first) and not is_known_alone(record, second) {
+    return "But which change did it? This counts against neither until the other fails, alone or in another pair."
   }
 
-  if tried.size == 2 and not tried.any(seat => case.day.is_saved_by(alone(seat))) {
+  if record.saw_fail(first) and record.saw_fail(second) {
     return "Neither change was enough alone, so {case.name(first)} and {case.name(second)} mattered as a pair."
   }
 
   "{weight_against(case, record, first, second)} {weight_against(case, record, second, first)}"
+}
+
+// Whether the record shows if this change is enough by itself.
+fn is_known_alone(record: Record, seat: Seat) -> Bool {
+  record.saw_saved(alone(seat)) or record.saw_fail(seat)
 }
 
 // What a pair that saved the marrows says about one of its two.
@@ -79,7 +91,7 @@ fn weight_against(case: Case, record: Record, seat: Seat, partner: Seat) -> Text
     return "This shows nothing against {name}, as changing {other} was enough."
   }
 
-  "It won't count against {name} until you try {other} alone."
+  "It won't count against {name} until changing {other} fails, alone or in another pair."
 }
 
 pub fn names_of(case: Case, seats: [Seat]) -> Text { listed(seats.map(seat => case.name(seat))) }

@@ -20,9 +20,20 @@ test "the clerk says what a pair shows, and what's still missing" {
   expect remark_after([[7, 8]]).starts_with("But which change did it?")
   expect remark_after([[7], [8], [7, 8]]).ends_with("Big Sandra and Mr. Chen mattered as a pair.")
   expect remark_after([[7], [7, 8]])
-    == "It won't count against Big Sandra until you try Mr. Chen alone. The record shows that Mr. Chen mattered."
+    == "It won't count against Big Sandra until changing Mr. Chen fails, alone or in another pair. The record shows that Mr. Chen mattered."
   expect remark_after([[3], [3, 6]])
     == "The record shows that Young Kevin mattered. This shows nothing against Rev. Okafor, as changing Young Kevin was enough."
+}
+
+test "the clerk says whom a failed pair shows to have mattered" {
+  failure = "Even changing both isn't enough, so neither of them mattered alone."
+  expect remark_after([[3, 4], [6, 7]]) == failure
+  expect remark_after([[3, 6], [3, 7], [7, 8], [6, 7]])
+    == "{failure} Beside the pair that worked, that shows that Young Kevin and Mr. Chen mattered."
+  expect remark_after([[6, 8], [7, 8]])
+    == "The record shows that Big Sandra mattered. It won't count against Mr. Chen until changing Big Sandra fails, alone or in another pair."
+  expect remark_after([[6, 8], [2, 7], [7, 8]])
+    .ends_with("Big Sandra and Mr. Chen mattered as a pair.")
 }
 
 test "if a pair fails, then so does each of its two" (number: u8, one: Seat, other: Seat) {

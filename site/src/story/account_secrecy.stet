@@ -19,7 +19,10 @@ pub proof fn remark_keeps_secrets(one: Inquiry, other: Inquiry, changes: Changes
   prove every seat in changes { identical(one.case.name(seat), other.case.name(seat)) }
   match changes {
     [only] => remarks_on_failure_agree(one, other, only)
-    [first, second] => remarks_on_pair_agree(one, other, first, second)
+    [first, second] => {
+      remarks_on_pair_agree(one, other, first, second)
+      remarks_on_failed_pair_agree(one, other, first, second)
+    }
     else => {}
   }
 }
@@ -55,22 +58,31 @@ proof fn remarks_on_failure_agree(one: Inquiry, other: Inquiry, seat: Seat) {
   claim remark_on_failure(one.case, one.record, seat)
     == remark_on_failure(other.case, other.record, seat)
 
-  partners_agree(one, other, seat)
-  names_agree(one, other, partners_in_saving(one.record, seat))
+  partners_agree(one, other, alone(seat))
+  names_agree(one, other, partners_in_saving(one.record, alone(seat)))
 }
 
-proof fn partners_agree(one: Inquiry, other: Inquiry, seat: Seat) {
+proof fn remarks_on_failed_pair_agree(one: Inquiry, other: Inquiry, first: Seat, second: Seat) {
+  require one.looks_like(other)
+  claim remark_on_failed_pair(one.case, one.record, first, second)
+    == remark_on_failed_pair(other.case, other.record, first, second)
+
+  partners_agree(one, other, together(first, second))
+  names_agree(one, other, partners_in_saving(one.record, together(first, second)))
+}
+
+proof fn partners_agree(one: Inquiry, other: Inquiry, seats: Changes) {
   require one.looks_like(other)
 
-  spec partners = partners_in_saving(one.record, seat)
-  claim identical(partners, partners_in_saving(other.record, seat))
+  spec partners = partners_in_saving(one.record, seats)
+  claim identical(partners, partners_in_saving(other.record, seats))
   claim every partner in partners { one.has_confessed(partner) }
 
   results_agree(one, other)
   filter_same(
     all_seats,
-    partner => one.record.saw_saved(together(seat, partner)),
-    partner => other.record.saw_saved(together(seat, partner)),
+    partner => seats.any(seat => one.record.saw_saved(together(seat, partner))),
+    partner => seats.any(seat => other.record.saw_saved(together(seat, partner))),
   )
 }
 
@@ -87,11 +99,6 @@ proof fn remarks_on_pair_agree(one: Inquiry, other: Inquiry, first: Seat, second
   results_agree(one, other)
   weights_agree(one, other, first, second)
   weights_agree(one, other, second, first)
-  filter_same(
-    [first, second],
-    seat => one.record.has(alone(seat)),
-    seat => other.record.has(alone(seat)),
-  )
 }
 
 proof fn weights_agree(one: Inquiry, other: Inquiry, seat: Seat, partner: Seat) {

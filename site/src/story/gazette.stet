@@ -86,8 +86,8 @@ fn contrition(inquiry: Inquiry) -> Text {
 fn dismissal(inquiry: Inquiry, seat: Seat) -> Text {
   match inquiry.record.evidence(seat) else panic("the appeal should have succeeded") {
     :alone => "The appeal failed on reenactment {inquiry.record.number_of(alone(seat))}."
-    :in_pair(partner) => {
-      numbers = [alone(partner), together(seat, partner)]
+    :in_pair(partner, failure) => {
+      numbers = [failure, together(seat, partner)]
         .map(changes => inquiry.record.number_of(changes))
         .sorted()
       "The appeal failed on reenactments {numbers[0]} and {numbers[1]}."
@@ -97,9 +97,10 @@ fn dismissal(inquiry: Inquiry, seat: Seat) -> Text {
 
 fn what_was_missing(case: Case, seat: Seat) -> Text {
   if true_part(case.day, seat) is some(:in_pair(partner)) {
-    "That needed a reenactment together with {case.name(partner)}, and one of {case.name(partner)} alone."
+    other = case.name(partner)
+    "A reenactment together with {other} would have done, beside one where changing {other} failed, alone or in another pair."
   } else {
-    "That needed a reenactment of that one decision, alone."
+    "A reenactment of that one decision, alone, would have done."
   }
 }
 

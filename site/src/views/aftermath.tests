@@ -72,7 +72,10 @@ test "a botched inquiry brings appeals and grudges" {
     "Rev. Okafor is praying for the Chair, by name, aloud, every Sunday.",
     "Mr. Chen has told the bees about the Chair.",
   ]
-  expect tab.texts(css(".news"))[7].ends_with("together with Mr. Chen, and one of Mr. Chen alone.")
+  expect tab.texts(css(".news"))[7].ends_with(
+    "together with Mr. Chen would have done, beside one where changing Mr. Chen failed, alone or in another pair."
+  )
+  expect tab.texts(css(".news"))[4].ends_with("of that one decision, alone, would have done.")
 
   expect tab.count(css(".village [data-mood=cross]")) == 5
   expect tab.count(css(".village [data-mood=glad]")) == 4

@@ -66,7 +66,10 @@ view Rules(on.close) {
       <li>
         "Otherwise they "
         <strong>"mattered in a pair"</strong>
-        " if changing theirs and a partner's saves the marrows, but changing only the partner's doesn't. Showing that takes both reenactments."
+        " if changing theirs and a partner's saves the marrows, but changing only the partner's doesn't."
+      </li>
+      <li>
+        "A pair that saved the marrows counts against someone if you picked their partner in any reenactment that flattened them, alone or in a pair, earlier or later. A decision that only fell away counts for nothing."
       </li>
       <li>
         "Anyone you blame wins an appeal, unless your own reenactments show that they mattered, alone or in a pair. Being right isn't enough."
