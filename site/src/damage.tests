@@ -1,4 +1,5 @@
 // What the page makes of a save that it can't read in full.
+import random
 import test_tabs { BrowserTab, css, open_blank_tab, open_tab }
 
 with test_tabs
@@ -51,4 +52,56 @@ test "if the text can't be split into cases, they all start again, and the page 
 test "a missing or sound save brings no notice" {
   expect notices(open_tab("/")).is_empty()
   expect notices(open_save(damaged_save.replace("1,2,3", "1,2"))).is_empty()
+}
+
+const sound_moves: List<Text> = [
+  `"publish"`,
+  `{"ask":[6,"what"]}`,
+  `{"ask":[7,"who_else"]}`,
+  `{"reenact":[6]}`,
+  `{"find":[6,"alone"]}`,
+]
+
+const unreadable_moves: List<Text> = [
+  `{"reenact":[1,2,3]}`, `{"reenact":[7,6]}`, `{"ask":[9,"what"]}`, `{"find":[6,"hanged"]}`,
+  `{"ask":[1e999,"what"]}`, `{"ask":[6,"what"],"ask":[6,"why"]}`, `"adjourn"`, `"\ud800"`, `"]],["`,
+  "null", "7", "[45,[]]", "[".repeat(200) + "]".repeat(200),
+]
+
+fn save_of(entries: [Text]) -> Text { `{"latest":812,"moves":[` + entries.join(",") + "]}" }
+
+// Each case is a page to load, so this draws a few saves and not hundreds.
+test "whatever happens to some cases, the others open and are saved as if those had never been" {
+  set_time_limit(2m)
+  seed = each(0..unreadable_moves.size)
+  var rng = random.new(seed), numbers: List<Int> = [7, 42, 45, 812]
+  rng.shuffle(edit numbers)
+  damaged = rng.sample(numbers, 1 + rng.below(3))
+
+  var entries = List<Text>(), sound_entries = List<Text>()
+  for number in numbers {
+    var moves = rng.sample(sound_moves, 3)
+    if damaged.has(number) { moves.insert(rng.below(4), unreadable_moves[seed]) }
+    entry = "[{number},[{moves.join(",")}]]"
+    entries.push(entry)
+    if not damaged.has(number) { sound_entries.push(entry) }
+  }
+
+  (tab, model) = (open_save(save_of(entries)), open_blank_tab(browser: "model"))
+  model.store(:local, save_key, save_of(sound_entries))
+  expect tab.is_visible("Case 812")
+  for number in numbers {
+    for each_tab in [tab, model] { each_tab.visit("/?case={number}") }
+    expect tab.texts(css("main")) == model.texts(css("main"))
+    expect tab.has_text(css(".losses"), "{number}") == damaged.has(number)
+  }
+
+  for each_tab in [tab, model] {
+    each_tab.visit("/?case=1")
+    each_tab.click("Open the inquiry")
+    each_tab.click("What did you do that day?")
+  }
+
+  expect tab.stored(:local, save_key) == model.stored(:local, save_key)
+  expect tab.stored(:local, spare_key) == save_of(entries)
 }
