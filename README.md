@@ -25,6 +25,14 @@ It's written in Stet, whose pages are experimental. This one has only been tried
 - **The limit of twelve** isn't in the brief. It's there so that the chair has to choose. Repeats and the unchanged day are free, and so is anything after publishing, which counts for nothing.
 - **What may the page tell before publishing?** Only what the inquiry has heard or reenacted. The film of the accident counts as seen, and it has a clue to each shortcut, so the board starts with a blank card for each. A favor gets its card when someone gives it as an excuse. The order in which people made their decisions is no secret.
 
+## A damaged save
+
+- **Only a case with an unreadable move starts again,** from its beginning. That includes a seat or a pair that can't be. Every other case opens as it was left.
+- **If the text can't be split into cases, they all start again.** That's so of any text that isn't JSON, such as a save that was cut short.
+- **A notice says which cases were lost,** until the next move in any case. That move keeps the whole damaged text under `hovercraft-inquiry.unread`, or under a numbered key after it if that's taken.
+- If a case's own number can't be read, the notice says that a game was lost. If only the number of the latest case can't be, nothing is lost, and a plain address opens case 45.
+- A page that was open before the damage keeps the games that it had, and saves them again at its next move.
+
 ## The rules that it keeps
 
 ### Proved
@@ -46,6 +54,7 @@ These hold for any case and any moves, and not just for the generated cases.
 - No move alters the case, and none alters anything once the findings are published.
 - An inquiry that's replayed from a save has no answer, reenactment or finding that isn't among its moves, and is published just when they say so.
 - Adding a move to a save puts it at the end of its own case's list, and leaves every other case's alone.
+- Once a damaged save has been split into cases, a case is lost just when its own entry is unreadable, and every other keeps all its moves. Splitting the text, and the notice, are only tested.
 - Only `game.play` saves anything, and it's told to publish only after a yes in a dialog. This one rests on Stet's experimental model of a page. That it saves the move that it's given, and what the dialog asks, are only tested.
 
 **The aftermath**
@@ -72,12 +81,10 @@ The claims take a case as given, and say nothing about what's drawn, or whether 
   - A report with fair findings says only what's true of those whom it names, by the test's own reading of each wording.
 - **The words on appeals,** in drawn cases and records: the clerk names everyone whom a reenactment counts against, and nobody who could appeal, and a lost appeal cites reenactments that show it.
 - **That the rest of the page keeps the secrets.** In nine inquiries, each stage shows the same words and as many shapes for the real case as for a twin with other secrets, and in three the cards' places are compared too. A leak by color alone would get past that. The case is worked out in the browser, so nothing hides it from someone who reads the code.
-- **Saves:** that replaying a list of moves leaves out none that was allowed, that a save from the first version still opens, that two tabs share one, and that the page goes back to its opening if the save is cleared.
+- **Saves:** that replaying a list of moves leaves out none that was allowed, that a save from the first version still opens, that two tabs share one, that the sound cases in a damaged one open and are saved as if the others had never been there, and that the page goes back to its opening if the save is cleared.
 - That each place in a tab's history keeps its case, through reloads and moves in other tabs.
 - Whom an answer names, which accomplice is resented if several escaped, Mr. Gribble's grudge, and the rest of what becomes of the chair.
 - **The page itself:** the board, the film, the record, the report and the newsletter, and a phone's width. An unchanged reenactment's film is compared with the accident's at five moments.
-
-As it runs, the page checks that a saved game's seats and pairs are well formed, and starts again if they aren't. That goes for all the cases at once, with no notice. At the next move, the text that couldn't be read is kept under `hovercraft-inquiry.unread`.
 
 ## The code
 
@@ -88,9 +95,11 @@ As it runs, the page checks that a saved game's seats and pairs are well formed,
 | scene/ | The hovercraft's flight, the drawings and the film player |
 | views/ | The four stages of the inquiry, and their page tests |
 | game.stet | Which case is open, and saving |
+| salvage.stet | Reading a damaged save one case at a time |
+| damage.tests | The tests of the page on damaged saves |
 | history.tests | The test of reloads, Back and Forward |
 | secrecy.tests | The test of the page against twins of its cases |
 
 A saved game is a case's number and a list of moves. So a change to what `generate` draws, or to the lists that it draws from, changes the cases behind people's saves and links. story/fingerprints.tests fails if that happens, and the cure is to undo the change.
 
-It uses Stet's look, icons, tabs, dialogs, toasts and data table. It leaves out extra/tree_view, since the board's chains branch and join again, and extra/zoomable, since the film is only there to be watched whole. It's always light, as the show was in the afternoon.
+It uses Stet's look, icons, tabs, dialogs, toasts and data table. It leaves out extra/tree_view, since the board's chains branch and join again, and extra/zoomable, since the film is only there to be watched whole. The notice of a damaged save is the look's alert and not a toast, since it has to stay until the next move. It's always light, as the show was in the afternoon.

@@ -2,6 +2,7 @@ import site
 import widgets/dialog
 import widgets/toasts
 import ./game
+import ./views/losses { Losses }
 import ./views/masthead { Masthead }
 import ./views/sitting { Sitting }
 
@@ -17,6 +18,7 @@ with game.Cases = game.Generator {}
 view Page() {
   <div id="top" class="page light">
     <Masthead/>
+    <Losses/>
     <Sitting key={game.number}/>
     <dialog.ConfirmDialog/>
     <toasts.ToastList/>

@@ -144,12 +144,14 @@ test "a damaged save starts again, and the game goes on when nothing can be save
   expect tab.count(css(".answer")) == 3
 }
 
-test "a save with a seat or a pair that can't be is set aside whole, and not erased" {
+test "a save with a seat or a pair that can't be loses just that case, and isn't erased" {
   bad = each(`{"reenact":[1,2,3]}`, `{"reenact":[7,6]}`, `{"reenact":[6,6]}`, `{"ask":[9,"what"]}`)
   save = `{"moves":[[45,[{"ask":[4,"what"]}]],[7,[` + bad + "]]]}"
   tab = open_blank_tab()
   tab.store(:local, "hovercraft-inquiry", save)
   tab.visit("/")
+  expect tab.count(css(".answer")) == 1
+  tab.visit("/?case=7")
   tab.click("Open the inquiry")
   ask_everything(tab)
   expect tab.stored(:local, "hovercraft-inquiry.unread") == save

@@ -54,6 +54,66 @@ test "a missing or sound save brings no notice" {
   expect notices(open_save(damaged_save.replace("1,2,3", "1,2"))).is_empty()
 }
 
+test "damage outside the moves spares the sound cases too" {
+  lost_7 = "Case 7 was lost, as its saved moves couldn't be read. It starts again."
+  nameless = "A saved game was lost whose number couldn't be read."
+  (entries, notice) = each(
+    (`[7,"marrow"]`, lost_7),
+    (`[7]`, lost_7),
+    (`[7,[],[]]`, lost_7),
+    (`[7,[0]],[7,["publish"]],[7,[0]]`, lost_7),
+    (`null`, nameless),
+    (`["seven",[]]`, nameless),
+    (
+      `[812,[0]],[7,[0]]`,
+      "Cases 7 and 812 were lost, as their saved moves couldn't be read. They start again.",
+    ),
+  )
+  tab = open_save(`{"moves":[` + entries + `,[45,["publish"]]]}`)
+  expect tab.is_visible("The Dithering Bugle") and notices(tab) == [notice]
+}
+
+test "no case is lost if only the number of the latest can't be read" {
+  tab = open_save(`{"latest":0,"moves":[[45,["publish"]]]}`)
+  expect tab.is_visible("The Dithering Bugle") and notices(tab).is_empty()
+}
+
+test "a move in one tab ends the notice in both, and each keeps its case" {
+  (first, second) = (open_save(damaged_save), open_tab("/?case=812"))
+  expect notices(second).size == 1
+  second.click("Open the inquiry")
+  second.click("What did you do that day?")
+  expect notices(first).is_empty() and first.is_visible("The Dithering Bugle")
+}
+
+test "an open page keeps its own damaged case, and the sound ones that it hadn't seen" {
+  tab = open_tab("/?case=7")
+  tab.click("Open the inquiry")
+  tab.click("What did you do that day?")
+  tab.store(:local, save_key, damaged_save, is_heard: each(true, false))
+  expect notices(tab).is_empty()
+  tab.click("Why did you do that?")
+  tab.reload()
+  expect tab.count(css(".answer")) == 2
+  tab.visit("/?case=45")
+  expect tab.is_visible("The Dithering Bugle") and tab.stored(:local, spare_key) == damaged_save
+}
+
+test "a salvaged case goes on while nothing can be saved, and is saved once it can be" {
+  text = `{"moves":[[45,[{"ask":[4,"what"]}]],[7,[0]]]}`
+  tab = open_save(text)
+  tab.set_storage_full(true)
+  tab.click("Why did you do that?")
+  tab.click("Who else had a hand in it?")
+  expect tab.count(css(".answer")) == 3 and tab.stored(:local, save_key) == text
+
+  tab.set_storage_full(false)
+  tab.click(css("#move-on"))
+  tab.click("What did you do that day?")
+  tab.reload()
+  expect tab.count(css(".answer")) == 3 and tab.stored(:local, spare_key) == text
+}
+
 const sound_moves: List<Text> = [
   `"publish"`,
   `{"ask":[6,"what"]}`,

@@ -4,6 +4,7 @@ import json { Json }
 import router
 import storage
 import ./rules/inquiry { Inquiry, Move }
+import ./salvage { Remains, salvage }
 import ./story/case { Case, CaseNumber, case_count }
 import ./story/generate { generate }
 
@@ -35,11 +36,48 @@ fn Saved.add(edit self, number: CaseNumber, move: Move) {
   @moves.get_or_insert(number, []).push(move)
 }
 
-live saved = storage.slot("hovercraft-inquiry", Saved {})
+// Takes in the cases that a damaged save still has. The page may know more than the save does, if
+// it was open before the damage or hasn't been able to save since, and it keeps that.
+fn mended(known: Saved, remains: Remains) -> Saved {
+  // A sound case has all the moves that were saved for it, and no other case is touched.
+  claim every number: Int {
+    (own, kept) = (known.moves.get(number), result.moves.get(number))
+    match remains.moves.get(number) {
+      none => kept == own
+      some(moves) =>
+        kept == moves or (kept == own and own is some(more) and more.starts_with(moves))
+    }
+  }
 
-pub live number: CaseNumber = number_in_address() else @saved.value.latest
+  var all = Saved { ..copy known, latest: remains.latest else known.latest }
+  for number, moves in remains.moves {
+    is_known = known.moves.get(number) is some(own) and own.starts_with(moves)
+    if not is_known { all.moves[number] = moves }
+  }
+
+  all
+}
+
+const save_key = "hovercraft-inquiry"
+
+// This slot refuses a save with any damage in it, and so keeps that text under the spare key at the
+// next move. The second only follows the text, so that the sound cases can be salvaged from it.
+live saved = storage.slot(save_key, Saved {})
+live saved_text = storage.slot<Text>(save_key, "", from_text: as_written)
+
+fn as_written(text: Str) -> Text? { text }
+
+live remains: Remains? = if @saved.is_unreadable { salvage(@saved_text.value) } else { none }
+live games = if @remains is some(remains) { mended(@saved.value, remains) } else { @saved.value }
+
+// A page that was open before the damage still has its games, so those aren't lost.
+pub live lost_cases = (@remains?.lost else []).filter(lost => not @games.moves.has(lost)).sorted()
+pub live has_nameless_loss = @saved.found is none and @remains?.has_nameless_loss == true
+pub live is_all_lost = @saved.found is none and @saved.is_unreadable and @remains is none
+
+pub live number: CaseNumber = number_in_address() else @games.latest
 pub live case = Cases.numbered(@number)
-pub live inquiry = Inquiry(@case, @saved.value.moves.get(@number) else [])
+pub live inquiry = Inquiry(@case, @games.moves.get(@number) else [])
 
 fn number_in_address() -> CaseNumber? { CaseNumber.of(try (try router.query("case")).to_int()) }
 
@@ -53,8 +91,16 @@ task put_number_in_address {
 
 pub fn play(move: Move) {
   if not @inquiry.allows(move) { return }
-  played = @number
-  @saved.change(it => it.add(played, move))
+
+  // The save may have been damaged without this tab hearing of it.
+  @saved.read_again()
+  @saved_text.read_again()
+
+  (played, salvaged) = (@number, @remains)
+  @saved.change(it => {
+    if salvaged is some(remains) { it = mended(it, remains) }
+    it.add(played, move)
+  })
 }
 
 pub fn open_case(wanted: CaseNumber) { router.push("?case={wanted}") }
@@ -64,8 +110,6 @@ pub fn open_new_case() {
   start = Random.below(case_count)
   for step in 0..case_count {
     candidate = (start + step) % case_count + 1
-    if candidate != @number and not @saved.value.moves.has(candidate) {
-      return open_case(candidate)
-    }
+    if candidate != @number and not @games.moves.has(candidate) { return open_case(candidate) }
   }
 }

@@ -1,0 +1,69 @@
+// Reads a damaged save one case at a time, to keep all that can be kept.
+import json { Json, RawJson }
+import ./rules/inquiry { Move }
+import ./story/case { CaseNumber }
+
+pub data Remains {
+  latest: CaseNumber?,
+  moves: Map<Int, List<Move>> = Map(),
+  lost: List<CaseNumber> = [],
+  // Something else was lost too, and not even its number could be read.
+  has_nameless_loss: Bool = false,
+}
+
+// The shape of game.stet's `Saved`, with each part left unread.
+data Outline { latest: RawJson?, moves: List<RawJson> = [] }
+Outline is Json
+
+type Entry = sound(CaseNumber, List<Move>) | damaged(CaseNumber) | nameless
+
+// It's none if the text can't be split into cases.
+pub fn salvage(text: Str) -> Remains? {
+  outline = try json.try_decode<Outline>(text)
+  gather(read_as<CaseNumber>(outline.latest), outline.moves.map(read_entry))
+}
+
+fn read_as<T: Json + Owned>(piece: RawJson?) -> T? { json.try_decode<T>((try piece).text()) }
+
+// A sound entry is written `[number, [move, …]]`.
+fn read_entry(entry: RawJson) -> Entry {
+  pieces = read_as<List<RawJson>>(entry) else return :nameless
+  number = read_as<CaseNumber>(pieces.first()) else return :nameless
+  [_, moves] = pieces else return :damaged(number)
+  :sound(number, read_as<List<Move>>(moves) else return :damaged(number))
+}
+
+fn gather(latest: CaseNumber?, entries: [Entry]) -> Remains {
+  // A case is lost just when an entry of its own is damaged, and then none of its moves is kept.
+  claim every number: CaseNumber { result.lost.has(number) == entries.has(:damaged(number)) }
+  claim every number in result.lost { not result.moves.has(number) }
+
+  // Every other case is kept, with the moves that were saved for it.
+  claim every entry in entries {
+    if entry is :sound(number, _) { result.lost.has(number) or result.moves.has(number) }
+  }
+
+  claim every number: CaseNumber {
+    if result.moves.get(number) is some(moves) { entries.has(:sound(number, moves)) }
+  }
+
+  var remains = Remains { latest, has_nameless_loss: entries.has(:nameless) }
+  for at, entry in entries {
+    invariant every number: CaseNumber {
+      remains.lost.has(number) == entries[..at].has(:damaged(number))
+        and not (remains.moves.has(number) and entries.has(:damaged(number)))
+    }
+
+    invariant every done in entries[..at] {
+      if done is :sound(number, _) { entries.has(:damaged(number)) or remains.moves.has(number) }
+    }
+
+    match entry {
+      :sound(number, moves) if not entries.has(:damaged(number)) => remains.moves[number] = moves
+      :damaged(number) if not remains.lost.has(number) => remains.lost.push(number)
+      else => {}
+    }
+  }
+
+  remains
+}

@@ -1,0 +1,1 @@
+.losses { margin-block: 0.6rem; }
