@@ -1,6 +1,7 @@
 // What the page makes of a save that it can't read in full.
 import random
 import test_tabs { BrowserTab, css, open_blank_tab, open_tab }
+import ./salvage { unreadable_moves }
 
 with test_tabs
 
@@ -122,18 +123,12 @@ const sound_moves: List<Text> = [
   `{"find":[6,"alone"]}`,
 ]
 
-const unreadable_moves: List<Text> = [
-  `{"reenact":[1,2,3]}`, `{"reenact":[7,6]}`, `{"ask":[9,"what"]}`, `{"find":[6,"hanged"]}`,
-  `{"ask":[1e999,"what"]}`, `{"ask":[6,"what"],"ask":[6,"why"]}`, `"adjourn"`, `"\ud800"`, `"]],["`,
-  "null", "7", "[45,[]]", "[".repeat(200) + "]".repeat(200),
-]
-
 fn save_of(entries: [Text]) -> Text { `{"latest":812,"moves":[` + entries.join(",") + "]}" }
 
 // Each case is a page to load, so this draws a few saves and not hundreds.
 test "whatever happens to some cases, the others open and are saved as if those had never been" {
   set_time_limit(2m)
-  seed = each(0..unreadable_moves.size)
+  seed = each(0..4)
   var rng = random.new(seed), numbers: List<Int> = [7, 42, 45, 812]
   rng.shuffle(edit numbers)
   damaged = rng.sample(numbers, 1 + rng.below(3))
@@ -141,7 +136,10 @@ test "whatever happens to some cases, the others open and are saved as if those 
   var entries = List<Text>(), sound_entries = List<Text>()
   for number in numbers {
     var moves = rng.sample(sound_moves, 3)
-    if damaged.has(number) { moves.insert(rng.below(4), unreadable_moves[seed]) }
+    if damaged.has(number) {
+      moves.insert(rng.below(4), rng.sample(unreadable_moves, 1)[0])
+    }
+
     entry = "[{number},[{moves.join(",")}]]"
     entries.push(entry)
     if not damaged.has(number) { sound_entries.push(entry) }
