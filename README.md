@@ -4,7 +4,7 @@ A vacuum-powered hovercraft has lost its skirt and flattened the prize marrows, 
 
 1. **Question** nine witnesses. Their answers pin a chain of shortcuts and favors to the board, but some of their excuses are false.
 2. **Reenact** the day with one or two decisions changed, and watch what happens. You have twelve reenactments.
-3. **Publish** a finding on each person. The parish newsletter then reports the appeals, apologies, resignations and grudges, and what really happened.
+3. **Publish** a finding on each person. Until you do, pressing a chosen finding again withdraws it. The parish newsletter then reports the appeals, apologies, resignations and grudges, and what really happened.
 
 The browser keeps your progress in each case, and `?case=812` in the address opens the same case for anyone. An address with no case in it opens the one that was last played, and gets its number, so that a reload or Back finds the same one.
 

@@ -77,7 +77,8 @@ pub live is_all_lost = @saved.found is none and @saved.is_unreadable and @remain
 
 pub live number: CaseNumber = number_in_address() else @games.latest
 pub live case = Cases.numbered(@number)
-pub live inquiry = Inquiry(@case, @games.moves.get(@number) else [])
+pub live played_moves: List<Move> = @games.moves.get(@number) else []
+pub live inquiry = Inquiry(@case, @played_moves)
 
 fn number_in_address() -> CaseNumber? { CaseNumber.of(try (try router.query("case")).to_int()) }
 

@@ -32,6 +32,9 @@ pub view Findings(on.publish) {
           " means that it takes a second change too, which fails by itself."
         </span>
       </p>
+      if not game.inquiry.is_published {
+        <p class="rule"><Icon name={icons.undo_2}/>"To withdraw a finding, press it again."</p>
+      }
       for seat in @heard { <Person seat={seat}/> }
       if @heard.is_empty() {
         <p class="muted">"Nobody has owned up to anything yet. Try the witnesses."</p>
@@ -84,7 +87,7 @@ view Person(seat: Seat) {
           aria-label="{name}: {label(finding)}"
           aria-pressed={finding == found}
           disabled={game.inquiry.is_published}
-          on.click={game.play(:find(seat, finding))}
+          on.click={game.play(:find(seat, if finding == found { :open } else { finding }))}
         >
           {label(finding)}
         </button>

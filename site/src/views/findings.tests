@@ -32,6 +32,41 @@ test "the report is written as the findings are made, and follows a change of mi
   ]
 }
 
+test "pressing a finding again withdraws it, from the draft, the save and the warning" {
+  button = "Rev. Okafor: {each("Mattered alone", "Mattered in a pair", "Made no difference")}"
+  tab = hear_everyone()
+  tab.click("Findings")
+  expect tab.is_visible("To withdraw a finding, press it again.")
+  draft = tab.texts(css(".report li"))
+  expect draft[1].contains("Rev. Okafor") and draft[1].ends_with("has yet to make up its mind.")
+
+  tab.click(button)
+  expect tab.count(css(".choices [aria-pressed=true]")) == 1
+  tab.click(button)
+  expect tab.count(css(".choices [aria-pressed=true]")) == 0
+  expect tab.texts(css(".report li")) == draft
+  tab.reload()
+  expect tab.count(css(".choices [aria-pressed=true]")) == 0
+  expect tab.texts(css(".report li")) == draft
+
+  tab.click("Publish the report")
+  expect tab.has_text(css("dialog"), "no finding on 9 of the nine")
+  tab.click("Publish")
+  expect tab.is_visible("Rev. Okafor is left in doubt")
+}
+
+test "a withdrawn finding can be made again, and can't be withdrawn once it's published" {
+  tab = open_inquiry()
+  tab.click("What did you do that day?")
+  tab.click("Findings")
+  for _ in 0..3 { tab.click("Desmond: Mattered alone") }
+  publish(tab)
+  tab.click("Findings")
+  expect tab.texts(css(".choices [aria-pressed=true]")) == ["Mattered alone"]
+  expect tab.is_disabled("Desmond: Mattered alone")
+  expect not tab.is_visible("To withdraw a finding, press it again.")
+}
+
 test "the report counts a witness who has only told on someone else" {
   tab = open_inquiry()
   tab.click("Who else had a hand in it?")

@@ -19,9 +19,11 @@ table Stage    | title: Str {
 // Someone who comes back to a case finds it where they left off.
 fn stage_reached() -> Stage? {
   if game.inquiry.is_published { return :aftermath }
-  if game.inquiry.findings.any(finding => finding != :open) { return :findings }
-  if not game.inquiry.record.held.is_empty() { return :reenactments }
-  if game.inquiry.asked.is_empty() { none } else { :witnesses }
+  if game.inquiry.asked.is_empty() { return none }
+
+  // This goes by the moves, since every finding may have been withdrawn.
+  if game.played_moves.any(move => move is :find(_, _)) { return :findings }
+  if game.inquiry.record.held.is_empty() { :witnesses } else { :reenactments }
 }
 
 pub view Sitting() {
