@@ -2,6 +2,7 @@ import site
 import widgets/dialog
 import widgets/toasts
 import ./game
+import ./inspection
 import ./views/losses { Losses }
 import ./views/masthead { Masthead }
 import ./views/sitting { Sitting }
@@ -14,6 +15,7 @@ claim before game.play(move) { move != :publish or dialog.confirm returned true 
 claim never uses Storage.set except [game.play]
 
 with game.Cases = game.Generator {}
+with inspection.Inspector = inspection.NoInspector {}
 
 view Page() {
   <div id="top" class="page light">

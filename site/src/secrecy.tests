@@ -4,6 +4,7 @@ import json
 import random
 import test_tabs { BrowserTab, css, open_blank_tab }
 import ./game { Cases }
+import ./inspection { Inspector }
 import ./rules/changes { together }
 import ./rules/inquiry { Inquiry, Move, Question }
 import ./rules/verdict { Finding }
@@ -14,6 +15,7 @@ import ./views/steps { pick }
 
 with test_tabs
 with Cases = WithTwins {}
+with Inspector = Watching {}
 
 // In these tests, case 5045 is the twin of case 45.
 const twin_offset = 5000
@@ -28,6 +30,15 @@ WithTwins is Cases {
       generate(number)
     }
   }
+}
+
+// What it's shown is read back from `Inspector.see.calls`.
+type Watching {}
+
+Watching is Inspector {
+  fn is_watching(self) -> Bool { true }
+
+  fn see(self, _markup: Str) {}
 }
 
 fn inquiry_into(number: CaseNumber) -> Inquiry { Inquiry(generate(number), moves_in(number)) }
@@ -69,18 +80,34 @@ fn random_moves(number: CaseNumber) -> List<Move> {
   moves
 }
 
-// The words on the screen, how much is drawn, and how it's marked.
+// The words on the screen, and all the markup, with every element, class, style and attribute.
 fn look(tab: BrowserTab, number: CaseNumber) -> List<Text> {
-  var seen: List<Text> = [tab.screen().replace("ase={number}", "").replace("Case {number}", "")]
-  for marked in ["*", ".deep", ".real", ".imagined", ".saved", ".flattened", ".knocked_on"] {
-    seen.push("{tab.count(css(marked))} of {marked}")
-  }
-
-  seen
+  count = Inspector.see.calls.size
+  tab.press("f9")
+  [tab.screen(), without_table_id(Inspector.see.calls[count].args.markup)].map(
+    seen => seen.replace("ase={number}", "").replace("Case {number}", "")
+  )
 }
 
-fn open_saved(number: CaseNumber, moves: List<Move>) -> BrowserTab {
-  tab = open_blank_tab(browser: "for case {number}")
+// The data table gives itself a random id.
+fn without_table_id(markup: Str) -> Text {
+  rest = markup.cut_text(`id="table-top-`).1 else return markup
+  markup.replace(rest.cut('"').0, "")
+}
+
+// It compares a tag at a time, so that a failure shows the one that leaks.
+fn expect_same(real: [Text], twin: [Text]) {
+  for at, seen in real {
+    if seen == twin[at] { continue }
+    twins_tags = twin[at].split('<').list()
+    for i, tag in seen.split('<').list() { expect tag == twins_tags[i] }
+  }
+
+  expect real == twin
+}
+
+fn open_saved(number: CaseNumber, moves: List<Move>, browser: Str) -> BrowserTab {
+  tab = open_blank_tab(browser: browser)
   tab.store(:local, "hovercraft-inquiry", "\{\"moves\":[[{number},{json.encode(moves)}]]}")
   tab.visit("/?case={number}")
   tab
@@ -88,7 +115,8 @@ fn open_saved(number: CaseNumber, moves: List<Move>) -> BrowserTab {
 
 // Looks at every witness, card, film and finding, without making a move.
 fn tour(number: CaseNumber, moves: List<Move>) -> List<Text> {
-  tab = open_saved(number, moves)
+  // The markup has the browser's name in it, so the tours take turns in one.
+  tab = open_saved(number, moves, "tours")
   var seen = look(tab, number)
   if moves.is_empty() { tab.click("Open the inquiry") }
 
@@ -117,22 +145,22 @@ fn tour(number: CaseNumber, moves: List<Move>) -> List<Text> {
   tab.click("Findings")
   seen += look(tab, number)
   tab.click("Publish the report")
-  seen + look(tab, number)
+  seen += look(tab, number)
+  tab.close()
+  seen
 }
 
 test "the page looks the same for two cases that differ only in what hasn't come out" {
-  set_time_limit(2m)
+  set_time_limit(10m)
   number = each(4, 8, 12, 16, 20, 24, 27, 42, 45)
-  (real, twin) = (tour(number, moves_in(number)), tour(number + twin_offset, moves_in(number)))
-  for at, seen in real { expect seen == twin[at] }
-  expect real.size == twin.size
+  expect_same(tour(number, moves_in(number)), tour(number + twin_offset, moves_in(number)))
 }
 
 test "the cards stand in the same places for both" {
   set_time_limit(2m)
   number = each(4, 12, 42)
   places = [number, number + twin_offset].map(opened => {
-    tab = open_saved(opened, moves_in(number))
+    tab = open_saved(opened, moves_in(number), "for case {opened}")
     tab.click(if moves_in(number).is_empty() { "Open the inquiry" } else { "Witnesses" })
     tab.bounding_boxes(css(".cell"))
   })
@@ -141,7 +169,8 @@ test "the cards stand in the same places for both" {
 }
 
 test "the page is given the twin, and tells it apart once the findings are out" {
-  (real, twin) = (open_saved(45, [:publish]), open_saved(45 + twin_offset, [:publish]))
+  real = open_saved(45, [:publish], "real")
+  twin = open_saved(45 + twin_offset, [:publish], "twin")
   expect real.texts(css(".truth p")) != twin.texts(css(".truth p"))
   expect real.texts(css(".decision .who")) != twin.texts(css(".decision .who"))
 }
