@@ -80,7 +80,7 @@ The claims take a case as given, and say nothing about what's drawn, or whether 
   - A careful chair, who sees only the testimony and their own twelve reenactments, can tell "alone" from "in a pair" from "no difference", treat all nine fairly and be honored.
   - A report with fair findings says only what's true of those whom it names, by the test's own reading of each wording.
 - **The words on appeals,** in drawn cases and records: the clerk names everyone whom a reenactment counts against, and nobody who could appeal, and a lost appeal cites reenactments that show it.
-- **That the rest of the page keeps the secrets.** In nine inquiries, each stage shows the same words and as many shapes for the real case as for a twin with other secrets, and in three the cards' places are compared too. A leak by color alone would get past that. The case is worked out in the browser, so nothing hides it from someone who reads the code.
+- **That the rest of the page keeps the secrets.** In ten inquiries, the page's whole markup is the same for the real case as for a twin with other secrets: every word, shape, class, style and attribute, but for the case's number and the data table's random id. It's compared for each witness, each card selected alone and with its neighbor, four moments of each film, each finding on everyone heard, and both dialogs. In three, the cards' places are compared too. A leak that shows only in some other state would get past that. The case is worked out in the browser, so nothing hides it from someone who reads the code.
 - **Saves:** that replaying a list of moves leaves out none that was allowed, that a save from the first version still opens, that two tabs share one, that the sound cases in a damaged one open and are saved as if the others had never been there, and that the page goes back to its opening if the save is cleared.
 - That each place in a tab's history keeps its case, through reloads and moves in other tabs.
 - Whom an answer names, which accomplice is resented if several escaped, Mr. Gribble's grudge, and the rest of what becomes of the chair.
@@ -99,6 +99,7 @@ The claims take a case as given, and say nothing about what's drawn, or whether 
 | damage.tests | The tests of the page on damaged saves |
 | history.tests | The test of reloads, Back and Forward |
 | secrecy.tests | The test of the page against twins of its cases |
+| inspection.stet | Hands the page's markup to that test, and does nothing otherwise |
 
 A saved game is a case's number and a list of moves. So a change to what `generate` draws, or to the lists that it draws from, changes the cases behind people's saves and links. story/fingerprints.tests fails if that happens, and the cure is to undo the change.
 

@@ -5,11 +5,12 @@ import random
 import test_tabs { BrowserTab, css, open_blank_tab }
 import ./game { Cases }
 import ./inspection { Inspector }
-import ./rules/changes { together }
+import ./rules/changes { alone, together }
 import ./rules/inquiry { Inquiry, Move, Question }
 import ./rules/verdict { Finding }
 import ./story/case { Case, CaseNumber, all_seats }
 import ./story/generate { generate }
+import ./story/report { label }
 import ./story/twins { twin_of }
 import ./views/steps { pick }
 
@@ -113,12 +114,30 @@ fn open_saved(number: CaseNumber, moves: List<Move>, browser: Str) -> BrowserTab
   tab
 }
 
-// Looks at every witness, card, film and finding, without making a move.
+fn look_at_film(tab: BrowserTab, number: CaseNumber) -> List<Text> {
+  var seen = look(tab, number)
+  for time in ["2500", "5500"] {
+    tab.type("Position in the film", time)
+    seen += look(tab, number)
+  }
+
+  tab.click("Skip to the end")
+  seen + look(tab, number)
+}
+
+// Looks at every witness, card, film and finding, without hearing or reenacting anything new.
 fn tour(number: CaseNumber, moves: List<Move>) -> List<Text> {
   // The markup has the browser's name in it, so the tours take turns in one.
   tab = open_saved(number, moves, "tours")
   var seen = look(tab, number)
-  if moves.is_empty() { tab.click("Open the inquiry") }
+  if moves.is_empty() {
+    seen += look_at_film(tab, number)
+    tab.click("Open the inquiry")
+  }
+
+  tab.click("Rules")
+  seen += look(tab, number)
+  tab.click("Quite so")
 
   tab.click("Witnesses")
   for name in tab.texts(css(".bench .name")) {
@@ -126,24 +145,32 @@ fn tour(number: CaseNumber, moves: List<Move>) -> List<Text> {
     seen += look(tab, number)
   }
 
+  // Each card is selected alone, and with the one before it.
   tab.click("Reenactments")
-  for name in tab.texts(css(".decision .who")) {
+  seen += look(tab, number)
+  cards = tab.texts(css(".decision .who"))
+  for at, name in cards {
     pick(tab, name)
     seen += look(tab, number)
-    pick(tab, name)
+    if at == 0 { continue }
+    pick(tab, cards[at - 1])
+    seen += look(tab, number)
   }
 
   films = tab.texts(css("tbody button"))
   expect films.size == moves.count(move => move is :reenact(_))
   for changed in films {
     tab.click(css("tbody button", text: changed))
-    seen += look(tab, number)
-    tab.click("Skip to the end")
-    seen += look(tab, number)
+    seen += look_at_film(tab, number)
   }
 
   tab.click("Findings")
   seen += look(tab, number)
+  for finding in [Finding.no_difference, :in_pair, :alone] {
+    for name in cards { tab.click("{name}: {label(finding)}") }
+    seen += look(tab, number)
+  }
+
   tab.click("Publish the report")
   seen += look(tab, number)
   tab.close()
@@ -154,6 +181,31 @@ test "the page looks the same for two cases that differ only in what hasn't come
   set_time_limit(10m)
   number = each(4, 8, 12, 16, 20, 24, 27, 42, 45)
   expect_same(tour(number, moves_in(number)), tour(number + twin_offset, moves_in(number)))
+}
+
+// Every question in case 45, with no reenactment or finding.
+fn full_hearing() -> List<Move> { random_moves(45).filter(move => move is :ask(_, _)) }
+
+type WithTwinOfHearing {}
+
+WithTwinOfHearing is Cases {
+  fn numbered(self, number: CaseNumber) -> Case {
+    if number > twin_offset {
+      twin_of(Inquiry(generate(45), full_hearing()))
+    } else {
+      generate(number)
+    }
+  }
+}
+
+test "hearing everyone doesn't show who mattered" with Cases = WithTwinOfHearing {} {
+  set_time_limit(3m)
+  culprits = [45, 45 + twin_offset].map(number => {
+    all_seats.filter(seat => Cases.numbered(number).day.is_saved_by(alone(seat)))
+  })
+
+  expect full_hearing().size == 27 and culprits == [[0, 1, 3, 4, 5], [6]]
+  expect_same(tour(45, full_hearing()), tour(45 + twin_offset, full_hearing()))
 }
 
 test "the cards stand in the same places for both" {

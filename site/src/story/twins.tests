@@ -25,6 +25,17 @@ pub fn twin_of(inquiry: Inquiry) -> Case {
     if not inquiry.has_asked(seat, :who_else) { other.sighting = flipped(person.sighting, seat) }
   }
 
+  // Until the scapegoat has spoken, nothing says which of the shortcuts was theirs.
+  vacant = all_seats.first_where(seat => {
+    case.people[seat].deed is :shortcut(_) and not inquiry.summoned.has(seat)
+  })
+
+  if vacant is some(seat) and case.scapegoat != case.pilot and not inquiry.has_spoken(case.scapegoat) {
+    twin.people[case.scapegoat].villager = twin.people[seat].villager
+    twin.people[seat].villager = case.people[case.scapegoat].villager
+    twin.scapegoat = seat
+  }
+
   twin
 }
 
