@@ -30,7 +30,9 @@ pub fn twin_of(inquiry: Inquiry) -> Case {
     case.people[seat].deed is :shortcut(_) and not inquiry.summoned.has(seat)
   })
 
-  if vacant is some(seat) and case.scapegoat != case.pilot and not inquiry.has_spoken(case.scapegoat) {
+  if vacant is some(seat)
+      and case.scapegoat != case.pilot
+      and not inquiry.has_spoken(case.scapegoat) {
     twin.people[case.scapegoat].villager = twin.people[seat].villager
     twin.people[seat].villager = case.people[case.scapegoat].villager
     twin.scapegoat = seat
