@@ -54,7 +54,7 @@ These hold for any case and any moves, and not just for the generated cases.
 - No move alters the case, and none alters anything once the findings are published.
 - An inquiry that's replayed from a save has no answer, reenactment or finding that isn't among its moves, and is published just when they say so.
 - Adding a move to a save puts it at the end of its own case's list, and leaves every other case's alone.
-- Once a damaged save has been split into cases, a case is lost just when its own entry is unreadable, and every other keeps all its moves. Splitting the text, and the notice, are only tested.
+- Once a damaged save has been split into cases, a case is lost just when its own entry is unreadable, and every other keeps all its moves. Splitting and reading the text, opening and saving what was kept, and the notice are only tested.
 - Only `game.play` saves anything, and it's told to publish only after a yes in a dialog. This one rests on Stet's experimental model of a page. That it saves the move that it's given, and what the dialog asks, are only tested.
 
 **The aftermath**
