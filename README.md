@@ -2,9 +2,10 @@
 
 A vacuum-powered hovercraft has lost its skirt and flattened the prize marrows, and you chair the village inquiry. It's a game in a web page, made of HTML and SVG, with 9,999 generated cases.
 
-1. **Question** nine witnesses. Their answers pin a chain of shortcuts and favors to the board, but some of their excuses are false.
+1. **Question** nine witnesses. Their answers pin a chain of shortcuts and favors to the board, but some of their excuses are false. One button asks a witness all their remaining questions.
 2. **Reenact** the day with one or two decisions changed, and watch what happens. You have twelve reenactments.
-3. **Publish** a finding on each person. Until you do, pressing a chosen finding again withdraws it. The parish newsletter then reports the appeals, apologies, resignations and grudges, and what really happened.
+3. **Confront** a witness with a reenactment that catches their excuse out, and they retract it.
+4. **Publish** a finding on each person. Until you do, pressing a chosen finding again withdraws it. The parish newsletter then reports the appeals, apologies, resignations and grudges, and what really happened.
 
 The browser keeps your progress in each case, and `?case=812` in the address opens the same case for anyone. An address with no case in it opens the one that was last played, and gets its number, so that a reload or Back finds the same one.
 
@@ -24,6 +25,16 @@ It's written in Stet, whose pages are experimental. This one has only been tried
 - **"Alone" means that changing that one decision saves the marrows.** So where a mishap needed two people, each mattered alone. They mattered in a pair where either would have been enough.
 - **The limit of twelve** isn't in the brief. It's there so that the chair has to choose. Repeats and the unchanged day are free, and so is anything after publishing, which counts for nothing.
 - **What may the page tell before publishing?** Only what the inquiry has heard or reenacted. The film of the accident counts as seen, and it has a clue to each shortcut, so the board starts with a blank card for each. A favor gets its card when someone gives it as an excuse. The order in which people made their decisions is no secret.
+
+## Excuses and confrontations
+
+- **The record lists whose decisions fell away,** among those who have owned up. Once someone's excuse has been heard and the record shows their decision falling away, in either order, that arrow turns solid. A retracted excuse's arrow is crossed, and all others stay dotted until publishing.
+- **Anyone whose excuse named someone can be confronted,** once, with any reenactment on the record, until publishing. It uses up no reenactment. The unchanged day has no number on the record, so it can't be put to anyone.
+- **A reenactment catches a witness out** when the named person's decision was changed or fell away, and theirs still happened. They then retract, give their real reason, and tell how the mishap at the end of their arrows came about, naming nobody. That stays on the mishap's card, and is no evidence on appeal.
+- **Otherwise they stand firm,** in words that are the same for everyone. The clerk gives the first reason that applies: their own decision was changed, it fell away, or the named person's still happened.
+- **A false excuse stands** unless it was retracted, even if it was never heard. **A witness is wronged** if they were confronted and their excuse was true. Each counts one against the chair, as blaming an innocent does.
+- **A wronged witness resents the chair,** in place of any other grudge. Someone named in a standing excuse resents that liar, unless they hold another grudge. Of two liars, it's the one who comes first in the newsletter.
+- **An inquiry that was published before there were confrontations keeps its newsletter,** in which excuses count for nothing. One that was left unfinished goes on under these rules.
 
 ## A damaged save
 
