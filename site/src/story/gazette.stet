@@ -125,7 +125,7 @@ pub fn explanation(case: Case, hazard: Hazard) -> Text {
     :bad_luck => "That would have happened anyway. {bad_luck(hazard)}"
     :one(seat) => "That was because {case.name(seat)} {case.script(seat).did}."
     :both(one, other) =>
-      "It took {case.name(one)} and {case.name(other)} together, so either could have prevented it."
+      "Either {case.name(one)} or {case.name(other)} could have prevented it without the other, so each of them mattered alone."
     :either(one, other) => "{case.name(one)} and {case.name(other)} each did enough, so neither could have prevented it alone."
   }
 }

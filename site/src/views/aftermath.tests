@@ -187,3 +187,11 @@ test "the whole truth comes out, even if the inquiry heard nobody" {
   tab.click("Witnesses")
   expect tab.count(css(".bench .name")) == 9 and tab.count(css(".answer")) == 3
 }
+
+test "where a mishap needed two decisions, the newsletter says that each mattered alone" {
+  tab = open_inquiry()
+  tab.click("Findings")
+  publish(tab)
+  expect tab.texts(css(".truth p"))[1]
+    == "The skirt came off. Either Desmond or Miss Finch could have prevented it without the other, so each of them mattered alone."
+}
