@@ -44,7 +44,7 @@
 }
 
 .box { display: grid; gap: 1rem; }
-.box > .primary { justify-self: end; }
+.box > .primary, .ask-the-rest { justify-self: end; }
 header { --portrait: 6rem; display: flex; align-items: center; gap: 1.1rem; }
 h2 { font-size: 1.6rem; }
 h2 small { color: var(--faint); font: 0.9rem var(--font-sans); letter-spacing: 0; white-space: nowrap; }

@@ -35,13 +35,30 @@ pub view Hearing(edit witness: Seat, on.finish) {
         </li>
       }
     </ol>
-    if @is_finished_with and not game.inquiry.is_published {
+    if not @is_finished_with {
+      <button
+        class="ask-the-rest"
+        on.click={
+          ask_the_rest(@witness)
+          focus_next_step()
+        }
+      >
+        <Icon name={icons.messages_square}/>"Ask all remaining questions"
+      </button>
+    } else if not game.inquiry.is_published {
       <button id="move-on" class="primary" on.click={move_on()}>
         if @next is some(seat) { "Call {game.case.name(seat)}" } else { "On to the reenactments" }
         <Icon name={icons.arrow_right}/>
       </button>
     }
   </section>
+}
+
+fn ask_the_rest(seat: Seat) {
+  // It only puts questions, and only to this witness.
+  claim before game.play(move) { move is :ask(witness, _) and witness == seat }
+
+  for question in game.inquiry.questions_left(seat) { game.play(:ask(seat, question)) }
 }
 
 view Bench(edit witness: Seat) {

@@ -1,4 +1,4 @@
-import test_tabs { css }
+import test_tabs { css, open_tab }
 import ./steps { ask_everything, hear_everyone, open_inquiry }
 
 with test_tabs
@@ -41,4 +41,19 @@ test "following the button reaches every witness" {
   expect tab.is_visible("Pick one or two decisions to change.")
   tab.click("Witnesses")
   expect tab.count(css(".bench .name")) == 9 and tab.count(css(".bench .count")) == 0
+}
+
+test "one button asks whatever is left, in order, as if each had been pressed" {
+  asked = each("", "What did you do that day?", "Who else had a hand in it?")
+  (tab, by_hand) = (open_inquiry(), open_tab("/", browser: "by hand"))
+  by_hand.click("Open the inquiry")
+  for each_tab in [tab, by_hand] {
+    if not asked.is_empty() { each_tab.click(asked) }
+  }
+
+  tab.click("Ask all remaining questions")
+  for question in by_hand.texts(css(".question")) { by_hand.click(question) }
+  expect tab.count(css(".answer")) == 3 and tab.screen() == by_hand.screen()
+  expect tab.stored(:local, "hovercraft-inquiry") == by_hand.stored(:local, "hovercraft-inquiry")
+  expect tab.is_focused("Call Rev. Okafor") and not tab.is_visible("Ask all remaining questions")
 }
