@@ -52,8 +52,6 @@ h2 { font-size: 1.25rem; }
 }
 
 .pinboard { container-type: inline-size; display: grid; gap: 0.7rem; padding: 1rem; }
-.pinboard > header { display: flex; flex-wrap: wrap; align-items: baseline; justify-content: space-between; gap: 0 1rem; }
-.pinboard > header p { color: var(--faint); font-size: 0.85rem; }
 
 .portrait { flex: none; width: var(--portrait, 2.5rem); height: var(--portrait, 2.5rem); border-radius: 50%; }
 

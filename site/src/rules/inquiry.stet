@@ -73,9 +73,21 @@ pub fn Inquiry.known_fate(self, replay: Replay, seat: Seat) -> Fate? {
   if @knows(seat, :what) { replay.fates[seat] } else { none }
 }
 
+// Whose decisions fell away in a reenactment, among those that have come out.
+pub fn Inquiry.fell_away(self, changes: Changes) -> List<Seat> {
+  claim every seat: Seat {
+    result.has(seat) == ((@is_published or @asked.has((seat, :what)))
+      and not changes.has(seat)
+      and @case.day.is_downstream(seat, changes))
+  }
+
+  replay = @case.day.reenact(changes)
+  all_seats.filter(seat => @known_fate(replay, seat) == :knocked_on)
+}
+
 // Two unpublished inquiries that have heard and seen the same. Their cases may differ in all else,
 // so whatever comes out the same for every such two gives nothing away. This mustn't call `knows`
-// or the two functions above, which it's there to check.
+// or the functions above, which it's there to check.
 pub spec fn Inquiry.looks_like(self, other: Inquiry) -> Bool {
   are_both_sitting = not @is_published and not other.is_published
   have_same_moves = @summoned == other.summoned

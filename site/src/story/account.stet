@@ -32,6 +32,13 @@ fn difference(inquiry: Inquiry, replay: Replay, seat: Seat) -> Text? {
   }
 }
 
+// For the record. Until everyone has owned up, it can't say that no decision fell away.
+pub fn fallen_names(inquiry: Inquiry, changes: Changes) -> Text {
+  seats = inquiry.fell_away(changes)
+  if not seats.is_empty() { return names_of(inquiry.case, seats) }
+  if all_seats.all(seat => inquiry.knows(seat, :what)) { "Nobody" } else { "Nobody yet heard" }
+}
+
 // What a reenactment shows, when it's set beside the others on the record.
 pub fn remark(case: Case, record: Record, changes: Changes) -> Text {
   is_saved = case.day.is_saved_by(changes)

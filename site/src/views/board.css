@@ -44,7 +44,8 @@
 .fate, .stamp { font-size: 0.7rem; font-weight: 700; }
 .fate { color: var(--blue); }
 
-.arrow { align-self: center; width: 100%; fill: none; stroke: var(--faint); stroke-width: 2; stroke-linecap: round; stroke-linejoin: round; }
+.arrow { align-self: center; width: 100%; }
+.arrow, .sample { fill: none; stroke: var(--faint); stroke-width: 2; stroke-linecap: round; stroke-linejoin: round; }
 .alleged .shaft, .imagined .shaft { stroke-dasharray: 1 4.5; }
 .real { stroke: var(--red); stroke-width: 3; }
 
@@ -75,6 +76,9 @@
   text-align: center;
   transition: background 0.4s;
 }
+
+.key { display: grid; gap: 0.15rem; margin: 0; padding: 0; color: var(--faint); font-size: 0.82rem; line-height: 1.25; list-style: none; }
+.key li { display: grid; grid-template-columns: 1.5rem minmax(0, 1fr); gap: 0.5rem; align-items: start; margin: 0; }
 
 @container (max-width: 34rem) {
   .board, .board.deep { --arrow: 1rem; --portrait: 1.7rem; }

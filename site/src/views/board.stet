@@ -5,17 +5,18 @@ import ../rules/changes { Changes, Seat, alone }
 import ../rules/day { Fate, Hazard, Replay, accident }
 import ../story/hazards { averted, happened }
 import ./layout { Layout, Place }
+import ./links { Link, excuse_link, hazard_link }
 import ./portrait { Portrait }
 
-// `replay` is the run of the day to show, and `selected` the cards that are held down. A card
-// has a stamp if changing it alone is among the reenactments that have been `seen`.
+// `replay` is the run of the day to show, and `selected` the cards that are held down. The stamps
+// and the solid arrows go by the reenactments that have been `seen`.
 pub view Board(replay: Replay = accident, selected: Changes = [], seen: [Changes], on.pick: Seat) {
   live layout = Layout(game.inquiry)
 
   <div class="board" class.deep={@layout.hazard_column() == 3}>
     for seat in @layout.reading_order() {
       place = @layout.place_of(seat)
-      <ExcuseArrow seat={seat} place={place}/>
+      <ExcuseArrow seat={seat} place={place} seen={seen}/>
       <Cell place={place}>
         if game.inquiry.knows(seat, :what) {
           <Card
@@ -44,13 +45,25 @@ pub view Board(replay: Replay = accident, selected: Changes = [], seen: [Changes
       "It took all four to flatten the marrows."
     }
   </p>
+  if not game.inquiry.is_published { <Key/> }
 }
 
-// Until the findings are published, the board only has the witnesses' word for a link.
-type Link = alleged | real | imagined
+view Key() {
+  <ul class="key" aria-label="Key to the board">
+    <KeyLine link={:alleged}>"A dotted arrow is only somebody's word for it."</KeyLine>
+    <KeyLine link={:real}>
+      "A solid one is a true excuse: the record shows that decision falling away."
+    </KeyLine>
+  </ul>
+}
 
-fn link_if(is_real: Bool) -> Link {
-  if not game.inquiry.is_published { :alleged } else if is_real { :real } else { :imagined }
+view KeyLine(link: Link, children: view()) {
+  <li>
+    <svg class="sample {link.name}" viewBox="0 0 28 20" aria-hidden="true">
+      <Strokes link={link}/>
+    </svg>
+    children()
+  </li>
 }
 
 table link_words(link: Link) -> Str {
@@ -59,9 +72,9 @@ table link_words(link: Link) -> Str {
   :imagined => "did not lead to"
 }
 
-view ExcuseArrow(seat: Seat, place: Place) {
+view ExcuseArrow(seat: Seat, place: Place, seen: [Changes]) {
   asker = game.inquiry.known_excuse(seat) else return
-  link = link_if(game.case.day.prompts[seat] == asker)
+  link = excuse_link(game.inquiry, seen, seat)
 
   <Arrow
     into={place}
@@ -75,7 +88,7 @@ view HazardArrow(seat: Seat, into: Place) {
 
   if not game.inquiry.knows(seat, :what) { return }
 
-  link = link_if(game.case.day.causes[Int(hazard)].involves(seat))
+  link = hazard_link(game.inquiry, seat, hazard)
 
   <Arrow
     into={into}
@@ -105,9 +118,13 @@ view Arrow(into: Place, link: Link, label: Str) {
     style.grid-column-start={into.column * 2}
     style.grid-row-start={into.row + 1}
   >
-    <path class="shaft" d="M1 10H25"/>
-    <path d={if link == :imagined { "M9 5l10 10M9 15l10-10" } else { "M20 4l6 6l-6 6" }}/>
+    <Strokes link={link}/>
   </svg>
+}
+
+view Strokes(link: Link) {
+  <path class="shaft" d="M1 10H25"/>
+  <path d={if link == :imagined { "M9 5l10 10M9 15l10-10" } else { "M20 4l6 6l-6 6" }}/>
 }
 
 view Card(seat: Seat, fate: Fate, is_selected: Bool, is_tried: Bool, on.pick) {

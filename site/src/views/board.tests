@@ -1,5 +1,5 @@
-import test_tabs { css, role }
-import ./steps { hear_everyone, open_inquiry, pick }
+import test_tabs { BrowserTab, css, role }
+import ./steps { arrow, call, hear_everyone, open_inquiry, pick, publish, reenact }
 
 with test_tabs
 
@@ -52,4 +52,72 @@ test "an arrow is drawn level with its two cards, and between them" {
   )
   expect asker.x < arrow.x < obliged.x
   expect (arrow.y - asker.y).abs() < 20.0 and (arrow.y - obliged.y).abs() < 20.0
+}
+
+fn fallen(tab: BrowserTab) -> List<Text> { tab.texts(css("tbody td:nth-child(3)")) }
+
+// Desmond's decision comes of Lady Agatha's too, but he hasn't been heard.
+fn reenact_agatha_without_desmond() -> BrowserTab {
+  tab = open_inquiry()
+  for name in ["Rev. Okafor", "Mr. Chen"] {
+    call(tab, name)
+    tab.click("Who else had a hand in it?")
+  }
+
+  call(tab, "Miss Finch")
+  tab.click("What did you do that day?")
+  tab.click("Why did you do that?")
+  call(tab, "Lady Agatha")
+  tab.click("What did you do that day?")
+  tab.click("Reenactments")
+  reenact(tab, ["Lady Agatha"])
+  tab
+}
+
+test "the record lists whose decisions fell away, as they own up" {
+  tab = reenact_agatha_without_desmond()
+  reenact(tab, ["Miss Finch"])
+  expect fallen(tab) == ["Miss Finch", "Nobody yet heard"]
+  expect arrow(tab, "Lady Agatha", "Miss Finch") == "solid"
+
+  call(tab, "Desmond")
+  tab.click("Ask all remaining questions")
+  expect tab.texts(css(".asked"))
+    == ["What did you do that day?", "Why did you do that?", "Who else had a hand in it?"]
+  expect arrow(tab, "Lady Agatha", "Desmond") == "solid"
+  tab.click("Reenactments")
+  expect fallen(tab) == ["Desmond and Miss Finch", "Nobody yet heard"]
+}
+
+test "a decision that fell away has no arrow until its excuse has been heard" {
+  tab = reenact_agatha_without_desmond()
+  call(tab, "Desmond")
+  tab.click("What did you do that day?")
+  expect arrow(tab, "Lady Agatha", "Desmond") == "missing"
+  tab.click("Why did you do that?")
+  expect arrow(tab, "Lady Agatha", "Desmond") == "solid"
+}
+
+test "an arrow turns solid with the record, and only for a decision that fell away" {
+  tab = hear_everyone()
+  pick(tab, "Lady Agatha")
+  pick(tab, "Desmond")
+  tab.click("Reenact")
+  expect tab.count(css(".arrow.alleged")) == 10
+  tab.click("Skip to the end")
+  expect fallen(tab) == ["Miss Finch"]
+  expect arrow(tab, "Lady Agatha", "Miss Finch") == "solid"
+    and tab.count(css(".arrow.alleged")) == 9
+}
+
+test "the key explains the arrows until the findings are out" {
+  tab = hear_everyone()
+  for stage in ["Witnesses", "Reenactments"] {
+    tab.click(stage)
+    for words in ["A dotted arrow", "A solid one"] { expect tab.has_text(css(".key"), words) }
+  }
+
+  tab.click("Findings")
+  publish(tab)
+  expect tab.count(css(".key")) == 0
 }

@@ -4,16 +4,17 @@ import extra/data_table
 import ../game
 import ../rules/changes { Changes }
 import ../scene/flight { ending_of }
-import ../story/account { listed }
+import ../story/account { fallen_names, names_of }
 
-data Minute { number: Int, changed: Text, ending: Text, marrows: Text }
+data Minute { number: Int, changed: Text, fell_away: Text, ending: Text, marrows: Text }
 Minute is fields.Fields
 
 fn minute(changes: Changes) -> Minute {
   replay = game.case.day.reenact(changes)
   Minute {
     number: game.inquiry.record.number_of(changes),
-    changed: listed(changes.map(seat => game.case.name(seat))),
+    changed: names_of(game.case, changes),
+    fell_away: fallen_names(game.inquiry, changes),
     ending: ending_of(replay).summary,
     marrows: if replay.spares_marrows() { "Saved" } else { "Flattened" },
   }
@@ -23,6 +24,7 @@ pub view Minutes(seen: List<Changes>, on.watch: Changes) {
   live columns = [
     data_table.column("number", "No.", sortable: false),
     data_table.column("changed", "Changed"),
+    data_table.column("fell_away", "Fell away", sortable: false),
     data_table.column("ending", "What happened", sortable: false),
     data_table.column("marrows", "Marrows"),
   ]

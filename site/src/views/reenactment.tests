@@ -37,9 +37,9 @@ test "the record and the cards show each result" {
   reenact(tab, ["Young Kevin"])
   reenact(tab, ["Mr. Chen", "Big Sandra"])
   expect tab.texts(css("tbody td")) == [
-    "1", "Big Sandra", "Over the marrows and into the pond", "Flattened",
-    "2", "Young Kevin", "A belly flop at walking pace", "Saved",
-    "3", "Big Sandra and Mr. Chen", "Across an empty lawn and into the pond", "Saved",
+    "1", "Big Sandra", "Nobody", "Over the marrows and into the pond", "Flattened",
+    "2", "Young Kevin", "Nobody", "A belly flop at walking pace", "Saved",
+    "3", "Big Sandra and Mr. Chen", "Nobody", "Across an empty lawn and into the pond", "Saved",
   ]
   expect tab.is_visible("9 reenactments left") and tab.count(css(".spent")) == 3
   tab.click("Watch reenactment 2, Young Kevin")
@@ -151,7 +151,7 @@ test "keys wind through a film of any ending in 200 presses, and right to its re
   step = position(tab)
   expect tab.count(css(".remark")) == 0
   tab.press("end")
-  expect tab.texts(css("tbody td"))[2] == ending.summary and tab.is_disabled("Skip to the end")
+  expect tab.texts(css("tbody td"))[3] == ending.summary and tab.is_disabled("Skip to the end")
   expect position(tab) <= 200 * step
 }
 

@@ -80,10 +80,7 @@ view Witnesses(edit witness: Seat, on.finish) {
   <div class="desk">
     <div class="pane"><Hearing witness={edit @witness} on.finish={on.finish()}/></div>
     <section class="sheet pinboard">
-      <header>
-        <h2>"What led to what"</h2>
-        if not game.inquiry.is_published { <p>"A dotted arrow is only somebody's word for it."</p> }
-      </header>
+      <h2>"What led to what"</h2>
       <Board seen={game.inquiry.record.held} on.pick={@witness = value}/>
     </section>
   </div>

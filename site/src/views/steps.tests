@@ -4,7 +4,7 @@
 //   the skirt.
 // - Mrs. Pargeter's jam led Rev. Okafor to leave the gate, but the ring was open anyway.
 // - Big Sandra and Mr. Chen each did enough to put the marrows outside.
-import test_tabs { BrowserTab, css, open_tab }
+import test_tabs { BrowserTab, css, open_tab, role }
 
 pub fn open_inquiry(address: Str = "/") -> BrowserTab {
   tab = open_tab(address)
@@ -26,6 +26,25 @@ pub fn hear_everyone(address: Str = "/") -> BrowserTab {
   }
 
   tab
+}
+
+pub fn call(tab: BrowserTab, name: Str) {
+  tab.click("Witnesses")
+  tab.click(css(".bench .name", text: name))
+}
+
+// How the arrow for someone's excuse is drawn, which has to agree with what it says.
+pub fn arrow(tab: BrowserTab, from: Str, to: Str) -> Text {
+  for (look, class, words) in [
+    ("dotted", "alleged", "is said to have led to"),
+    ("solid", "real", "led to"),
+    ("crossed", "imagined", "did not lead to"),
+  ] {
+    target = role(:img, "{from}'s request {words} {to}'s decision")
+    if tab.is_visible(target) and tab.attribute(target, "class") == "arrow {class}" { return look }
+  }
+
+  "missing"
 }
 
 pub fn pick(tab: BrowserTab, name: Str) { tab.click(css(".decision .who", text: name)) }
