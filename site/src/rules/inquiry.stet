@@ -2,7 +2,8 @@
 import json { Json }
 import ../story/case { Case, all_seats }
 import ./changes { Changes, Seat, seat_count }
-import ./day { Fate, Replay }
+import ./day { Fate, Hazard, Replay }
+import ./excuses { Origin, Response, origin_of, respond }
 import ./record { Record }
 import ./verdict { Finding, Findings }
 
@@ -10,7 +11,13 @@ pub type Question = what | why | who_else
 pub Question is Json
 
 // Everything that the chair can do. A saved game is a list of these.
-pub type Move = ask(Seat, Question) | reenact(Changes) | find(Seat, Finding) | publish
+pub type Move =
+  | ask(Seat, Question)
+  | reenact(Changes)
+  | confront(Seat, Changes)
+  | find(Seat, Finding)
+  | publish
+
 pub Move is Json
 
 pub type Inquiry {
@@ -19,6 +26,8 @@ pub type Inquiry {
   // The witnesses who can be questioned, in the order in which their names came up.
   pub readonly summoned: List<Seat>,
   pub readonly asked: List<(Seat, Question)> = [],
+  // The reenactment that was put to each witness, if one was.
+  pub readonly confronted: [Changes?; seat_count] = [none; seat_count],
   pub readonly findings: Findings = [:open; seat_count],
   pub readonly is_published: Bool = false,
 }
@@ -32,6 +41,14 @@ pub type Inquiry {
     every seat in changes { @asked.has((seat, :what)) }
   }
   claim every seat: Seat { @findings[seat] == :open or @asked.has((seat, :what)) }
+  // Nobody is confronted until their excuse has named someone, and only with what's on the record.
+  claim every seat: Seat {
+    if @confronted[seat] is some(changes) {
+      @asked.has((seat, :why))
+        and @case.people[seat].excuse is not none
+        and @record.held.has(changes)
+    }
+  }
 
 // A move that isn't allowed is skipped, so a saved game that was edited can't get round the rules.
 pub fn Inquiry.new(case: Case, moves: [Move]) -> Inquiry {
@@ -43,6 +60,10 @@ pub fn Inquiry.new(case: Case, moves: [Move]) -> Inquiry {
   claim every changes in result.record.held { moves.has(:reenact(changes)) }
   claim every seat: Seat {
     result.findings[seat] == :open or moves.has(:find(seat, result.findings[seat]))
+  }
+
+  claim every seat: Seat {
+    if result.confronted[seat] is some(changes) { moves.has(:confront(seat, changes)) }
   }
 
   var inquiry = Inquiry { case, record: Record(case.day), summoned: case.first_witnesses() }
@@ -76,13 +97,61 @@ pub fn Inquiry.known_fate(self, replay: Replay, seat: Seat) -> Fate? {
 // Whose decisions fell away in a reenactment, among those that have come out.
 pub fn Inquiry.fell_away(self, changes: Changes) -> List<Seat> {
   claim every seat: Seat {
-    result.has(seat) == ((@is_published or @asked.has((seat, :what)))
-      and not changes.has(seat)
-      and @case.day.is_downstream(seat, changes))
+    result.has(seat)
+      == ((@is_published or @asked.has((seat, :what)))
+        and not changes.has(seat)
+        and @case.day.is_downstream(seat, changes))
   }
 
   replay = @case.day.reenact(changes)
   all_seats.filter(seat => @known_fate(replay, seat) == :knocked_on)
+}
+
+// It still takes a reenactment to confront them with.
+pub fn Inquiry.is_open_to_confrontation(self, seat: Seat) -> Bool {
+  not @is_published and @known_excuse(seat) is not none and @confronted[seat] is none
+}
+
+// How a witness took it, if they've been confronted.
+pub fn Inquiry.response(self, seat: Seat) -> Response? {
+  claim (result is none) == (@confronted[seat] is none)
+
+  respond(@case.day, seat, try @case.people[seat].excuse, try @confronted[seat])
+}
+
+pub fn Inquiry.has_retracted(self, seat: Seat) -> Bool {
+  // A witness retracts just when the reenactment that was put to them catches them out.
+  claim result
+    == (@confronted[seat] is some(changes)
+      and @case.people[seat].excuse is some(named)
+      and @case.day.is_downstream(named, changes)
+      and not @case.day.is_downstream(seat, changes))
+
+  // So nobody with a true excuse ever does.
+  claim if @case.day.prompts[seat] == @case.people[seat].excuse { not result }
+
+  @response(seat) == :retracts
+}
+
+// How a mishap came about, once someone whose arrows end at it has retracted.
+pub fn Inquiry.known_origin(self, hazard: Hazard) -> Origin? {
+  claim (result is not none) == any seat: Seat {
+    @has_retracted(seat) and @case.people[seat].deed.mishap() == hazard
+  }
+
+  // It's always true.
+  spec cause = @case.day.causes[Int(hazard)]
+  claim match result {
+    none => true
+    some(:bad_luck) => cause is :bad_luck
+    some(:one) => cause is :one(_)
+    some(:both) => cause is :both(_, _)
+    some(:either) => cause is :either(_, _)
+  }
+
+  is_told =
+    all_seats.any(seat => @has_retracted(seat) and @case.people[seat].deed.mishap() == hazard)
+  if is_told { origin_of(@case.day.causes[Int(hazard)]) } else { none }
 }
 
 // Two unpublished inquiries that have heard and seen the same. Their cases may differ in all else,
@@ -127,6 +196,7 @@ pub fn Inquiry.allows(self, move: Move) -> Bool {
       is_known = changes.all(seat => @has_confessed(seat))
       is_known and not @record.has(changes) and @record.remaining() > 0
     }
+    :confront(seat, changes) => @is_open_to_confrontation(seat) and @record.held.has(changes)
     :find(seat, finding) => @has_confessed(seat) and @findings[seat] != finding
     :publish => true
   }
@@ -168,6 +238,22 @@ pub fn Inquiry.play(edit self, move: Move) {
     }
   }
 
+  // A witness whose excuse has named someone is confronted once, with any reenactment on the
+  // record.
+  claim every seat: Seat {
+    if is_sitting
+        and move is :confront(witness, changes)
+        and witness == seat
+        and (old @asked).has((seat, :why))
+        and @case.people[seat].excuse is not none
+        and (old @confronted)[seat] is none
+        and (old @record.held).has(changes) {
+      @confronted[seat] == changes
+    } else {
+      @confronted[seat] == (old @confronted)[seat]
+    }
+  }
+
   // A witness who's been summoned answers each question once, and says what before why. No other
   // answer is heard, and none is forgotten.
   claim if is_sitting
@@ -199,6 +285,7 @@ pub fn Inquiry.play(edit self, move: Move) {
       }
     }
     :reenact(changes) => _ = @record.add(changes)
+    :confront(seat, changes) => @confronted[seat] = changes
     :find(seat, finding) => @findings[seat] = finding
     :publish => {
       @is_published = true

@@ -53,3 +53,63 @@ test "any list of moves keeps the inquiry in order" (moves: List<Move>) {
   expect inquiry.record.held.all(changes => changes.all(seat => inquiry.has_confessed(seat)))
   expect json.try_decode<List<Move>>(json.encode(moves)) == moves
 }
+
+// In case 42, Desmond (7) and Young Kevin (8) both name Big Sandra (0), and Kevin's excuse is
+// false.
+test "a witness is confronted once, about an excuse that's been heard, with what's on the record" {
+  var inquiry =
+    Inquiry(generate(42), [:ask(7, :what), :ask(7, :why), :ask(0, :what), :ask(0, :why)])
+  expect not inquiry.allows(:confront(7, [0])) and not inquiry.allows(:confront(7, []))
+  inquiry.play(:reenact([0]))
+  inquiry.play(:reenact([7]))
+  inquiry.play(:ask(8, :what))
+  expect inquiry.allows(:confront(7, [0])) and inquiry.allows(:confront(7, [7]))
+  expect not inquiry.allows(:confront(0, [7])) and not inquiry.allows(:confront(8, [0]))
+
+  inquiry.play(:ask(8, :why))
+  inquiry.play(:confront(8, [7]))
+  inquiry.play(:confront(8, [0]))
+  expect inquiry.response(8) == :stands_firm(:named_still_happened)
+  expect inquiry.record.remaining() == 10
+
+  inquiry.play(:publish)
+  expect not inquiry.allows(:confront(7, [0]))
+}
+
+test "a retraction tells how the mishap at the end of the witness's arrows came about, and no other" {
+  case = generate(each(1..=case_count))
+  for seat in all_seats {
+    named = case.people[seat].excuse else continue
+    var inquiry = hear_everyone(case), last = seat
+    while case.obliged_by(last).first() is some(next) { last = next }
+
+    inquiry.play(:reenact([named]))
+    inquiry.play(:confront(seat, [named]))
+    is_false = case.day.prompts[seat] is none
+    expect inquiry.has_retracted(seat) == is_false
+    for hazard in Hazard.all {
+      is_told = is_false and case.people[last].deed.hazard() == hazard
+      expect (inquiry.known_origin(hazard) is not none) == is_told
+    }
+  }
+}
+
+// Otherwise "the named person's decision still happened" could be news, as the record only lists
+// those who have owned up. It hears all that can be heard without one person's confession.
+test "a decision can't fall away in a reenactment until it has come out, if an excuse names it" {
+  case = generate(each(1..=case_count))
+  for silent in all_seats.filter(seat => not case.obliged_by(seat).is_empty()) {
+    var inquiry = Inquiry(case, []), heard = 0
+    while inquiry.summoned.get(heard) is some(seat) {
+      for question in Question.all {
+        if (seat, question) != (silent, :what) { inquiry.play(:ask(seat, question)) }
+      }
+
+      heard += 1
+    }
+
+    for seat in all_seats.filter(seat => inquiry.has_confessed(seat)) {
+      expect case.day.reenact([seat]).repeats(silent)
+    }
+  }
+}

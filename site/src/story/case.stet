@@ -47,6 +47,11 @@ pub fn Deed.hazard(self) -> Hazard? {
   if self is :shortcut(shortcut) { shortcut.hazard } else { none }
 }
 
+// The hazard at the end of a decision's arrows. An errand has no excuse, so it's never asked this.
+pub fn Deed.mishap(self) -> Hazard? {
+  if self is :shortcut(shortcut) | :favor(shortcut) { shortcut.hazard } else { none }
+}
+
 pub fn Case.name(self, seat: Seat) -> Text { @people[seat].villager.called }
 
 pub fn Case.script(self, seat: Seat) -> Script { @people[seat].deed.script() }
