@@ -1,5 +1,6 @@
 // The words for the four things that went wrong.
 import ../rules/day { Hazard }
+import ../rules/excuses { Origin }
 
 pub table happened(hazard: Hazard) -> Str {
   :runaway_motor   => "The motor ran away"
@@ -13,6 +14,13 @@ pub table averted(hazard: Hazard) -> Str {
   :lost_skirt      => "The skirt stays on"
   :open_ring       => "The ring is secure"
   :marrows_outside => "The marrows stay indoors"
+}
+
+pub table origin_words(origin: Origin) -> Str {
+  :bad_luck => "bad luck"
+  :one      => "one decision"
+  :both     => "two decisions that were both needed"
+  :either   => "two decisions that each did enough"
 }
 
 // What was really behind it, when it was nobody's fault.

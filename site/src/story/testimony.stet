@@ -1,7 +1,10 @@
 // What's said in the witness box.
 import ../rules/changes { Seat }
-import ../rules/inquiry { Question }
+import ../rules/day { Hazard }
+import ../rules/excuses { Origin, Reason }
+import ../rules/inquiry { Inquiry, Question }
 import ./case { Case }
+import ./hazards { happened, origin_words }
 import ./villagers { naming }
 
 pub table wording(question: Question) -> Str {
@@ -19,4 +22,52 @@ pub fn answer(case: Case, seat: Seat, question: Question) -> Text {
     :who_else if person.sighting is some(seen) => naming(case.script(seen).mention, case.name(seen))
     :who_else => naming(person.villager.voice().accusation, case.name(case.scapegoat))
   }
+}
+
+// What the chair, the witness and the clerk say in a confrontation.
+pub data Showdown { challenge: Text, replies: List<Text>, ruling: Text }
+
+// Everyone stands firm in these words, so that they don't tell a liar from an honest witness.
+const denial = "I have told the inquiry why I did it, and I stand by every word."
+
+pub fn showdown(inquiry: Inquiry, seat: Seat) -> Showdown? {
+  case = inquiry.case
+  (name, named) = (case.name(seat), case.name(try inquiry.known_excuse(seat)))
+  number = inquiry.record.number_of(try inquiry.confronted[seat])
+  challenge = "You named {named}. How do you explain reenactment {number}?"
+  match try inquiry.response(seat) {
+    :retracts => Showdown {
+      challenge,
+      replies: retraction(inquiry, seat, named),
+      ruling: "The clerk records that {name} has retracted, and that none of this is evidence on appeal.",
+    }
+    :stands_firm(reason) => Showdown {
+      challenge,
+      replies: [denial],
+      ruling: "{name} stands firm. The clerk points out that in this reenactment, {reason_text(reason, name, named)}.",
+    }
+  }
+}
+
+fn reason_text(reason: Reason, name: Str, named: Str) -> Text {
+  match reason {
+    :own_changed => "{name}'s own decision was changed"
+    :own_fell_away => "{name}'s own decision fell away"
+    :named_still_happened => "{named}'s decision still happened"
+  }
+}
+
+fn retraction(inquiry: Inquiry, seat: Seat, named: Str) -> List<Text> {
+  person = inquiry.case.people[seat]
+  admission = "{naming(person.villager.voice().retraction, named)} The real reason? {person.deed.script().reason}"
+  if person.deed.mishap() is some(hazard) and inquiry.known_origin(hazard) is some(origin) {
+    [admission, amends(hazard, origin)]
+  } else {
+    [admission]
+  }
+}
+
+fn amends(hazard: Hazard, origin: Origin) -> Text {
+  link = if origin == :bad_luck { "by" } else { "because of" }
+  "I name no names, but let me make amends. {happened(hazard)} {link} {origin_words(origin)}."
 }

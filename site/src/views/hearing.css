@@ -72,6 +72,9 @@ blockquote {
   animation: arrive 0.25s;
 }
 
+.showdown blockquote { margin-bottom: 0.35rem; background: var(--pale-blue); }
+.clerk { color: var(--blue); font-size: 0.88rem; }
+
 @media (max-width: 600px) {
   .bench { grid-template-columns: repeat(5, minmax(0, 1fr)); }
   header { --portrait: 4.5rem; }

@@ -3,7 +3,8 @@ import icons { Icon }
 import ../game
 import ../rules/changes { Seat, seat_count }
 import ../rules/inquiry { Question, named_by }
-import ../story/testimony { answer, wording }
+import ../story/testimony { answer, showdown, wording }
+import ./confronting { Confronting }
 import ./portrait { Mood, Portrait }
 
 pub view Hearing(edit witness: Seat, on.finish) {
@@ -34,7 +35,17 @@ pub view Hearing(edit witness: Seat, on.finish) {
           <Exchange seat={@witness} question={question} on.ask={focus_next_step()}/>
         </li>
       }
+      if showdown(game.inquiry, @witness) is some(said) {
+        <li key={@witness} class="showdown">
+          <p class="asked">{said.challenge}</p>
+          for i, words in said.replies key i { <blockquote class="speech">{words}</blockquote> }
+          <p class="clerk">{said.ruling}</p>
+        </li>
+      }
     </ol>
+    if game.inquiry.is_open_to_confrontation(@witness) {
+      <Confronting key={@witness} seat={@witness} on.confront={focus_next_step()}/>
+    }
     if not @is_finished_with {
       <button
         class="ask-the-rest"

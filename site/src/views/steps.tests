@@ -4,6 +4,8 @@
 //   the skirt.
 // - Mrs. Pargeter's jam led Rev. Okafor to leave the gate, but the ring was open anyway.
 // - Big Sandra and Mr. Chen each did enough to put the marrows outside.
+// Those on confrontations mostly play case 42, in which Desmond and Young Kevin both give Big
+// Sandra as their excuse. Kevin's is false, and Mrs. Pargeter's and Rev. Okafor's are true.
 import test_tabs { BrowserTab, css, open_tab, role }
 
 pub fn open_inquiry(address: Str = "/") -> BrowserTab {
@@ -53,6 +55,13 @@ pub fn reenact(tab: BrowserTab, names: [Str]) {
   for name in names { pick(tab, name) }
   tab.click("Reenact")
   tab.click("Skip to the end")
+}
+
+pub fn confront(tab: BrowserTab, name: Str, number: Int) {
+  call(tab, name)
+  tab.click("Confront {name}")
+  tab.click(css("dialog strong", text: "Reenactment {number}"))
+  tab.click("Put it to {name}")
 }
 
 pub fn publish(tab: BrowserTab) {
