@@ -17,9 +17,18 @@ pub fn paragraphs(inquiry: Inquiry) -> List<Text> {
   held = inquiry.record.held.size.with_noun("reenactment", "reenactments")
   opening =
     "The inquiry has heard {heard}, held {held}, and been shown what is left of the marrows."
-  [opening] + [Finding.alone, :in_pair, :no_difference, :open].filter_map(
-    finding => paragraph(inquiry, finding)
-  )
+  [opening]
+    + retractions(inquiry)
+    + [Finding.alone, :in_pair, :no_difference, :open].filter_map(
+      finding => paragraph(inquiry, finding)
+    )
+}
+
+fn retractions(inquiry: Inquiry) -> List<Text> {
+  seats = all_seats.filter(seat => inquiry.has_retracted(seat))
+  if seats.is_empty() { return [] }
+  excuses = if seats.size == 1 { "a false excuse" } else { "their false excuses" }
+  ["On being confronted, {names_of(inquiry.case, seats)} retracted {excuses}."]
 }
 
 fn paragraph(inquiry: Inquiry, finding: Finding) -> Text? {

@@ -65,6 +65,7 @@
   transition: background 0.4s, color 0.4s;
 }
 
+.origin { padding: 0.1rem 0.3rem; border-radius: 5px; background: #fff; color: var(--ink); font-size: 0.7rem; }
 .hazard.averted, .upshot.spared { background: var(--green); color: #fff; }
 
 .upshot {
@@ -86,6 +87,7 @@
   .deed { font-size: 0.76rem; }
   .deep .deed, .deep .hazard, .who { font-size: 0.68rem; }
   .fate, .stamp { font-size: 0.64rem; }
+  .origin { padding-inline: 0.1rem; font-size: 0.64rem; font-weight: 400; }
   .deep .hazard { padding-inline: 0.1rem; }
   .hazard { font-size: 0.74rem; }
 }

@@ -3,7 +3,7 @@ import icons { Icon }
 import ../game
 import ../rules/changes { Changes, Seat, alone }
 import ../rules/day { Fate, Hazard, Replay, accident }
-import ../story/hazards { averted, happened }
+import ../story/hazards { averted, happened, origin_words }
 import ./layout { Layout, Place }
 import ./links { Link, excuse_link, hazard_link }
 import ./portrait { Portrait }
@@ -53,6 +53,9 @@ view Key() {
     <KeyLine link={:alleged}>"A dotted arrow is only somebody's word for it."</KeyLine>
     <KeyLine link={:real}>
       "A solid one is a true excuse: the record shows that decision falling away."
+    </KeyLine>
+    <KeyLine link={:imagined}>
+      "A crossed one was retracted when you confronted the witness. The cause that they put on a mishap's card is always true, but is no evidence on appeal."
     </KeyLine>
   </ul>
 }
@@ -159,5 +162,8 @@ view HazardCard(hazard: Hazard, has_happened: Bool) {
     <span>
       if has_happened { {happened(hazard)} } else { {averted(hazard)} }
     </span>
+    if game.inquiry.known_origin(hazard) is some(origin) {
+      <span class="origin">"Cause: {origin_words(origin)}"</span>
+    }
   </div>
 }

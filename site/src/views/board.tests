@@ -1,5 +1,5 @@
 import test_tabs { BrowserTab, css, role }
-import ./steps { arrow, call, hear_everyone, open_inquiry, pick, publish, reenact }
+import ./steps { arrow, call, confront, hear_everyone, open_inquiry, pick, publish, reenact }
 
 with test_tabs
 
@@ -114,10 +114,83 @@ test "the key explains the arrows until the findings are out" {
   tab = hear_everyone()
   for stage in ["Witnesses", "Reenactments"] {
     tab.click(stage)
-    for words in ["A dotted arrow", "A solid one"] { expect tab.has_text(css(".key"), words) }
+    for words in ["A dotted arrow", "A solid one", "A crossed one", "no evidence on appeal"] {
+      expect tab.has_text(css(".key"), words)
+    }
   }
 
   tab.click("Findings")
   publish(tab)
   expect tab.count(css(".key")) == 0
+}
+
+// The mishaps whose cards say how they came about.
+fn told(tab: BrowserTab) -> List<Text> { tab.texts(css(".hazard:has(.origin) span")) }
+
+test "a retraction crosses its arrow, and goes on the mishap's card and in the report" {
+  tab = hear_everyone("/?case=42")
+  reenact(tab, ["Big Sandra"])
+  expect fallen(tab) == ["Desmond"] and told(tab).is_empty()
+  expect arrow(tab, "Big Sandra", "Young Kevin") == "dotted"
+  tab.click("Findings")
+  expect not tab.has_text(css(".report"), "retracted")
+
+  confront(tab, "Young Kevin", 1)
+  for _ in 0..2 {
+    expect arrow(tab, "Big Sandra", "Desmond") == "solid"
+    expect arrow(tab, "Big Sandra", "Young Kevin") == "crossed"
+    expect tab.count(css(".arrow.alleged")) == 8
+    expect told(tab) == ["The marrows were outside", "Cause: one decision"]
+    tab.click("Findings")
+    expect tab.texts(css(".report li"))[1]
+      == "On being confronted, Young Kevin retracted a false excuse."
+    tab.reload()
+  }
+}
+
+test "a witness who stands firm leaves the board and the report as they were" {
+  tab = hear_everyone("/?case=42")
+  reenact(tab, ["Big Sandra", "Young Kevin"])
+  tab.click("Findings")
+  draft = tab.texts(css(".report li"))
+  confront(tab, "Young Kevin", 1)
+  expect arrow(tab, "Big Sandra", "Young Kevin") == "dotted" and told(tab).is_empty()
+  tab.click("Findings")
+  expect tab.texts(css(".report li")) == draft
+}
+
+test "a decision that only fell away catches out whoever named it, and it stays on the board" {
+  tab = hear_everyone("/?case=4")
+  reenact(tab, ["P.C. Dobbs"])
+  expect fallen(tab) == ["Young Kevin"] and arrow(tab, "P.C. Dobbs", "Young Kevin") == "solid"
+  confront(tab, "Desmond", 1)
+  expect tab.has_text(
+    css(".showdown"),
+    "The motor ran away because of two decisions that each did enough.",
+  )
+  expect arrow(tab, "Young Kevin", "Desmond") == "crossed"
+  expect tab.count(css(".decision")) == 9 and tab.count(css(".bench .name")) == 9
+}
+
+test "someone who did a favor tells of the mishap at the end of their arrows" {
+  tab = hear_everyone("/?case=9")
+  reenact(tab, ["Major Blythe", "Mr. Chen"])
+  confront(tab, "P.C. Dobbs", 1)
+  expect tab.has_text(css(".showdown"), "The skirt came off by bad luck.")
+  confront(tab, "Miss Finch", 1)
+  expect tab.has_text(
+    css(".showdown"),
+    "The ring didn't hold because of two decisions that each did enough.",
+  )
+  expect arrow(tab, "Miss Finch", "Dr. Rao") == "dotted"
+  expect told(tab) == [
+    "The skirt came off",
+    "Cause: bad luck",
+    "The ring didn't hold",
+    "Cause: two decisions that each did enough",
+  ]
+
+  tab.click("Findings")
+  expect tab.texts(css(".report li"))[1]
+    == "On being confronted, Miss Finch and P.C. Dobbs retracted their false excuses."
 }

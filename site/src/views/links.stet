@@ -13,6 +13,7 @@ pub fn excuse_link(inquiry: Inquiry, seen: [Changes], seat: Seat) -> Link {
     return link_if(inquiry.case.day.prompts[seat] == inquiry.known_excuse(seat))
   }
 
+  if inquiry.has_retracted(seat) { return :imagined }
   if seen.any(changes => inquiry.fell_away(changes).has(seat)) { :real } else { :alleged }
 }
 
