@@ -158,3 +158,15 @@ test "keys wind through a film of any ending in 200 presses, and right to its re
 fn position(tab: BrowserTab) -> Int {
   tab.value("Position in the film").to_int() else panic("the slider has no number")
 }
+
+test "the results stay in sight on the record when three decisions have fallen away" {
+  tab = hear_everyone()
+  reenact(tab, ["Lady Agatha", "Major Blythe"])
+  reenact(tab, ["Mrs. Pargeter"])
+  for width in [905, 1300] {
+    tab.resize(width, 900)
+    (header, result) =
+      (tab.bounding_box(css(".minutes header")), tab.bounding_box(css("td .flattened")))
+    expect result.x + result.width <= header.x + header.width
+  }
+}
