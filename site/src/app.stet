@@ -10,8 +10,9 @@ import ./views/sitting { Sitting }
 // The built page works from any folder of a site.
 const config = site.Config { base: "./" }
 
-// Publishing can't be undone, so the page always asks first.
-claim before game.play(move) { move != :publish or dialog.confirm returned true }
+// Publishing can't be undone, so the page always asks first. And it's always by today's rules.
+claim before game.play(move) { move != :publish_report or dialog.confirm returned true }
+claim before game.play(move) { move != :publish_by_old_rules }
 claim never uses Storage.set except [game.play]
 
 with game.Cases = game.Generator {}

@@ -119,7 +119,9 @@ const sound_moves: List<Text> = [
   `"publish"`,
   `{"ask":[6,"what"]}`,
   `{"ask":[7,"who_else"]}`,
+  `"publish_report"`,
   `{"reenact":[6]}`,
+  `{"confront":[6,[6]]}`,
   `{"find":[6,"alone"]}`,
 ]
 

@@ -1,7 +1,19 @@
 pub const unreadable_moves: List<Text> = [
-  `{"reenact":[1,2,3]}`, `{"reenact":[7,6]}`, `{"ask":[9,"what"]}`, `{"find":[6,"hanged"]}`,
-  `{"ask":[1e999,"what"]}`, `{"ask":[6,"what"],"ask":[6,"why"]}`, `"adjourn"`, `"\ud800"`, `"]],["`,
-  "null", "7", "[45,[]]", "[".repeat(200) + "]".repeat(200),
+  `{"reenact":[1,2,3]}`,
+  `{"reenact":[7,6]}`,
+  `{"ask":[9,"what"]}`,
+  `{"find":[6,"hanged"]}`,
+  `{"ask":[1e999,"what"]}`,
+  `{"ask":[6,"what"],"ask":[6,"why"]}`,
+  `{"confront":[9,[0]]}`,
+  `{"confront":[8,[7,6]]}`,
+  `"adjourn"`,
+  `"\ud800"`,
+  `"]],["`,
+  "null",
+  "7",
+  "[45,[]]",
+  "[".repeat(200) + "]".repeat(200),
 ]
 
 test "any unreadable move, anywhere, loses its own case and no other" (

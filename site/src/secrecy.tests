@@ -221,8 +221,8 @@ test "the cards stand in the same places for both" {
 }
 
 test "the page is given the twin, and tells it apart once the findings are out" {
-  real = open_saved(45, [:publish], "real")
-  twin = open_saved(45 + twin_offset, [:publish], "twin")
+  real = open_saved(45, [:publish_report], "real")
+  twin = open_saved(45 + twin_offset, [:publish_report], "twin")
   expect real.texts(css(".truth p")) != twin.texts(css(".truth p"))
   expect real.texts(css(".decision .who")) != twin.texts(css(".decision .who"))
 }

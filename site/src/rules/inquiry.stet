@@ -16,9 +16,11 @@ pub type Move =
   | reenact(Changes)
   | confront(Seat, Changes)
   | find(Seat, Finding)
-  | publish
+  | publish_report
+  // Only a save from before there were confrontations has this, and so keeps its newsletter.
+  | publish_by_old_rules
 
-pub Move is Json
+pub Move is Json { publish_by_old_rules as "publish" }
 
 pub type Inquiry {
   pub readonly case: Case,
@@ -30,8 +32,11 @@ pub type Inquiry {
   pub readonly confronted: [Changes?; seat_count] = [none; seat_count],
   pub readonly findings: Findings = [:open; seat_count],
   pub readonly is_published: Bool = false,
+  // It was published before there were confrontations, so excuses count for nothing.
+  pub readonly is_by_old_rules: Bool = false,
 }
   claim @record.day == @case.day
+  claim @is_published or not @is_by_old_rules
   // Only those who were summoned have answered, and nobody has said why before saying what.
   claim every asking in @asked {
     @summoned.has(asking.0) and (asking.1 != :why or @asked.has((asking.0, :what)))
@@ -53,7 +58,9 @@ pub type Inquiry {
 // A move that isn't allowed is skipped, so a saved game that was edited can't get round the rules.
 pub fn Inquiry.new(case: Case, moves: [Move]) -> Inquiry {
   claim result.case == case
-  claim result.is_published == moves.has(:publish)
+  claim result.is_published == (moves.has(:publish_report) or moves.has(:publish_by_old_rules))
+  claim if not moves.has(:publish_report) { result.is_by_old_rules == result.is_published }
+  claim if not moves.has(:publish_by_old_rules) { not result.is_by_old_rules }
 
   // Nothing is heard, held or found that the chair didn't ask for.
   claim every asking in result.asked { moves.has(:ask(asking.0, asking.1)) }
@@ -198,7 +205,7 @@ pub fn Inquiry.allows(self, move: Move) -> Bool {
     }
     :confront(seat, changes) => @is_open_to_confrontation(seat) and @record.held.has(changes)
     :find(seat, finding) => @has_confessed(seat) and @findings[seat] != finding
-    :publish => true
+    :publish_report | :publish_by_old_rules => true
   }
 }
 
@@ -211,7 +218,8 @@ pub fn Inquiry.play(edit self, move: Move) {
   claim @case == old @case and @record.day == old @record.day
 
   spec is_sitting = not old @is_published
-  claim @is_published == (not is_sitting or move == :publish)
+  claim @is_published == (not is_sitting or move is :publish_report | :publish_by_old_rules)
+  claim if is_sitting { @is_by_old_rules == (move == :publish_by_old_rules) }
 
   // A new reenactment of decisions that have come out goes on the record, if it has fewer than
   // twelve. Nothing else alters the record.
@@ -287,8 +295,9 @@ pub fn Inquiry.play(edit self, move: Move) {
     :reenact(changes) => _ = @record.add(changes)
     :confront(seat, changes) => @confronted[seat] = changes
     :find(seat, finding) => @findings[seat] = finding
-    :publish => {
+    :publish_report | :publish_by_old_rules => {
       @is_published = true
+      @is_by_old_rules = move == :publish_by_old_rules
       @summoned = @summoned + all_seats.filter(seat => not @summoned.has(seat))
     }
   }

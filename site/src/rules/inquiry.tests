@@ -72,7 +72,7 @@ test "a witness is confronted once, about an excuse that's been heard, with what
   expect inquiry.response(8) == :stands_firm(:named_still_happened)
   expect inquiry.record.remaining() == 10
 
-  inquiry.play(:publish)
+  inquiry.play(:publish_report)
   expect not inquiry.allows(:confront(7, [0]))
 }
 
@@ -111,5 +111,14 @@ test "a decision can't fall away in a reenactment until it has come out, if an e
     for seat in all_seats.filter(seat => inquiry.has_confessed(seat)) {
       expect case.day.reenact([seat]).repeats(silent)
     }
+  }
+}
+
+test "a save says which rules its report was published by" {
+  for (text, is_old) in [(`["publish"]`, true), (`["publish_report"]`, false)] {
+    moves = json.try_decode<List<Move>>(text) else panic("that's how it's saved")
+    inquiry = Inquiry(generate(42), moves)
+    expect inquiry.is_published and inquiry.is_by_old_rules == is_old
+    expect json.encode(moves) == text
   }
 }

@@ -63,7 +63,7 @@ test "the account doesn't hint that someone who hasn't been heard was knocked on
 }
 
 test "a false excuse is exposed" {
-  expect differences(Inquiry(generate(2), [:publish]), [1]) == [
+  expect differences(Inquiry(generate(2), [:publish_report]), [1]) == [
     "Mr. Chen concedes the croquet.",
     "P.C. Dobbs now has no excuse, and does the same thing anyway.",
   ]

@@ -124,8 +124,7 @@ pub fn explanation(case: Case, hazard: Hazard) -> Text {
   match case.day.causes[Int(hazard)] {
     :bad_luck => "That would have happened anyway. {bad_luck(hazard)}"
     :one(seat) => "That was because {case.name(seat)} {case.script(seat).did}."
-    :both(one, other) =>
-      "Either {case.name(one)} or {case.name(other)} could have prevented it without the other, so each of them mattered alone."
+    :both(one, other) => "Either {case.name(one)} or {case.name(other)} could have prevented it without the other, so each of them mattered alone."
     :either(one, other) => "{case.name(one)} and {case.name(other)} each did enough, so neither could have prevented it alone."
   }
 }

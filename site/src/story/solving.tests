@@ -76,7 +76,7 @@ test "in every case, a careful chair hears all nine and treats them fairly, with
 
     investigate(edit desk)
     for seat in all_seats { desk.play(:find(seat, conclusion(desk, seat))) }
-    desk.play(:publish)
+    desk.play(:publish_report)
 
     news = stories(Inquiry(case, desk.saved_moves()))
     expect (number, news.filter(story => not story.outcome.is_fair)) == (number, [])

@@ -17,7 +17,7 @@ pub view Findings(on.publish) {
 
     is_sure = await dialog.confirm("Publish your findings?", detail: warning(), accept: "Publish")
     if not is_sure { return }
-    game.play(:publish)
+    game.play(:publish_report)
     on.publish()
   }
 

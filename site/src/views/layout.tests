@@ -27,7 +27,7 @@ fn check_board(inquiry: Inquiry) {
 }
 
 test "in every case, all nine cards have their places once the story is out" {
-  inquiry = Inquiry(generate(each(1..=case_count)), [:publish])
+  inquiry = Inquiry(generate(each(1..=case_count)), [:publish_report])
   expect inquiry.summoned.size == 9
   check_board(inquiry)
 }
