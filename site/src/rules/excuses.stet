@@ -41,3 +41,6 @@ pub fn origin_of(cause: Cause) -> Origin {
     :either(_, _) => :either
   }
 }
+
+// What became of someone's excuse. A true one that was left alone has nothing to report.
+pub type Sequel = unremarkable | retracted | stands(named: Seat) | wronged

@@ -3,7 +3,7 @@ import json { Json }
 import ../story/case { Case, all_seats }
 import ./changes { Changes, Seat, seat_count }
 import ./day { Fate, Hazard, Replay }
-import ./excuses { Origin, Response, origin_of, respond }
+import ./excuses { Origin, Response, Sequel, origin_of, respond }
 import ./record { Record }
 import ./verdict { Finding, Findings }
 
@@ -159,6 +159,33 @@ pub fn Inquiry.known_origin(self, hazard: Hazard) -> Origin? {
   is_told =
     all_seats.any(seat => @has_retracted(seat) and @case.people[seat].deed.mishap() == hazard)
   if is_told { origin_of(@case.day.causes[Int(hazard)]) } else { none }
+}
+
+// What became of each excuse, by seat. This is for the newsletter, as it tells which were false.
+pub fn Inquiry.sequels(self) -> List<Sequel> {
+  claim result.size == seat_count
+  claim every seat: Seat {
+    spec excuse = @case.people[seat].excuse
+    spec is_true = excuse is not none and @case.day.prompts[seat] == excuse
+    spec is_false = excuse is not none and not is_true
+    match result[seat] {
+      :retracted => not @is_by_old_rules and is_false and @has_retracted(seat)
+      // It stands whether or not it was heard.
+      :stands(named) => not @is_by_old_rules and is_false and not @has_retracted(seat) and excuse == named
+      :wronged => not @is_by_old_rules and is_true and @confronted[seat] is not none
+      :unremarkable => @is_by_old_rules or excuse is none or (is_true and @confronted[seat] is none)
+    }
+  }
+
+  List.filled_by(seat_count, seat => @sequel(seat))
+}
+
+fn Inquiry.sequel(self, seat: Seat) -> Sequel {
+  if @is_by_old_rules { return :unremarkable }
+  named = @case.people[seat].excuse else return :unremarkable
+  if @has_retracted(seat) { return :retracted }
+  if @case.day.prompts[seat] != named { return :stands(named) }
+  if @confronted[seat] is none { :unremarkable } else { :wronged }
 }
 
 // Two unpublished inquiries that have heard and seen the same. Their cases may differ in all else,

@@ -2,6 +2,7 @@
 import json { Json }
 import ./changes { Seat, alone, seat_count, together }
 import ./day { Day }
+import ./excuses { Sequel }
 import ./record { Part, Record, true_part }
 
 pub type Finding = open | no_difference | in_pair | alone
@@ -88,32 +89,48 @@ pub fn outcomes(record: Record, findings: Findings) -> List<Outcome> {
   List.filled_by(seat_count, seat => outcome(record, seat, findings[seat]))
 }
 
-pub type Target = chair | neighbor(Seat)
+pub type Target = chair | accomplice(Seat) | liar(Seat)
 
 // Whoever deserved better resents the chair. Whoever was punished fairly, or lightly, resents an
-// accomplice who wasn't punished at all.
-pub fn grudge(day: Day, all: [Outcome], seat: Seat) -> Target? {
-  require all.size == seat_count
-  claim (result == some(:chair))
-    == (all[seat] is :left_in_doubt | :wins_appeal_innocent | :forced_out)
-  claim if result is some(:neighbor(other)) { all[seat].is_punished and all[other].escapes() }
-  claim if result is some(:neighbor(other)) { were_in_it_together(day, seat, other) }
-  claim if all[seat] is :resigns | :apologizes | :let_off_lightly {
-    (result is none) == not any other: Seat {
+// accomplice who wasn't punished at all. Anyone else resents the first liar whose excuse still
+// names them.
+pub fn grudge(day: Day, all: [Outcome], sequels: [Sequel], seat: Seat) -> Target? {
+  require all.size == seat_count and sequels.size == seat_count
+
+  spec is_ill_used =
+    all[seat] is :left_in_doubt | :wins_appeal_innocent | :forced_out or sequels[seat] == :wronged
+  spec is_left_to_take_blame = all[seat] is :resigns | :apologizes | :let_off_lightly
+    and any other: Seat {
       all[other].escapes() and were_in_it_together(day, seat, other)
+    }
+
+  spec is_lied_about = sequels.has(:stands(seat))
+  claim (result == some(:chair)) == is_ill_used
+  claim (result is some(:accomplice(_))) == (is_left_to_take_blame and not is_ill_used)
+  claim (result is none) == not (is_ill_used or is_left_to_take_blame or is_lied_about)
+  claim if result is some(:accomplice(other)) { all[seat].is_punished and all[other].escapes() }
+  claim if result is some(:accomplice(other)) { were_in_it_together(day, seat, other) }
+  claim if result is some(:liar(other)) {
+    sequels[other] == :stands(seat)
+      and every earlier in 0..other { sequels[earlier] != :stands(seat) }
+  }
+
+  // A report that's fair to everyone, with no excuse standing and nobody wronged, leaves no
+  // grudges.
+  claim if all.all(each => each.is_fair)
+      and sequels.all(each => each is :unremarkable | :retracted) {
+    result is none
+  }
+
+  if all[seat] is :left_in_doubt | :wins_appeal_innocent | :forced_out { return :chair }
+  if sequels[seat] == :wronged { return :chair }
+  if all[seat].is_punished {
+    for other in 0..seat_count {
+      if all[other].escapes() and are_accomplices(day, seat, other) { return :accomplice(other) }
     }
   }
 
-  // A report that's fair to everyone leaves no grudges.
-  claim if all.all(each => each.is_fair) { result is none }
-
-  if all[seat] is :left_in_doubt | :wins_appeal_innocent | :forced_out { return :chair }
-  if not all[seat].is_punished { return none }
-  for other in 0..seat_count {
-    if all[other].escapes() and are_accomplices(day, seat, other) { return :neighbor(other) }
-  }
-
-  none
+  :liar(try sequels.find(:stands(seat)))
 }
 
 // One put the other up to it, or they're the two causes of one hazard.
@@ -134,15 +151,20 @@ fn are_accomplices(day: Day, one: Seat, other: Seat) -> Bool {
 
 pub type Standing = honored | thanked | tolerated | ousted
 
-// Each fair outcome counts for the chair, and each innocent person who was blamed counts against.
-pub fn standing(all: [Outcome]) -> Standing {
+// Each fair outcome counts for the chair. Each innocent person who was blamed, each excuse that
+// stands and each wronged witness counts against.
+pub fn standing(all: [Outcome], sequels: [Sequel]) -> Standing {
   require all.size == seat_count
 
-  // The chair is honored just when all nine were treated fairly, and can't stay on if most weren't.
-  claim (result == :honored) == all.all(each => each.is_fair)
+  // The chair is honored just when all nine were treated fairly, with no excuse standing and nobody
+  // wronged, and can't stay on if most weren't treated fairly.
+  claim (result == :honored)
+    == (all.all(each => each.is_fair) and sequels.all(each => each is :unremarkable | :retracted))
   claim if all.count(each => each.is_fair) < 5 { result == :ousted }
 
-  match all.count(each => each.is_fair) - all.count(each => each == :wins_appeal_innocent) {
+  against = all.count(each => each == :wins_appeal_innocent)
+    + sequels.count(each => each is :stands(_) | :wronged)
+  match all.count(each => each.is_fair) - against {
     9 => :honored
     7..=8 => :thanked
     5..=6 => :tolerated

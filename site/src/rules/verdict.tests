@@ -8,10 +8,16 @@ const fair_findings: Findings = [
   :alone, :alone, :in_pair, :alone, :in_pair, :in_pair, :alone, :alone, :no_difference,
 ]
 
-fn grudges(record: Record, findings: Findings) -> List<(Int, Target)> {
+const no_sequels = [Sequel.unremarkable; seat_count]
+
+fn grudges(
+  record: Record,
+  findings: Findings,
+  sequels: [Sequel] = no_sequels,
+) -> List<(Int, Target)> {
   var found = List<(Int, Target)>()
   for seat in 0..seat_count {
-    if grudge(record.day, outcomes(record, findings), seat) is some(target) {
+    if grudge(record.day, outcomes(record, findings), sequels, seat) is some(target) {
       found.push((seat, target))
     }
   }
@@ -23,13 +29,13 @@ test "fair findings with the evidence behind them bring peace" {
   all = outcomes(full_record(), fair_findings)
   expect all[..5] == [:resigns, :resigns, :apologizes, :resigns, :apologizes]
   expect all[5..] == [:apologizes, :resigns, :resigns, :vindicated]
-  expect standing(all) == :honored and grudges(full_record(), fair_findings).is_empty()
+  expect standing(all, no_sequels) == :honored and grudges(full_record(), fair_findings).is_empty()
 }
 
 test "the same findings without evidence are all overturned" {
   all = outcomes(record_of([]), fair_findings)
   expect all[..8].all(each => each == :wins_appeal_guilty)
-  expect standing(all) == :ousted
+  expect standing(all, no_sequels) == :ousted
 }
 
 test "each kind of mistake has its own outcome" {
@@ -47,14 +53,15 @@ test "accomplices resent the one who got away, and the wronged resent the chair"
   findings[4] = :no_difference
   findings[8] = :alone
   expect grudges(full_record(), [:open; 9]) == [(8, :chair)]
-  expect grudges(full_record(), findings) == [(2, :neighbor(4)), (5, :neighbor(4)), (8, :chair)]
+  expect grudges(full_record(), findings) == [(2, :accomplice(4)), (5, :accomplice(4)), (8, :chair)]
 }
 
-fn standing_with(fair: Int, wronged: Int) -> Standing {
+fn standing_with(fair: Int, blamed: Int, sequels: [Sequel] = no_sequels) -> Standing {
   standing(
     List.filled(fair, Outcome.resigns)
-      + List.filled(wronged, Outcome.wins_appeal_innocent)
-      + List.filled(9 - fair - wronged, Outcome.gets_away)
+      + List.filled(blamed, Outcome.wins_appeal_innocent)
+      + List.filled(9 - fair - blamed, Outcome.gets_away),
+    sequels,
   )
 }
 
@@ -62,4 +69,24 @@ test "blaming the innocent costs the chair twice" {
   expect standing_with(8, 0) == :thanked and standing_with(8, 1) == :thanked
   expect standing_with(7, 0) == :thanked and standing_with(7, 1) == :tolerated
   expect standing_with(5, 0) == :tolerated and standing_with(5, 1) == :ousted
+}
+
+test "each excuse that stands and each wronged witness counts one against the chair" {
+  expect standing_with(9, 0, sequels: [:retracted, :retracted]) == :honored
+  expect standing_with(9, 0, sequels: [:stands(0)]) == :thanked
+  expect standing_with(9, 0, sequels: [:wronged, :wronged]) == :thanked
+  expect standing_with(9, 0, sequels: [:stands(0), :stands(0), :wronged]) == :tolerated
+  expect standing_with(7, 1, sequels: [:wronged]) == :tolerated
+  expect standing_with(7, 1, sequels: [:wronged, :stands(0)]) == :ousted
+}
+
+test "being wronged comes before any other grudge, and being lied about comes after" {
+  var findings = fair_findings, sequels = no_sequels
+  findings[4] = :no_difference
+  sequels[5] = :wronged
+  sequels[6] = :stands(2)
+  sequels[7] = :stands(0)
+  sequels[8] = :stands(0)
+  expect grudges(full_record(), findings, sequels: sequels)
+    == [(0, :liar(7)), (2, :accomplice(4)), (5, :chair)]
 }

@@ -17,6 +17,10 @@ pub fn Desk.play(edit self, move: Move) {
 
 pub fn Desk.bench(self) -> List<Seat> { @inquiry.summoned }
 
+pub fn Desk.excuse(self, seat: Seat) -> Seat? { @inquiry.known_excuse(seat) }
+
+pub fn Desk.record(self) -> List<Changes> { @inquiry.record.held }
+
 // Those whose cards have an arrow to this hazard.
 pub fn Desk.suspects(self, hazard: Hazard) -> List<Seat> {
   @inquiry.case.suspects(hazard).filter(seat => @inquiry.has_confessed(seat))

@@ -1,15 +1,16 @@
 // What the parish newsletter prints once the findings are out.
 import ../rules/changes { Seat, alone, together }
 import ../rules/day { Hazard }
+import ../rules/excuses { Sequel }
 import ../rules/inquiry { Inquiry }
 import ../rules/record { true_part }
-import ../rules/verdict { Outcome, Standing, Target, grudge, outcome, outcomes }
+import ../rules/verdict { Outcome, Standing, Target, grudge, outcome, outcomes, standing }
 import ./account { listed }
 import ./case { Case, all_seats }
 import ./hazards { bad_luck }
 import ./villagers { naming }
 
-pub data Story { seat: Seat, outcome: Outcome, text: Text, grudge: Target? }
+pub data Story { seat: Seat, outcome: Outcome, text: Text, sequel: Sequel, grudge: Target? }
 
 pub fn stories(inquiry: Inquiry) -> List<Story> {
   // There's a story on each person, which goes by their own finding and the inquiry's own record.
@@ -17,17 +18,23 @@ pub fn stories(inquiry: Inquiry) -> List<Story> {
   claim every seat: Seat {
     result[seat].seat == seat
       and result[seat].outcome == outcome(inquiry.record, seat, inquiry.findings[seat])
+      and result[seat].sequel == inquiry.sequels()[seat]
       and result[seat].grudge
-        == grudge(inquiry.case.day, outcomes(inquiry.record, inquiry.findings), seat)
+        == grudge(inquiry.case.day, outcomes(inquiry.record, inquiry.findings), inquiry.sequels(), seat)
   }
 
-  all = outcomes(inquiry.record, inquiry.findings)
+  (all, sequels) = (outcomes(inquiry.record, inquiry.findings), inquiry.sequels())
   all_seats.map(seat => Story {
     seat,
     outcome: all[seat],
     text: story_text(inquiry, seat, all[seat]),
-    grudge: grudge(inquiry.case.day, all, seat),
+    sequel: sequels[seat],
+    grudge: grudge(inquiry.case.day, all, sequels, seat),
   })
+}
+
+pub fn chairs_standing(news: [Story]) -> Standing {
+  standing(news.map(story => story.outcome), news.map(story => story.sequel))
 }
 
 pub table headline(standing: Standing) -> Str {
@@ -104,11 +111,22 @@ fn what_was_missing(case: Case, seat: Seat) -> Text {
   }
 }
 
+pub fn sequel_text(case: Case, story: Story) -> Text? {
+  name = case.name(story.seat)
+  match story.sequel {
+    :unremarkable => none
+    :retracted => "{name} retracted a false excuse, on being confronted."
+    :stands(named) => "{name}'s false excuse, which named {case.name(named)}, still stands."
+    :wronged => "{name} was wronged by the Chair, who challenged an excuse that was true."
+  }
+}
+
 pub fn grudge_text(case: Case, seat: Seat, target: Target) -> Text {
   (name, line) = (case.name(seat), case.people[seat].villager.voice().grudge)
   match target {
     :chair => "{name} {naming(line, "the Chair")}."
-    :neighbor(other) => "Left to take the blame, {name} {naming(line, case.name(other))}."
+    :accomplice(other) => "Left to take the blame, {name} {naming(line, case.name(other))}."
+    :liar(other) => "Having been used as an excuse, {name} {naming(line, case.name(other))}."
   }
 }
 

@@ -2,10 +2,10 @@
 import ../rules/changes { Changes, Seat, alone, together }
 import ../rules/day { Hazard }
 import ../rules/inquiry { Inquiry, Question }
-import ../rules/verdict { Finding, standing }
+import ../rules/verdict { Finding }
 import ./case { all_seats, case_count }
 import ./desk { Desk }
-import ./gazette { growers_grudge, stories }
+import ./gazette { chairs_standing, growers_grudge, stories }
 import ./generate { generate }
 
 fn hear_everyone(edit desk: Desk) {
@@ -51,6 +51,18 @@ fn try_pairs(edit desk: Desk, hazard: Hazard, stand_ins: Map<Seat, Seat>) {
   }
 }
 
+// It holds no reenactment for this, and goes by those that it has seen.
+fn catch_liars(edit desk: Desk) {
+  for seat in all_seats {
+    named = desk.excuse(seat) else continue
+    telling = desk.record().first_where(changes => {
+      desk.seen(changes) is some(replay) and replay.repeats(seat) and not replay.repeats(named)
+    })
+
+    if telling is some(changes) { desk.play(:confront(seat, changes)) }
+  }
+}
+
 // It's none for a reenactment that wasn't held.
 fn saved(desk: Desk, changes: Changes) -> Bool? {
   desk.seen(changes).map(replay => replay.spares_marrows())
@@ -66,7 +78,7 @@ fn conclusion(desk: Desk, seat: Seat) -> Finding {
   if has_partner { :in_pair } else { :no_difference }
 }
 
-test "in every case, a careful chair hears all nine and treats them fairly, within the limit" {
+test "in every case, a careful chair hears all nine, catches each liar and is honored, within the limit" {
   set_time_limit(2m)
   for number in 1..=case_count {
     case = generate(number)
@@ -75,12 +87,13 @@ test "in every case, a careful chair hears all nine and treats them fairly, with
     expect (number, desk.bench().sorted()) == (number, all_seats)
 
     investigate(edit desk)
+    catch_liars(edit desk)
     for seat in all_seats { desk.play(:find(seat, conclusion(desk, seat))) }
     desk.play(:publish_report)
 
     news = stories(Inquiry(case, desk.saved_moves()))
     expect (number, news.filter(story => not story.outcome.is_fair)) == (number, [])
     expect news.all(story => story.grudge is none) and growers_grudge(news) is none
-    expect standing(news.map(story => story.outcome)) == :honored
+    expect chairs_standing(news) == :honored
   }
 }

@@ -2,9 +2,9 @@
 import ../game
 import ../rules/changes { Seat }
 import ../rules/day { Hazard }
-import ../rules/verdict { standing }
 import ../story/gazette {
-  Story, caption, explanation, growers_grudge, grudge_text, headline, lead, stories,
+  Story, caption, chairs_standing, explanation, growers_grudge, grudge_text, headline, lead,
+  sequel_text, stories,
 }
 import ../story/hazards { happened }
 import ./board { Board }
@@ -14,7 +14,7 @@ import ./village { Village, mood_of }
 // `on.pick` is sent when a card on the board is pressed.
 pub view Aftermath(on.pick: Seat) {
   live news = stories(game.inquiry)
-  live chair = standing(@news.map(story => story.outcome))
+  live chair = chairs_standing(@news)
 
   <article class="sheet gazette">
     <p class="nameplate">"The Dithering Bugle"</p>
@@ -50,7 +50,23 @@ view Totals(news: List<Story>) {
       <dd>"{news.count(story => story.outcome is :resigns | :forced_out)}"</dd>
     </div>
     <div><dt>"Grudges"</dt><dd>"{grudges}"</dd></div>
+    if not game.inquiry.is_by_old_rules { <Catch news={news}/> }
   </dl>
+}
+
+view Catch(news: List<Story>) {
+  caught = news.count(story => story.sequel == :retracted)
+  total = caught + news.count(story => story.sequel is :stands(_))
+
+  <div>
+    if total == 0 {
+      <dt>"False excuses"</dt>
+      <dd>"None to catch"</dd>
+    } else {
+      <dt>"False excuses caught"</dt>
+      <dd>"{caught} of {total}"</dd>
+    }
+  </div>
 }
 
 view Column(story: Story) {
@@ -65,6 +81,7 @@ view Column(story: Story) {
       </div>
     </header>
     <p class="news">{story.text}</p>
+    if sequel_text(game.case, story) is some(sequel) { <p class="sequel">{sequel}</p> }
     if story.grudge is some(target) {
       <p class="grudge">{grudge_text(game.case, story.seat, target)}</p>
     }

@@ -1,11 +1,7 @@
 import test_tabs { BrowserTab, css, role }
-import ./steps { hear_everyone, open_inquiry, pick, publish, reenact }
+import ./steps { find, hear_everyone, open_inquiry, pick, publish, reenact }
 
 with test_tabs
-
-fn find(tab: BrowserTab, finding: Str, names: [Str]) {
-  for name in names { tab.click("{name}: {finding}") }
-}
 
 test "a thorough and fair inquiry leaves the village at peace" {
   tab = hear_everyone()
@@ -20,7 +16,7 @@ test "a thorough and fair inquiry leaves the village at peace" {
   publish(tab)
 
   expect tab.texts(css(".splash h2")) == ["Justice for the Marrows"]
-  expect tab.texts(css(".totals dd")) == ["9 of 9", "0", "5", "0"]
+  expect tab.texts(css(".totals dd")) == ["9 of 9", "0", "5", "0", "None to catch"]
   expect tab.count(css(".unfair, .grudge, .grudge-arrow")) == 0
   news = tab.texts(css(".news"))
   expect news[3].starts_with(
@@ -63,7 +59,7 @@ test "a botched inquiry brings appeals and grudges" {
     "Big Sandra gets off on appeal",
     "Mr. Chen is forced out",
   ]
-  expect tab.texts(css(".totals dd")) == ["1 of 9", "3", "2", "6"]
+  expect tab.texts(css(".totals dd")) == ["1 of 9", "3", "2", "6", "None to catch"]
   expect tab.texts(css(".grudge")) == [
     "Mr. Gribble is sure that 4 culprits went free, and has moved his compost heap up against the Chair's fence.",
     "Mrs. Pargeter now finds that every parcel for the Chair needs folding.",

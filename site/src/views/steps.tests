@@ -64,6 +64,10 @@ pub fn confront(tab: BrowserTab, name: Str, number: Int) {
   tab.click("Put it to {name}")
 }
 
+pub fn find(tab: BrowserTab, finding: Str, names: [Str]) {
+  for name in names { tab.click("{name}: {finding}") }
+}
+
 pub fn publish(tab: BrowserTab) {
   tab.click("Publish the report")
   tab.click("Publish")

@@ -11,9 +11,10 @@ pub fn mood_of(story: Story) -> Mood {
   if story.outcome.is_punished { :sorry } else { :glad }
 }
 
-// In hundredths of the drawing's width.
-fn position(target: Target) -> (F64, F64) {
-  :neighbor(seat) = target else return (50.0, 50.0)
+// Positions are in hundredths of the drawing's width.
+const middle = (50.0, 50.0)
+
+fn position(seat: Seat) -> (F64, F64) {
   angle = F64(seat) / F64(seat_count) * 6.2832
   (50.0 + 38.0 * angle.sin(), 50.0 - 38.0 * angle.cos())
 }
@@ -27,26 +28,26 @@ pub view Village(news: List<Story>) {
       }
     </svg>
     for story in news key story.seat {
-      <Spot at={:neighbor(story.seat)}>
+      <Spot at={position(story.seat)}>
         <Portrait villager={game.case.people[story.seat].villager} mood={mood_of(story)}/>
         <span class="name">{game.case.name(story.seat)}</span>
       </Spot>
     }
-    <Spot at={:chair}><span class="chair"><Icon name={icons.armchair}/>"You"</span></Spot>
+    <Spot at={middle}><span class="chair"><Icon name={icons.armchair}/>"You"</span></Spot>
   </div>
 }
 
 // A name goes on the outside of the circle, where it hides no arrows.
-view Spot(at: Target, children: view()) {
-  (x, y) = position(at)
+view Spot(at: (F64, F64), children: view()) {
+  (x, y) = at
 
   <div class="spot" class.upper={y < 50.0} style.left="{x}%" style.top="{y}%">children()</div>
 }
 
 // The arrow is drawn along its own x axis, and stops short of the faces at its ends.
 view Grudge(holder: Seat, target: Target) {
-  (x, y) = position(:neighbor(holder))
-  (to_x, to_y) = position(target)
+  (x, y) = position(holder)
+  (to_x, to_y) = if target is :accomplice(seat) | :liar(seat) { position(seat) } else { middle }
   (across, down) = (to_x - x, to_y - y)
   length = (across * across + down * down).sqrt()
 
