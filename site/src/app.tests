@@ -4,7 +4,9 @@ import ./story/case { all_seats }
 import ./story/gazette { explanation }
 import ./story/generate { generate }
 import ./story/hazards { happened }
-import ./views/steps { ask_everything, hear_everyone, open_inquiry, pick, publish, reenact }
+import ./views/steps {
+  ask_everything, call, confront, hear_everyone, open_inquiry, pick, publish, reenact,
+}
 
 with test_tabs
 
@@ -210,6 +212,14 @@ test "the rules open and close" {
   tab.click("Rules")
   expect tab.has_text(css("dialog"), "stand-in marrows for 12 reenactments")
   expect tab.has_text(css("dialog"), "any reenactment that flattened them, alone or in a pair")
+  for words in [
+    "catches them out",
+    "no evidence on appeal",
+    "nine fair outcomes and none of these",
+  ] {
+    expect tab.has_text(css("dialog"), words)
+  }
+
   tab.click("Quite so")
   expect tab.count(css("dialog")) == 0
 }
@@ -219,12 +229,33 @@ test "every stage fits a small phone, even with the longest chain" {
   tab = hear_everyone("/?case=4")
   tab.resize(340, 700)
   reenact(tab, ["P.C. Dobbs"])
+  confront(tab, "Desmond", 1)
+  expect not tab.overflows_horizontally(css("html"))
   tab.click("Findings")
   publish(tab)
   for stage in ["Witnesses", "Reenactments", "Findings", "Aftermath"] {
     tab.click(stage)
     expect not tab.overflows_horizontally(css("html"))
   }
+}
+
+test "on a small phone, a dialog that has to scroll begins at its top" {
+  set_time_limit(2m)
+  tab = hear_everyone("/?case=42")
+  for name in tab.texts(css(".decision .who")) { reenact(tab, [name]) }
+  for name in ["Mr. Chen", "Miss Finch", "Big Sandra"] { reenact(tab, ["Desmond", name]) }
+  tab.resize(340, 600)
+  call(tab, "Young Kevin")
+  for button in ["Rules", "Confront Young Kevin"] {
+    tab.click(button)
+    (box, title) = (tab.bounding_box(css("dialog")), tab.bounding_box(css("dialog h2")))
+    expect box.x >= 0.0 and box.x + box.width <= 340.0 and title.y > box.y >= 0.0
+    expect not tab.overflows_horizontally(css("dialog"))
+    tab.press("escape")
+  }
+
+  confront(tab, "Young Kevin", 12)
+  expect tab.has_text(css(".clerk"), "has retracted")
 }
 
 test "random clicking never breaks the page" {

@@ -39,9 +39,9 @@ view Choice(seat: Seat, on.close, on.choose: Changes) {
   name = game.case.name(seat)
   named = game.case.name(game.inquiry.known_excuse(seat) else return)
 
-  <dialog.Dialog aria-label="Confront {name}" on.close={on.close()}>
+  <dialog.Dialog aria-label="Confront {name}" aria-describedby="stakes" on.close={on.close()}>
     <h2>"Confront {name}?"</h2>
-    <ul class="stakes">
+    <ul id="stakes" class="stakes">
       <li>"You get one try, and it uses up no reenactment."</li>
       <li>
         "{name} will retract if, in the one that you choose, {named}'s decision was changed or fell away, and {name}'s still happened."

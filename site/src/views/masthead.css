@@ -2,6 +2,6 @@
 h1 { color: var(--green); font-size: 1.6rem; }
 .case-number { margin-right: auto; color: var(--faint); white-space: nowrap; }
 .tools { display: flex; align-self: center; margin-inline: -0.6rem; }
-h2 { font-size: 1.5rem; }
-ol { margin-block: 1rem; padding-left: 1.3rem; list-style: decimal; }
+h2 { outline: none; font-size: 1.5rem; }
+ol { margin-block: 1rem; padding-left: 1.6rem; list-style: decimal; }
 li + li { margin-top: 0.6rem; }

@@ -47,10 +47,11 @@ action new_case() {
 
 view Rules(on.close) {
   <dialog.Dialog aria-label="Standing orders" on.close={on.close()}>
-    <h2>"Standing orders"</h2>
+    // With the focus on the button, it would open scrolled to the end.
+    <h2 tabindex="-1" autofocus>"Standing orders"</h2>
     <ol>
       <li>
-        "Nine people each made one decision. Witnesses are truthful about what they did, but not always about why, and their opinions are worth nothing."
+        "Nine people each made one decision. Witnesses are truthful about what they did, but not always about why, and their opinions are worth nothing. One button asks a witness all their remaining questions."
       </li>
       <li>
         "A reenactment changes the one or two decisions that you pick, and whatever came of them. Everything else goes as it did on the day."
@@ -69,10 +70,33 @@ view Rules(on.close) {
         " if changing theirs and a partner's saves the marrows, but changing only the partner's doesn't."
       </li>
       <li>
-        "A pair that saved the marrows counts against someone if you picked their partner in any reenactment that flattened them, alone or in a pair, earlier or later. A decision that only fell away counts for nothing."
+        "A pair that saved the marrows counts against someone if you picked their partner in any reenactment that flattened them, alone or in a pair, earlier or later. A decision that only fell away counts for nothing on appeal."
       </li>
       <li>
         "Anyone you blame wins an appeal, unless your own reenactments show that they mattered, alone or in a pair. Being right isn't enough."
+      </li>
+      <li>
+        "The record lists whose decisions fell away, among those who have owned up. That shows their excuse to be true, so once you've heard it, its arrow turns solid."
+      </li>
+      <li>
+        "Until you publish, you can "
+        <strong>"confront"</strong>
+        " anyone whose excuse named someone, once each, with any reenactment on the record. It uses none up. It "
+        <strong>"catches them out"</strong>
+        " if the named person's decision was changed or fell away, and theirs still happened. Otherwise they stand firm, honest or not."
+      </li>
+      <li>
+        "Someone who is caught out retracts, and their arrow is crossed. They also tell how the mishap at the end of their arrows came about, naming nobody. That's always true, but it's no evidence on appeal."
+      </li>
+      <li>
+        "A false excuse "
+        <strong>"stands"</strong>
+        " unless it's retracted, even if you never heard it, and the person it names will resent the liar. A witness is "
+        <strong>"wronged"</strong>
+        " if you confront them over a true excuse, and will resent you."
+      </li>
+      <li>
+        "Each standing excuse and each wronged witness counts one against you, as blaming an innocent does. To be honored, you need nine fair outcomes and none of these."
       </li>
     </ol>
     <button class="primary" on.click={on.close()}>"Quite so"</button>

@@ -23,6 +23,7 @@ pub view Opening(on.begin) {
       <ol>
         <li><strong>"Question"</strong> " the witnesses, to learn who did what."</li>
         <li><strong>"Reenact"</strong> " the day with a decision or two changed."</li>
+        <li><strong>"Confront"</strong> " anyone whose excuse doesn't hold up."</li>
         <li><strong>"Publish"</strong> " your findings, and go on living here."</li>
       </ol>
       <button class="primary" on.click={on.begin()}>"Open the inquiry"</button>
