@@ -48,6 +48,9 @@ fn moves_in(number: CaseNumber) -> List<Move> {
   match number {
     // It has a chain of three, and nothing has been asked.
     4 => []
+    // P.C. Dobbs retracts. Miss Finch, who lied, stands firm, and so does Dr. Rao, who didn't.
+    9 => hearing_of(9)
+      + [Move.reenact([2]), :confront(4, [2]), :confront(1, [2]), :confront(6, [2])]
     // Desmond and Young Kevin both blame the piano. Kevin's excuse is false, and still unasked.
     42 => [:ask(7, :what), :ask(7, :why), :ask(0, :what), :ask(8, :what), :reenact([0])]
     // The tortoise knocks on Miss Finch, and before her Desmond, who hasn't been heard.
@@ -59,18 +62,25 @@ fn moves_in(number: CaseNumber) -> List<Move> {
       :ask(0, :what),
       :reenact([0]),
     ]
-    else => random_moves(number)
+    else => random_moves(number, number)
   }
 }
 
-// The higher the number, the more questions it asks. Then it holds a few reenactments, and makes a
-// few findings.
-fn random_moves(number: CaseNumber) -> List<Move> {
+// It asks some questions. Then it holds a few reenactments, makes a
+// few findings, and confronts a witness.
+fn random_moves(number: CaseNumber, questions_asked: Int) -> List<Move> {
   var rng = random.new(number), inquiry = Inquiry(generate(number), []), moves = List<Move>()
   questions = all_seats.flat_map(seat => Question.all.map(question => Move.ask(seat, question)))
-  trials = all_seats.flat_map(one => all_seats.map(other => Move.reenact(together(one, other))))
+  pairs = all_seats.flat_map(one => all_seats.map(other => together(one, other)))
+  trials = pairs.map(changes => Move.reenact(changes))
   findings = all_seats.flat_map(seat => Finding.all.map(finding => Move.find(seat, finding)))
-  for (choices, count) in [(questions, number), (trials, 3), (findings, 3)] {
+  challenges = all_seats.flat_map(seat => pairs.map(changes => Move.confront(seat, changes)))
+  for (choices, count) in [
+    (questions, questions_asked),
+    (trials, 3),
+    (findings, 3),
+    (challenges, 1),
+  ] {
     for _ in 0..count {
       move = rng.choice(choices.filter(choice => inquiry.allows(choice))) else break
       inquiry.play(move)
@@ -79,6 +89,11 @@ fn random_moves(number: CaseNumber) -> List<Move> {
   }
 
   moves
+}
+
+// Every question, and no other move.
+fn hearing_of(number: CaseNumber) -> List<Move> {
+  random_moves(number, 27).filter(move => move is :ask(_, _))
 }
 
 // The words on the screen, and all the markup, with every element, class, style and attribute.
@@ -143,6 +158,15 @@ fn tour(number: CaseNumber, moves: List<Move>) -> List<Text> {
   for name in tab.texts(css(".bench .name")) {
     tab.click(css(".bench .name", text: name))
     seen += look(tab, number)
+    if not tab.is_visible("Confront {name}") { continue }
+    tab.click("Confront {name}")
+    seen += look(tab, number)
+    for choice in tab.texts(css("dialog strong")) {
+      tab.click(css("dialog strong", text: choice))
+      seen += look(tab, number)
+    }
+
+    tab.click("Back out")
   }
 
   // Each card is selected alone, and with the one before it.
@@ -179,19 +203,25 @@ fn tour(number: CaseNumber, moves: List<Move>) -> List<Text> {
 
 test "the page looks the same for two cases that differ only in what hasn't come out" {
   set_time_limit(10m)
-  number = each(4, 8, 12, 16, 20, 24, 27, 42, 45)
+  number = each(4, 8, 9, 12, 16, 20, 24, 27, 42, 45)
   expect_same(tour(number, moves_in(number)), tour(number + twin_offset, moves_in(number)))
 }
 
-// Every question in case 45, with no reenactment or finding.
-fn full_hearing() -> List<Move> { random_moves(45).filter(move => move is :ask(_, _)) }
+test "those who stand firm in case 9 are a liar and an honest witness, who swap in its twin" {
+  sequels = [9, 9 + twin_offset].map(number => {
+    all = Inquiry(Cases.numbered(number), moves_in(9)).sequels()
+    [all[1], all[4], all[6]]
+  })
+
+  expect sequels == [[:stands(0), :retracted, :wronged], [:wronged, :retracted, :stands(1)]]
+}
 
 type WithTwinOfHearing {}
 
 WithTwinOfHearing is Cases {
   fn numbered(self, number: CaseNumber) -> Case {
     if number > twin_offset {
-      twin_of(Inquiry(generate(45), full_hearing()))
+      twin_of(Inquiry(generate(45), hearing_of(45)))
     } else {
       generate(number)
     }
@@ -204,8 +234,8 @@ test "hearing everyone doesn't show who mattered" with Cases = WithTwinOfHearing
     all_seats.filter(seat => Cases.numbered(number).day.is_saved_by(alone(seat)))
   })
 
-  expect full_hearing().size == 27 and culprits == [[0, 1, 3, 4, 5], [6]]
-  expect_same(tour(45, full_hearing()), tour(45 + twin_offset, full_hearing()))
+  expect hearing_of(45).size == 27 and culprits == [[0, 1, 3, 4, 5], [6]]
+  expect_same(tour(45, hearing_of(45)), tour(45 + twin_offset, hearing_of(45)))
 }
 
 test "the cards stand in the same places for both" {

@@ -1,6 +1,7 @@
 // Makes a twin of a case, which differs from it wherever an inquiry couldn't tell.
 import ../rules/changes { Seat }
 import ../rules/day { Cause, Day, Hazard }
+import ../rules/excuses { origin_of }
 import ../rules/inquiry { Inquiry }
 import ./case { Case, Deed, all_seats }
 import ./villagers { Villager }
@@ -50,7 +51,8 @@ fn flipped(link: Seat?, seat: Seat) -> Seat? {
   if link is none and seat > 0 { 0 } else { none }
 }
 
-// Each prompt and each cause is changed, if the reenactments on the record would still go the same.
+// Each prompt and each cause is changed, if the reenactments on the record would still go the same,
+// and what was told in a retraction would still be true.
 fn other_day(inquiry: Inquiry) -> Day {
   real = inquiry.case.day
   var day = copy real
@@ -62,6 +64,7 @@ fn other_day(inquiry: Inquiry) -> Day {
 
   for at, hazard in Hazard.all {
     for cause in possible_causes(inquiry.case.suspects(hazard)) {
+      if inquiry.known_origin(hazard) is some(told) and origin_of(cause) != told { continue }
       var causes = copy day.causes
       causes[at] = cause
       if cause != real.causes[at] and fits_record(inquiry, Day { ..day, causes }) {
