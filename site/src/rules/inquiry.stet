@@ -41,6 +41,12 @@ pub type Inquiry {
   claim every asking in @asked {
     @summoned.has(asking.0) and (asking.1 != :why or @asked.has((asking.0, :what)))
   }
+  // Whoever was named in an excuse stays in the inquiry, even if it's retracted.
+  claim every seat: Seat {
+    if @asked.has((seat, :why)) and @case.people[seat].excuse is some(named) {
+      @summoned.has(named)
+    }
+  }
   // No decision is reenacted or judged before it has come out.
   claim every changes in @record.held {
     every seat in changes { @asked.has((seat, :what)) }
@@ -171,7 +177,8 @@ pub fn Inquiry.sequels(self) -> List<Sequel> {
     match result[seat] {
       :retracted => not @is_by_old_rules and is_false and @has_retracted(seat)
       // It stands whether or not it was heard.
-      :stands(named) => not @is_by_old_rules and is_false and not @has_retracted(seat) and excuse == named
+      :stands(named) =>
+        not @is_by_old_rules and is_false and not @has_retracted(seat) and excuse == named
       :wronged => not @is_by_old_rules and is_true and @confronted[seat] is not none
       :unremarkable => @is_by_old_rules or excuse is none or (is_true and @confronted[seat] is none)
     }
@@ -196,6 +203,7 @@ pub spec fn Inquiry.looks_like(self, other: Inquiry) -> Bool {
   have_same_moves = @summoned == other.summoned
     and @asked == other.asked
     and @record.held == other.record.held
+    and @confronted == other.confronted
     and @findings == other.findings
   have_same_witnesses = every seat in @summoned {
     (person, twin) = (@case.people[seat], other.case.people[seat])
@@ -211,7 +219,40 @@ pub spec fn Inquiry.looks_like(self, other: Inquiry) -> Bool {
     }
   }
 
-  are_both_sitting and have_same_moves and have_same_witnesses and have_same_results
+  // The same witnesses retracted, and told the same. It doesn't say which of the rest were honest.
+  have_same_retractions = every seat: Seat {
+    @has_retracted(seat) == other.has_retracted(seat)
+      and if @has_retracted(seat) and @case.people[seat].deed.mishap() is some(hazard) {
+        origin_of(@case.day.causes[Int(hazard)]) == origin_of(other.case.day.causes[Int(hazard)])
+      }
+  }
+
+  are_both_sitting
+    and have_same_moves
+    and have_same_witnesses
+    and have_same_results
+    and have_same_retractions
+}
+
+// A failed confrontation tells the chair nothing new: it would have failed for the same reason in
+// any inquiry that looked the same, and the two would still look the same afterward. In the
+// generated cases, a named decision that hasn't come out always still happens (inquiry.tests).
+pub proof fn failure_tells_nothing(one: Inquiry, other: Inquiry, seat: Seat, changes: Changes) {
+  require one.looks_like(other) and one.allows(:confront(seat, changes))
+  require one.known_excuse(seat) is some(named)
+    and (one.has_confessed(named) or not other.case.day.is_downstream(named, changes))
+
+  spec next = after(one, :confront(seat, changes))
+  spec twin = after(other, :confront(seat, changes))
+  claim if not next.has_retracted(seat) {
+    next.response(seat) == twin.response(seat) and next.looks_like(twin)
+  }
+}
+
+spec fn after(inquiry: Inquiry, move: Move) -> Inquiry {
+  var next = copy inquiry
+  next.play(move)
+  next
 }
 
 pub fn Inquiry.questions_left(self, seat: Seat) -> List<Question> {

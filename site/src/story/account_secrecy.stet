@@ -27,6 +27,21 @@ pub proof fn remark_keeps_secrets(one: Inquiry, other: Inquiry, changes: Changes
   }
 }
 
+// Nor does the record's list of those whose decisions fell away.
+pub proof fn record_keeps_secrets(one: Inquiry, other: Inquiry, changes: Changes) {
+  require one.looks_like(other) and one.record.held.has(changes)
+  claim fallen_names(one, changes) == fallen_names(other, changes)
+
+  (replay, twin) = (one.case.day.reenact(changes), other.case.day.reenact(changes))
+  filter_same(
+    all_seats,
+    seat => one.known_fate(replay, seat) == :knocked_on,
+    seat => other.known_fate(twin, seat) == :knocked_on,
+  )
+  prove identical(one.fell_away(changes), other.fell_away(changes))
+  names_agree(one, other, one.fell_away(changes))
+}
+
 proof fn lines_agree(one: Inquiry, other: Inquiry, replay: Replay, twin: Replay, seats: [Seat]) {
   require one.looks_like(other)
   require every seat: Seat { one.known_fate(replay, seat) == other.known_fate(twin, seat) }

@@ -19,8 +19,12 @@ pub fn stories(inquiry: Inquiry) -> List<Story> {
     result[seat].seat == seat
       and result[seat].outcome == outcome(inquiry.record, seat, inquiry.findings[seat])
       and result[seat].sequel == inquiry.sequels()[seat]
-      and result[seat].grudge
-        == grudge(inquiry.case.day, outcomes(inquiry.record, inquiry.findings), inquiry.sequels(), seat)
+      and result[seat].grudge == grudge(
+        inquiry.case.day,
+        outcomes(inquiry.record, inquiry.findings),
+        inquiry.sequels(),
+        seat,
+      )
   }
 
   (all, sequels) = (outcomes(inquiry.record, inquiry.findings), inquiry.sequels())

@@ -58,11 +58,20 @@ pub proof fn report_keeps_secrets(one: Inquiry, other: Inquiry) {
   claim paragraphs(one) == paragraphs(other)
 
   count_same(all_seats, seat => one.has_spoken(seat), seat => other.has_spoken(seat))
+  retractions_agree(one, other)
   prove every finding: Finding {
     identical(paragraph(one, finding), paragraph(other, finding))
   } by {
     paragraph_agrees(one, other, finding)
   }
+}
+
+proof fn retractions_agree(one: Inquiry, other: Inquiry) {
+  require one.looks_like(other)
+  claim identical(retractions(one), retractions(other))
+
+  filter_same(all_seats, seat => one.has_retracted(seat), seat => other.has_retracted(seat))
+  names_agree(one, other, all_seats.filter(seat => one.has_retracted(seat)))
 }
 
 proof fn paragraph_agrees(one: Inquiry, other: Inquiry, finding: Finding) {

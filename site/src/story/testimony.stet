@@ -71,3 +71,22 @@ fn amends(hazard: Hazard, origin: Origin) -> Text {
   link = if origin == :bad_luck { "by" } else { "because of" }
   "I name no names, but let me make amends. {happened(hazard)} {link} {origin_words(origin)}."
 }
+
+// What's said in a confrontation gives away nothing but a retraction, so a liar who stands firm
+// sounds just like an honest witness.
+pub proof fn showdown_keeps_secrets(one: Inquiry, other: Inquiry, seat: Seat) {
+  require one.looks_like(other)
+  claim showdown(one, seat) == showdown(other, seat)
+
+  if one.confronted[seat] is none { return }
+  named = one.known_excuse(seat) else return
+  prove one.response(seat) == other.response(seat)
+  prove identical(one.case.name(seat), other.case.name(seat))
+  prove identical(one.case.name(named), other.case.name(named))
+  if one.has_retracted(seat) { retractions_agree(one, other, seat, one.case.name(named)) }
+}
+
+proof fn retractions_agree(one: Inquiry, other: Inquiry, seat: Seat, named: Str) {
+  require one.looks_like(other) and one.has_retracted(seat)
+  claim identical(retraction(one, seat, named), retraction(other, seat, named))
+}

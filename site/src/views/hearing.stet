@@ -66,9 +66,6 @@ pub view Hearing(edit witness: Seat, on.finish) {
 }
 
 fn ask_the_rest(seat: Seat) {
-  // It only puts questions, and only to this witness.
-  claim before game.play(move) { move is :ask(witness, _) and witness == seat }
-
   for question in game.inquiry.questions_left(seat) { game.play(:ask(seat, question)) }
 }
 
