@@ -77,7 +77,7 @@ fn reenact_agatha_without_desmond() -> BrowserTab {
 test "the record lists whose decisions fell away, as they own up" {
   tab = reenact_agatha_without_desmond()
   reenact(tab, ["Miss Finch"])
-  expect fallen(tab) == ["Miss Finch", "Nobody yet heard"]
+  expect fallen(tab) == ["Miss Finch", "Nobody who has owned up"]
   expect arrow(tab, "Lady Agatha", "Miss Finch") == "solid"
 
   call(tab, "Desmond")
@@ -86,7 +86,7 @@ test "the record lists whose decisions fell away, as they own up" {
     == ["What did you do that day?", "Why did you do that?", "Who else had a hand in it?"]
   expect arrow(tab, "Lady Agatha", "Desmond") == "solid"
   tab.click("Reenactments")
-  expect fallen(tab) == ["Desmond and Miss Finch", "Nobody yet heard"]
+  expect fallen(tab) == ["Desmond and Miss Finch", "Nobody who has owned up"]
 }
 
 test "a decision that fell away has no arrow until its excuse has been heard" {
