@@ -24,17 +24,18 @@ It's written in Stet, whose pages are experimental. This one has only been tried
 - **A decision has to be selected to be shown to matter.** A reenactment isn't evidence against someone whose decision only fell away as a consequence, and doesn't show that they failed as a partner.
 - **"Alone" means that changing that one decision saves the marrows.** So where a mishap needed two people, each mattered alone. They mattered in a pair where either would have been enough.
 - **The limit of twelve** isn't in the brief. It's there so that the chair has to choose. Repeats and the unchanged day are free, and so is anything after publishing, which counts for nothing.
-- **What may the page tell before publishing?** Only what the inquiry has heard or reenacted. The film of the accident counts as seen, and it has a clue to each shortcut, so the board starts with a blank card for each. A favor gets its card when someone gives it as an excuse. The order in which people made their decisions is no secret.
+- **What may the page tell before publishing?** Only what the inquiry has heard or reenacted, which includes what's said in a retraction. The film of the accident counts as seen, and it has a clue to each shortcut, so the board starts with a blank card for each. A favor gets its card when someone gives it as an excuse. The order in which people made their decisions is no secret.
 
 ## Excuses and confrontations
 
-- **The record lists whose decisions fell away,** among those who have owned up. Once someone's excuse has been heard and the record shows their decision falling away, in either order, that arrow turns solid. A retracted excuse's arrow is crossed, and all others stay dotted until publishing.
+- **The record lists whose decisions fell away,** among those who have owned up, which after publishing is everyone. Once someone's excuse has been heard and the record shows their decision falling away, in either order, that arrow turns solid. A retracted excuse's arrow is crossed, and all others stay dotted until publishing.
 - **Anyone whose excuse named someone can be confronted,** once, with any reenactment on the record, until publishing. It uses up no reenactment. The unchanged day has no number on the record, so it can't be put to anyone.
 - **A reenactment catches a witness out** when the named person's decision was changed or fell away, and theirs still happened. They then retract, give their real reason, and tell how the mishap at the end of their arrows came about, naming nobody. That stays on the mishap's card, and is no evidence on appeal.
 - **Otherwise they stand firm,** in words that are the same for everyone. The clerk gives the first reason that applies: their own decision was changed, it fell away, or the named person's still happened.
 - **A false excuse stands** unless it was retracted, even if it was never heard. **A witness is wronged** if they were confronted and their excuse was true. Each counts one against the chair, as blaming an innocent does.
 - **A wronged witness resents the chair,** in place of any other grudge. Someone named in a standing excuse resents that liar, unless they hold another grudge. Of two liars, it's the one who comes first in the newsletter.
-- **An inquiry that was published before there were confrontations keeps its newsletter,** in which excuses count for nothing. One that was left unfinished goes on under these rules.
+- **An inquiry that was published before there were confrontations keeps its newsletter,** in which excuses count for nothing. One that was left unfinished goes on under these rules. A save tells them apart by its last move, which was `"publish"` and is now `"publish_report"`.
+- **The older page can't read the new moves.** If one is still open in a tab, it takes such a case for a damaged one, so reload it before playing on.
 
 ## A damaged save
 
@@ -62,24 +63,33 @@ These hold for any case and any moves, and not just for the generated cases.
 - A witness answers just when they've been summoned, once for each question, and says what before why. Until publishing, a move summons someone just when it draws an answer that names them.
 - A new reenactment of decisions that have come out goes on the record, unless that has twelve already. No other move alters the record.
 - A finding on someone who has owned up is entered against them, and no other move alters theirs.
+- A witness can be confronted just when their excuse has been heard and named someone, once, and with a reenactment that's on the record. No other move alters what was put to them, and whoever was named stays in the inquiry.
 - No move alters the case, and none alters anything once the findings are published.
-- An inquiry that's replayed from a save has no answer, reenactment or finding that isn't among its moves, and is published just when they say so.
+- An inquiry that's replayed from a save has no answer, reenactment, confrontation or finding that isn't among its moves, and is published just when they say so, by the rules that they say.
 - Adding a move to a save puts it at the end of its own case's list, and leaves every other case's alone.
 - Once a damaged save has been split into cases, a case is lost just when its own entry is unreadable, and every other keeps all its moves. Splitting and reading the text, opening and saving what was kept, and the notice are only tested.
-- Only `game.play` saves anything, and it's told to publish only after a yes in a dialog. This one rests on Stet's experimental model of a page. That it saves the move that it's given, and what the dialog asks, are only tested.
+- Only `game.play` saves anything, and it's told to publish only after a yes in a dialog, and never by the old rules. This one rests on Stet's experimental model of a page. That it saves the move that it's given, and what the dialog asks, are only tested.
+
+**Confrontations**
+
+- A witness retracts just when the reenactment that was put to them catches them out, so nobody with a true excuse ever does. Otherwise the reason that's chosen is the first that applies.
+- A mishap's kind of cause is known just when a witness whose deed belongs to that mishap has retracted, and it's the true kind. That their arrows end at that mishap is only tested, in all 9,999 cases.
+- The decisions that count as having fallen away are just those that did, among people who have owned up. Until publishing, an excuse's arrow is crossed just when it was retracted, and is otherwise solid just when that decision fell away in one of the reenactments that the board is given. An arrow into a mishap stays dotted.
 
 **The aftermath**
 
 - A blamed person wins their appeal just when the inquiry's reenactments fail to show that they mattered. They show it if that person's change saved the marrows alone, or with a partner who was selected in any reenactment that flattened them.
 - Someone who loses an appeal loses their post if they were found to have mattered alone, and has to apologize if in a pair. Nobody else is punished.
 - Nobody is made to resign or to apologize for the accident if their decision made no difference, alone or in any pair.
-- Just those resent the chair who were left in doubt, blamed though innocent, or forced out unfairly. Anyone else resents a neighbor just when they were punished and an accomplice escaped, and it's such an accomplice whom they resent.
-- If everyone is treated fairly, none of the nine holds a grudge. The chair is honored just then, and is ousted if fewer than five were.
-- The outcome and the grudge in each of the newsletter's stories go by that person's own finding and the inquiry's own record.
+- An excuse stands just when it's false and wasn't retracted, and a witness is wronged just when they were confronted over a true one. By the old rules there's neither, and no retraction to report.
+- Just those resent the chair who were wronged, left in doubt, blamed though innocent, or forced out unfairly. Anyone else resents an accomplice just when they were punished and one escaped, and it's such an accomplice whom they resent. Anyone still left resents a liar just when a standing excuse names them, and it's the first such liar.
+- If everyone is treated fairly, no excuse stands and nobody is wronged, none of the nine holds a grudge. The chair is honored just then, and is ousted if fewer than five were treated fairly.
+- The outcome, the fate of the excuse and the grudge in each of the newsletter's stories go by that person's own finding and the inquiry's own record and confrontations. Appeals and punishments don't depend on confrontations at all.
 
 **Secrets**
 
-- Two unpublished inquiries that have heard and seen the same get the same account and remark from the clerk for each reenactment on the record, the same draft report and the same layout of the board, however their cases differ otherwise. `Inquiry.looks_like` says what "the same" covers.
+- Two unpublished inquiries that have heard and seen the same get the same account and remark from the clerk for each reenactment on the record, the same names under "Fell away", the same words in each confrontation, the same draft report, and the same layout, arrows for excuses and causes of mishaps on the board, however their cases differ otherwise. `Inquiry.looks_like` says what "the same" covers.
+- A failed confrontation tells nothing new, if the named person has owned up or their decision couldn't have fallen away. It would have failed for the same reason in any such inquiry that looked the same, and the two would still look the same. That one of those two conditions always holds is only tested, in all 9,999 cases.
 
 ### Only tested
 
@@ -88,20 +98,22 @@ The claims take a case as given, and say nothing about what's drawn, or whether 
 - **In all 9,999 cases:**
   - The number gives the case that it always has. Fingerprints cover who did what, the excuses, the sightings and the real causes, but not the wording.
   - Questioning reaches all nine people, and someone mattered alone, someone in a pair and someone not at all.
-  - A careful chair, who sees only the testimony and their own twelve reenactments, can tell "alone" from "in a pair" from "no difference", treat all nine fairly and be honored.
+  - A careful chair, who sees only the testimony and their own twelve reenactments, can tell "alone" from "in a pair" from "no difference", treat all nine fairly, catch every liar, wrong nobody and be honored.
+  - One inquiry that's published by the old rules has the headline, stories and grudges that it had before, by their fingerprints.
   - A report with fair findings says only what's true of those whom it names, by the test's own reading of each wording.
 - **The words on appeals,** in drawn cases and records: the clerk names everyone whom a reenactment counts against, and nobody who could appeal, and a lost appeal cites reenactments that show it.
-- **That the rest of the page keeps the secrets.** In ten inquiries, the page's whole markup is the same for the real case as for a twin with other secrets: every word, shape, class, style and attribute, but for the case's number and the data table's random id. It's compared for each witness, each card selected alone and with its neighbor, four moments of each film, each finding on everyone heard, and both dialogs. In three, the cards' places are compared too. A leak that shows only in some other state would get past that. The case is worked out in the browser, so nothing hides it from someone who reads the code.
+- **That the rest of the page keeps the secrets.** In eleven inquiries, the page's whole markup is the same for the real case as for a twin with other secrets: every word, shape, class, style and attribute, but for the case's number and the data table's random id. It's compared for each witness, each choice of reenactment to confront them with, each card selected alone and with its neighbor, four moments of each film, each finding on everyone heard, and the other two dialogs. In one, a liar and an honest witness have both stood firm, and they swap in the twin. In three, the cards' places are compared too. A leak that shows only in some other state would get past that. The case is worked out in the browser, so nothing hides it from someone who reads the code.
 - **Saves:** that replaying a list of moves leaves out none that was allowed, that a save from the first version still opens, that two tabs share one, that the sound cases in a damaged one open and are saved as if the others had never been there, and that the page goes back to its opening if the save is cleared.
 - That each place in a tab's history keeps its case, through reloads and moves in other tabs.
-- Whom an answer names, which accomplice is resented if several escaped, Mr. Gribble's grudge, and the rest of what becomes of the chair.
-- **The page itself:** the board, the film, the record, the report and the newsletter, and a phone's width. An unchanged reenactment's film is compared with the accident's at five moments.
+- Whom an answer names, which accomplice is resented if several escaped, Mr. Gribble's grudge, the newsletter's totals, and the rest of what becomes of the chair.
+- That the stakes are told before a confrontation, that backing out changes nothing, and that the button for the remaining questions only asks those.
+- **The page itself:** the board, the film, the record, the report and the newsletter, a confrontation by keys alone, and a phone's width. An unchanged reenactment's film is compared with the accident's at five moments.
 
 ## The code
 
 | In site/src | What it has |
 |-|-|
-| rules/ | Reenacting a day, the record and its appeals, the verdict, and the inquiry's moves |
+| rules/ | Reenacting a day, the record and its appeals, excuses, the verdict, and the inquiry's moves |
 | story/ | The cast, the case generator, and the words of the testimony, the report and the newsletter |
 | scene/ | The hovercraft's flight, the drawings and the film player |
 | views/ | The four stages of the inquiry, and their page tests |
@@ -112,6 +124,6 @@ The claims take a case as given, and say nothing about what's drawn, or whether 
 | secrecy.tests | The test of the page against twins of its cases |
 | inspection.stet | Hands the page's markup to that test, and does nothing otherwise |
 
-A saved game is a case's number and a list of moves. So a change to what `generate` draws, or to the lists that it draws from, changes the cases behind people's saves and links. story/fingerprints.tests fails if that happens, and the cure is to undo the change.
+A saved game is a case's number and a list of moves. So a change to what `generate` draws, or to the lists that it draws from, changes the cases behind people's saves and links. story/fingerprints.tests fails if that happens, and the cure is to undo the change. story/back_issues.tests does the same for the wording of newsletters that were published by the old rules.
 
 It uses Stet's look, icons, tabs, dialogs, toasts and data table. It leaves out extra/tree_view, since the board's chains branch and join again, and extra/zoomable, since the film is only there to be watched whole. The notice of a damaged save is the look's alert and not a toast, since it has to stay until the next move. It's always light, as the show was in the afternoon.
