@@ -36,7 +36,11 @@ fn difference(inquiry: Inquiry, replay: Replay, seat: Seat) -> Text? {
 pub fn fallen_names(inquiry: Inquiry, changes: Changes) -> Text {
   seats = inquiry.fell_away(changes)
   if not seats.is_empty() { return names_of(inquiry.case, seats) }
-  if all_seats.all(seat => inquiry.knows(seat, :what)) { "Nobody" } else { "Nobody who has owned up" }
+  if all_seats.all(seat => inquiry.knows(seat, :what)) {
+    "Nobody"
+  } else {
+    "Nobody who has owned up"
+  }
 }
 
 // What a reenactment shows, when it's set beside the others on the record.
