@@ -100,6 +100,7 @@ The claims take a case as given, and say nothing about what's drawn, or whether 
   - Questioning reaches all nine people, and someone mattered alone, someone in a pair and someone not at all.
   - A careful chair, who sees only the testimony and their own twelve reenactments, can tell "alone" from "in a pair" from "no difference", treat all nine fairly, catch every liar, wrong nobody and be honored.
   - One inquiry that's published by the old rules has the headline, stories and grudges that it had before, by their fingerprints.
+  - A liar who retracts gives their real reason, and their words on the mishap are true and name nobody.
   - A report with fair findings says only what's true of those whom it names, by the test's own reading of each wording.
 - **The words on appeals,** in drawn cases and records: the clerk names everyone whom a reenactment counts against, and nobody who could appeal, and a lost appeal cites reenactments that show it.
 - **That the rest of the page keeps the secrets.** In eleven inquiries, the page's whole markup is the same for the real case as for a twin with other secrets: every word, shape, class, style and attribute, but for the case's number and the data table's random id. It's compared for each witness, each choice of reenactment to confront them with, each card selected alone and with its neighbor, four moments of each film, each finding on everyone heard, and the other two dialogs. In one, a liar and an honest witness have both stood firm, and they swap in the twin. In three, the cards' places are compared too. A leak that shows only in some other state would get past that. The case is worked out in the browser, so nothing hides it from someone who reads the code.

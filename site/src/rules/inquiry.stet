@@ -128,6 +128,9 @@ pub fn Inquiry.is_open_to_confrontation(self, seat: Seat) -> Bool {
 // How a witness took it, if they've been confronted.
 pub fn Inquiry.response(self, seat: Seat) -> Response? {
   claim (result is none) == (@confronted[seat] is none)
+  claim if @confronted[seat] is some(changes) and @case.people[seat].excuse is some(named) {
+    result == respond(@case.day, seat, named, changes)
+  }
 
   respond(@case.day, seat, try @case.people[seat].excuse, try @confronted[seat])
 }
