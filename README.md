@@ -7,7 +7,7 @@ A vacuum-powered hovercraft has lost its skirt and flattened the prize marrows, 
 3. **Confront** a witness with a reenactment that catches their excuse out, and they retract it.
 4. **Publish** a finding on each person. Until you do, pressing a chosen finding again withdraws it. The parish newsletter then reports the appeals, apologies, resignations and grudges, and what really happened.
 
-The browser keeps your progress in each case, and `?case=812` in the address opens the same case for anyone. An address with no case in it opens the one that was last played, and gets its number, so that a reload or Back finds the same one.
+The browser keeps your progress in each case, and the **Casebook** lists them, with how you did. `?case=812` in the address opens the same case for anyone. An address with no case in it opens the one that was last played, and gets its number, so that a reload or Back finds the same one.
 
 It's written in Stet, whose pages are experimental. This one has only been tried in Chromium. It needs Node 22.15 or later to build.
 
@@ -36,6 +36,16 @@ It's written in Stet, whose pages are experimental. This one has only been tried
 - **A wronged witness resents the chair,** in place of any other grudge. Someone named in a standing excuse resents that liar, unless they hold another grudge. Of two liars, it's the one who comes first in the newsletter.
 - **An inquiry that was published before there were confrontations keeps its newsletter,** in which excuses count for nothing. One that was left unfinished goes on under these rules. A save tells them apart by its last move, which was `"publish"` and is now `"publish_report"`.
 - **The older page can't read the new moves.** If one is still open in a tab, it takes such a case for a damaged one, so reload it before playing on.
+
+## The casebook
+
+- **It has a line for each case with a saved move,** finished or not. "Open the inquiry" isn't a move. A case that a damaged save lost has none until it's played again.
+- **A line gives** the case's number, its headline, the reenactments on its record, how many were treated fairly, and how many false excuses were caught. It never disagrees with the newsletter, so repeats and anything after publishing don't count.
+- **An unfinished case is "Adjourned",** with dashes for fairness and for excuses, since either figure would give its secrets away. One that was published before there were confrontations has a dash for excuses, even if it had none to catch.
+- **The best come first:** most treated fairly, then most false excuses caught, then the lowest number. "None to catch" counts as 0, and a dash comes after every number. So the adjourned cases come last, by number.
+- **Pressing a line opens its case** at the stage that it had reached, and Back returns. The open case's line only closes the list, as do Escape and "Close".
+- **Neither looking nor opening saves anything.** So a plain address still opens the case that was last played, and the notice of a damaged save stays.
+- The list follows moves in other tabs while it's open.
 
 ## A damaged save
 
