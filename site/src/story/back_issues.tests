@@ -9,7 +9,7 @@ import ../rules/inquiry { Inquiry, Move, Question }
 import ../rules/record { true_part }
 import ../rules/verdict { Finding, fair_finding }
 import ./case { CaseNumber, all_seats, case_count }
-import ./gazette { caption, chairs_standing, growers_grudge, grudge_text, headline, lead, stories }
+import ./gazette { caption, growers_grudge, grudge_text, headline, lead, score, stories }
 import ./generate { generate }
 
 // A chair who gets most things right, so that every standing comes up.
@@ -40,7 +40,7 @@ fn published_long_ago(number: CaseNumber) -> Inquiry {
 
 fn newsletter(inquiry: Inquiry) -> List<Text> {
   news = stories(inquiry)
-  chair = chairs_standing(news)
+  chair = score(inquiry).standing
   var lines: List<Text> = [headline(chair), lead(chair), growers_grudge(news) else ""]
   for story in news {
     lines.push("{caption(story.outcome)}: {story.text}")

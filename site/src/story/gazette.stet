@@ -1,5 +1,5 @@
 // What the parish newsletter prints once the findings are out.
-import ../rules/changes { Seat, alone, together }
+import ../rules/changes { Seat, alone, seat_count, together }
 import ../rules/day { Hazard }
 import ../rules/excuses { Sequel }
 import ../rules/inquiry { Inquiry }
@@ -37,8 +37,42 @@ pub fn stories(inquiry: Inquiry) -> List<Story> {
   })
 }
 
-pub fn chairs_standing(news: [Story]) -> Standing {
-  standing(news.map(story => story.outcome), news.map(story => story.sequel))
+pub data Catch { caught: Size, total: Size }
+
+// How the chair did, as both the newsletter and the casebook print it. By the old rules, excuses
+// count for nothing, so there's no figure for them.
+pub data Score { standing: Standing, fair: Size, excuses: Catch? }
+
+pub fn score(inquiry: Inquiry) -> Score {
+  claim (result.excuses is none) == inquiry.is_by_old_rules
+
+  // It sums up the newsletter's own stories.
+  claim if stories(inquiry) returns news {
+    result.standing == standing(news.map(story => story.outcome), news.map(story => story.sequel))
+      and result.fair == news.count(story => story.outcome.is_fair)
+      and if result.excuses is some(excuses) {
+        excuses.caught == news.count(story => story.sequel == :retracted)
+          and excuses.total == news.count(story => story.sequel is :retracted | :stands(_))
+      }
+  }
+
+  (all, sequels) = (outcomes(inquiry.record, inquiry.findings), inquiry.sequels())
+  excuses = Catch {
+    caught: sequels.count(sequel => sequel == :retracted),
+    total: sequels.count(sequel => sequel is :retracted | :stands(_)),
+  }
+
+  Score {
+    standing: standing(all, sequels),
+    fair: all.count(each => each.is_fair),
+    excuses: if inquiry.is_by_old_rules { none } else { excuses },
+  }
+}
+
+pub fn Score.fair_text(self) -> Text { "{@fair} of {seat_count}" }
+
+pub fn Catch.text(self) -> Text {
+  if @total == 0 { "None to catch" } else { "{@caught} of {@total}" }
 }
 
 pub table headline(standing: Standing) -> Str {

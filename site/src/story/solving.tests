@@ -5,7 +5,7 @@ import ../rules/inquiry { Inquiry, Question }
 import ../rules/verdict { Finding }
 import ./case { all_seats, case_count }
 import ./desk { Desk }
-import ./gazette { chairs_standing, growers_grudge, stories }
+import ./gazette { growers_grudge, score, stories }
 import ./generate { generate }
 
 fn hear_everyone(edit desk: Desk) {
@@ -91,9 +91,10 @@ test "in every case, a careful chair hears all nine, catches each liar and is ho
     for seat in all_seats { desk.play(:find(seat, conclusion(desk, seat))) }
     desk.play(:publish_report)
 
-    news = stories(Inquiry(case, desk.saved_moves()))
+    inquiry = Inquiry(case, desk.saved_moves())
+    news = stories(inquiry)
     expect (number, news.filter(story => not story.outcome.is_fair)) == (number, [])
     expect news.all(story => story.grudge is none) and growers_grudge(news) is none
-    expect chairs_standing(news) == :honored
+    expect score(inquiry).standing == :honored
   }
 }

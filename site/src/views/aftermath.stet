@@ -3,7 +3,7 @@ import ../game
 import ../rules/changes { Seat }
 import ../rules/day { Hazard }
 import ../story/gazette {
-  Story, caption, chairs_standing, explanation, growers_grudge, grudge_text, headline, lead,
+  Score, Story, caption, explanation, growers_grudge, grudge_text, headline, lead, score,
   sequel_text, stories,
 }
 import ../story/hazards { happened }
@@ -14,16 +14,16 @@ import ./village { Village, mood_of }
 // `on.pick` is sent when a card on the board is pressed.
 pub view Aftermath(on.pick: Seat) {
   live news = stories(game.inquiry)
-  live chair = chairs_standing(@news)
+  live chair = score(game.inquiry)
 
   <article class="sheet gazette">
     <p class="nameplate">"The Dithering Bugle"</p>
     <div class="front">
       <div class="splash">
-        <h2>{headline(@chair)}</h2>
-        <p>{lead(@chair)}</p>
+        <h2>{headline(@chair.standing)}</h2>
+        <p>{lead(@chair.standing)}</p>
         if growers_grudge(@news) is some(grudge) { <p class="grudge">{grudge}</p> }
-        <Totals news={@news}/>
+        <Totals news={@news} chair={@chair}/>
         <button class="primary" on.click={game.open_new_case()}>"Chair next year's inquiry"</button>
       </div>
       <Village news={@news}/>
@@ -35,38 +35,27 @@ pub view Aftermath(on.pick: Seat) {
   <Truth on.pick={on.pick(value)}/>
 }
 
-view Totals(news: List<Story>) {
+view Totals(news: List<Story>, chair: Score) {
   growers = if growers_grudge(news) is none { 0 } else { 1 }
   grudges = growers + news.count(story => story.grudge is not none)
 
   <dl class="totals">
-    <div>
-      <dt>"Treated fairly"</dt>
-      <dd>"{news.count(story => story.outcome.is_fair)} of {news.size}"</dd>
-    </div>
+    <div><dt>"Treated fairly"</dt><dd>{chair.fair_text()}</dd></div>
     <div><dt>"Appeals won"</dt><dd>"{news.count(story => story.outcome.wins_appeal())}"</dd></div>
     <div>
       <dt>"Resignations"</dt>
       <dd>"{news.count(story => story.outcome is :resigns | :forced_out)}"</dd>
     </div>
     <div><dt>"Grudges"</dt><dd>"{grudges}"</dd></div>
-    if not game.inquiry.is_by_old_rules { <Catch news={news}/> }
-  </dl>
-}
-
-view Catch(news: List<Story>) {
-  caught = news.count(story => story.sequel == :retracted)
-  total = caught + news.count(story => story.sequel is :stands(_))
-
-  <div>
-    if total == 0 {
-      <dt>"False excuses"</dt>
-      <dd>"None to catch"</dd>
-    } else {
-      <dt>"False excuses caught"</dt>
-      <dd>"{caught} of {total}"</dd>
+    if chair.excuses is some(excuses) {
+      <div>
+        <dt>
+          if excuses.total == 0 { "False excuses" } else { "False excuses caught" }
+        </dt>
+        <dd>{excuses.text()}</dd>
+      </div>
     }
-  </div>
+  </dl>
 }
 
 view Column(story: Story) {
