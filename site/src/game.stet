@@ -75,6 +75,8 @@ pub live lost_cases = (@remains?.lost else []).filter(lost => not @games.moves.h
 pub live has_nameless_loss = @saved.found is none and @remains?.has_nameless_loss == true
 pub live is_all_lost = @saved.found is none and @saved.is_unreadable and @remains is none
 
+pub live moves_by_case = @games.moves
+
 pub live number: CaseNumber = number_in_address() else @games.latest
 pub live case = Cases.numbered(@number)
 pub live played_moves: List<Move> = @games.moves.get(@number) else []

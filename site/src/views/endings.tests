@@ -1,6 +1,8 @@
 // What excuses count for in the newsletter.
 import test_tabs { BrowserTab, css, open_blank_tab }
-import ./steps { confront, find, hear_everyone, open_inquiry, publish, reenact }
+import ./steps {
+  confront, fair_inquiry, find, finish, hear_everyone, open_inquiry, publish, reenact,
+}
 
 with test_tabs
 
@@ -46,27 +48,6 @@ test "an inquiry that was published before there were confrontations keeps its n
     tab.click("Ask all remaining questions")
     tab.visit("/?case=42")
   }
-}
-
-fn finish(tab: BrowserTab) {
-  tab.click("Findings")
-  publish(tab)
-}
-
-// The save that's above, but played from the start.
-fn fair_inquiry() -> BrowserTab {
-  tab = hear_everyone("/?case=42")
-  for name in ["Big Sandra", "Dr. Rao", "Miss Finch", "Mr. Chen", "Rev. Okafor", "Desmond"] {
-    reenact(tab, [name])
-  }
-
-  reenact(tab, ["Dr. Rao", "Mr. Chen"])
-  reenact(tab, ["Mr. Chen", "Mrs. Pargeter"])
-  tab.click("Findings")
-  find(tab, "Mattered alone", ["Big Sandra", "Miss Finch", "Rev. Okafor", "Desmond"])
-  find(tab, "Mattered in a pair", ["Dr. Rao", "Mr. Chen", "Mrs. Pargeter"])
-  find(tab, "Made no difference", ["Major Blythe", "Young Kevin"])
-  tab
 }
 
 const sandra_on_kevin = "Having been used as an excuse, Big Sandra can no longer see Young Kevin at the bar, even on quiet nights."

@@ -5,9 +5,11 @@ import widgets/dialog
 import widgets/toasts
 import ../game
 import ../rules/record { most_reenactments }
+import ./casebook { Casebook }
 
 pub view Masthead() {
   var is_explaining = false
+  var is_browsing = false
 
   <header class="masthead">
     <h1>"The Hovercraft Inquiry"</h1>
@@ -17,10 +19,14 @@ pub view Masthead() {
         <Icon name={icons.book_open}/>"Rules"
       </button>
       <button class="ghost" on.click={share()}><Icon name={icons.link}/>"Share"</button>
+      <button class="ghost" on.click={@is_browsing = true}>
+        <Icon name={icons.library}/>"Casebook"
+      </button>
       <button class="ghost" on.click={new_case()}><Icon name={icons.dices}/>"New case"</button>
     </div>
   </header>
   if @is_explaining { <Rules on.close={@is_explaining = false}/> }
+  if @is_browsing { <Casebook on.close={@is_browsing = false}/> }
 }
 
 action share() {

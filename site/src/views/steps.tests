@@ -72,3 +72,24 @@ pub fn publish(tab: BrowserTab) {
   tab.click("Publish the report")
   tab.click("Publish")
 }
+
+pub fn finish(tab: BrowserTab) {
+  tab.click("Findings")
+  publish(tab)
+}
+
+// Case 42, with a fair finding on everyone, and nobody confronted yet.
+pub fn fair_inquiry() -> BrowserTab {
+  tab = hear_everyone("/?case=42")
+  for name in ["Big Sandra", "Dr. Rao", "Miss Finch", "Mr. Chen", "Rev. Okafor", "Desmond"] {
+    reenact(tab, [name])
+  }
+
+  reenact(tab, ["Dr. Rao", "Mr. Chen"])
+  reenact(tab, ["Mr. Chen", "Mrs. Pargeter"])
+  tab.click("Findings")
+  find(tab, "Mattered alone", ["Big Sandra", "Miss Finch", "Rev. Okafor", "Desmond"])
+  find(tab, "Mattered in a pair", ["Dr. Rao", "Mr. Chen", "Mrs. Pargeter"])
+  find(tab, "Made no difference", ["Major Blythe", "Young Kevin"])
+  tab
+}

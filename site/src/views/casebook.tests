@@ -1,0 +1,175 @@
+import test_tabs { BrowserTab, css, open_blank_tab, open_tab, role }
+import ./steps { confront, fair_inquiry, find, finish, hear_everyone, open_inquiry, reenact }
+
+with test_tabs
+
+const save_key = "hovercraft-inquiry"
+const no_cases = "There are no cases yet. Each one goes in here at your first move."
+const ousted = "Inquiry Into Inquiry Demanded"
+
+fn lines_shown(tab: BrowserTab) -> List<Text> {
+  tab.texts(css("dialog tbody td")).chunks(5).map(cells => cells.join(" | "))
+}
+
+// Opens the casebook, reads it, and closes it again.
+fn look(tab: BrowserTab) -> List<Text> {
+  tab.click("Casebook")
+  (shown, is_empty) = (lines_shown(tab), tab.is_visible(no_cases))
+  expect shown.is_empty() == is_empty
+  tab.click("Close")
+  shown
+}
+
+fn order(shown: [Text]) -> Text { shown.map(line => line.split(' ').list()[1]).join(", ") }
+
+fn saved(tab: BrowserTab) -> Text { tab.stored(:local, save_key) else panic("nothing is saved") }
+
+fn open_save(text: Str, address: Str) -> BrowserTab {
+  tab = open_blank_tab()
+  tab.store(:local, save_key, text)
+  tab.visit(address)
+  tab
+}
+
+test "the casebook has no cases until a move is made" {
+  expect look(open_tab("/")) == []
+  tab = open_inquiry("/?case=42")
+  expect look(tab) == [] and tab.stored_keys(:local) == []
+  tab.click("What did you do that day?")
+  expect look(tab) == ["Case 42 Current | Adjourned | 0 | — | —"]
+}
+
+test "a case is adjourned until it's published, and its line is then fixed" {
+  set_time_limit(2m)
+  tab = fair_inquiry()
+  confront(tab, "Young Kevin", 1)
+  for stage in ["Witnesses", "Reenactments", "Findings"] {
+    tab.click(stage)
+    expect look(tab) == ["Case 42 Current | Adjourned | 8 | — | —"]
+  }
+
+  finish(tab)
+  honored = "Case 42 Current | Justice for the Marrows | 8 | 9 of 9 | 1 of 1"
+  expect look(tab) == [honored]
+  tab.click("Reenactments")
+  reenact(tab, ["Major Blythe"])
+  expect tab.is_visible("Off the record") and look(tab) == [honored]
+}
+
+// Plays and publishes 42, 45, 11, 4 and 9, and returns the tab that's on case 9.
+fn play_five_cases() -> BrowserTab {
+  first = fair_inquiry()
+  confront(first, "Young Kevin", 1)
+  finish(first)
+  first.close()
+  for number in [45, 11, 4] {
+    other = hear_everyone("/?case={number}")
+    if number == 11 {
+      reenact(other, ["Big Sandra"])
+      other.click("Findings")
+      find(other, "Made no difference", ["Big Sandra"])
+    }
+
+    finish(other)
+    other.close()
+  }
+
+  tab = hear_everyone("/?case=9")
+  reenact(tab, ["Major Blythe", "Mr. Chen"])
+  for name in ["Miss Finch", "P.C. Dobbs"] { confront(tab, name, 1) }
+  finish(tab)
+  tab
+}
+
+test "five cases are listed best first, opened by keys, and then altered in the save" {
+  set_time_limit(3m)
+  tab = play_five_cases()
+  for _ in 0..2 {
+    expect look(tab) == [
+      "Case 42 | Justice for the Marrows | 8 | 9 of 9 | 1 of 1",
+      "Case 11 | {ousted} | 1 | 1 of 9 | 0 of 3",
+      "Case 9 Current | {ousted} | 1 | 0 of 9 | 2 of 2",
+      "Case 4 | {ousted} | 0 | 0 of 9 | 0 of 1",
+      "Case 45 | {ousted} | 0 | 0 of 9 | None to catch",
+    ]
+    tab.reload()
+  }
+
+  // From case 9 to case 11, and Back. In the list, Tab stops first at the box that scrolls.
+  text = saved(tab)
+  for key in ["tab", "tab", "tab", "enter", "tab", "tab", "tab"] { tab.press(key) }
+  expect tab.is_focused("Case 11")
+  tab.press("enter")
+  expect tab.count(css("dialog")) == 0 and tab.is_focused("Casebook")
+  expect tab.address() == "/?case=11" and tab.texts(css(".totals dd"))[4] == "0 of 3"
+  tab.press("enter")
+  expect tab.texts(css("dialog td:has([aria-current=true])")) == ["Case 11 Current"]
+  tab.press("escape")
+  tab.back()
+  expect tab.address() == "/?case=9" and tab.texts(css(".totals dd"))[4] == "2 of 2"
+  expect saved(tab) == text and tab.stored_keys(:local) == [save_key]
+
+  // Case 4, which was saved just before 9, was published before there were confrontations.
+  older = text.replace(`"publish_report"]],[9,`, `"publish"]],[9,`)
+  tab.store(:local, save_key, older)
+  expect order(look(tab)) == "42, 11, 9, 45, 4"
+  expect look(tab)[4] == "Case 4 | {ousted} | 0 | 0 of 9 | —"
+
+  // One of case 11's moves is damaged.
+  damaged = older.replace(`[11,[{"ask"`, `[11,[{"asc"`)
+  tab.store(:local, save_key, damaged)
+  tab.visit("/?case=42")
+  expect order(look(tab)) == "42, 9, 45, 4"
+  tab.click("Casebook")
+  tab.click("Case 45")
+  expect tab.texts(css(".losses"))
+    == ["Case 11 was lost, as its saved moves couldn't be read. It starts again."]
+  expect saved(tab) == damaged and tab.stored_keys(:local) == [save_key]
+
+  open_inquiry("/?case=11").click("What did you do that day?")
+  expect order(look(tab)) == "42, 9, 45, 4, 11"
+}
+
+const two_cases =
+  `{"latest":42,"moves":[[45,[{"ask":[4,"what"]}]],` + `[42,[{"ask":[7,"what"]},{"reenact":[7]}]]]}`
+
+test "an adjourned case opens where it was left" {
+  tab = open_save(two_cases, "/?case=7")
+  for (number, stage) in [(42, "Reenactments"), (45, "Witnesses")] {
+    tab.click("Casebook")
+    tab.click("Case {number}")
+    expect tab.address() == "/?case={number}" and tab.count(css("dialog")) == 0
+    expect tab.texts(css("[role=tab][aria-selected=true]")) == [stage]
+  }
+
+  expect tab.count(css(".answer")) == 1 and saved(tab) == two_cases
+}
+
+test "the open case's line only closes the list, as do Escape and the button" {
+  tab = open_save(two_cases, "/?case=7")
+  tab.visit("/?case=42")
+  tab.click("Findings")
+  before = tab.screen()
+  tab.click("Casebook")
+  match each("line", "escape", "button") {
+    "line" => tab.click(role(:button, "Case 42"))
+    "escape" => tab.press("escape")
+    else => tab.click("Close")
+  }
+
+  expect tab.screen() == before and tab.is_focused("Casebook") and saved(tab) == two_cases
+  tab.back()
+  expect tab.address() == "/?case=7"
+}
+
+test "an open casebook follows what's done in another tab" {
+  tab = open_tab("/?case=7")
+  tab.click("Casebook")
+  expect tab.is_visible(no_cases)
+  other = hear_everyone("/?case=45")
+  expect lines_shown(tab) == ["Case 45 | Adjourned | 0 | — | —"]
+  finish(other)
+  expect lines_shown(tab) == ["Case 45 | {ousted} | 0 | 0 of 9 | None to catch"]
+  tab.store(:local, save_key, none)
+  expect tab.is_visible(no_cases)
+}
