@@ -92,12 +92,17 @@ task put_number_in_address {
   router.replace("?case={@number}")
 }
 
+// A tab that was asleep, as they often are on a phone, hasn't heard what was saved meanwhile.
+pub fn catch_up() {
+  @saved.read_again()
+  @saved_text.read_again()
+}
+
 pub fn play(move: Move) {
   if not @inquiry.allows(move) { return }
 
   // The save may have been damaged without this tab hearing of it.
-  @saved.read_again()
-  @saved_text.read_again()
+  catch_up()
 
   (played, salvaged) = (@number, @remains)
   @saved.change(it => {

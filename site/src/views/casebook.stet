@@ -37,6 +37,13 @@ pub view Casebook(on.close) {
   ]
   live table = data_table.table(@rows, row => "{row.number}", @columns, is_paged: false)
 
+  task follow_other_tabs {
+    loop {
+      game.catch_up()
+      await Window.wait_for(["visibilitychange"])
+    }
+  }
+
   fn open(number: CaseNumber) {
     if number != game.number { game.open_case(number) }
     on.close()

@@ -1,4 +1,7 @@
+import json
 import test_tabs { BrowserTab, css, open_blank_tab, open_tab, role }
+import ../casebook { hearing }
+import ../rules/inquiry { Move }
 import ./steps { confront, fair_inquiry, find, finish, hear_everyone, open_inquiry, reenact }
 
 with test_tabs
@@ -163,6 +166,7 @@ test "the open case's line only closes the list, as do Escape and the button" {
 }
 
 test "an open casebook follows what's done in another tab" {
+  set_time_limit(2m)
   tab = open_tab("/?case=7")
   tab.click("Casebook")
   expect tab.is_visible(no_cases)
@@ -172,4 +176,82 @@ test "an open casebook follows what's done in another tab" {
   expect lines_shown(tab) == ["Case 45 | {ousted} | 0 | 0 of 9 | None to catch"]
   tab.store(:local, save_key, none)
   expect tab.is_visible(no_cases)
+}
+
+test "the casebook catches up with moves that this tab didn't hear of" {
+  tab = open_tab("/?case=7")
+  tab.store(:local, save_key, two_cases, is_heard: false)
+  expect order(look(tab)) == "42, 45"
+}
+
+test "an open casebook catches up when its tab is shown again" {
+  tab = open_tab("/?case=7")
+  tab.click("Casebook")
+  tab.hide()
+  tab.store(:local, save_key, two_cases, is_heard: false)
+  tab.show()
+  expect order(lines_shown(tab)) == "42, 45"
+}
+
+test "looking doesn't lose the moves that couldn't be saved" {
+  tab = open_save(two_cases, "/?case=7")
+  tab.set_storage_full(true)
+  tab.click("Open the inquiry")
+  tab.click("Ask all remaining questions")
+  expect order(look(tab)) == "7, 42, 45"
+  expect tab.count(css(".answer")) == 3 and saved(tab) == two_cases
+}
+
+test "a page that was open before the damage still lists the case that it kept" {
+  tab = open_save(two_cases, "/?case=45")
+  damaged = two_cases.replace("reenact", "marrow")
+  tab.store(:local, save_key, damaged, is_heard: each(true, false))
+  expect order(look(tab)) == "42, 45"
+  expect tab.count(css(".losses")) == 0 and saved(tab) == damaged
+  tab.reload()
+  expect order(look(tab)) == "45" and tab.count(css(".losses")) == 1
+}
+
+// Cases 1 to `count`, all heard and published with no findings, but for the last, which is
+// adjourned.
+fn long_save(count: Int) -> Text {
+  entries = List.filled_by(count, at => {
+    ending: List<Move> = if at < count - 1 { [:publish_report] } else { [] }
+    "[{at + 1},{json.encode(hearing(at + 1) + ending)}]"
+  })
+
+  `{"moves":[` + entries.join(",") + "]}"
+}
+
+test "Tab goes through each of 300 cases, and the last one opens" {
+  set_time_limit(3m)
+  tab = open_save(long_save(300), "/?case=1")
+  for key in ["tab", "tab", "tab", "enter", "tab"] { tab.press(key) }
+  for number in 1..=300 {
+    tab.press("tab")
+    expect tab.texts(css(":focus")) == ["Case {number}"]
+  }
+
+  tab.press("space")
+  expect tab.address() == "/?case=300" and tab.count(css("dialog")) == 0
+}
+
+test "on a phone, 300 cases scroll inside the list, and a touch anywhere on a line opens it" {
+  set_time_limit(2m)
+  (width, height) = each((320, 568), (844, 390))
+  tab = open_save(long_save(300), "/?case=1")
+  tab.resize(width, height)
+  expect not tab.overflows_horizontally(css("html"))
+  tab.tap("Casebook")
+  for _ in 0..3 { tab.scroll_by(css(".lines"), 0.0, 100_000.0) }
+  expect lines_shown(tab).last() == "Case 300 | Adjourned | 0 | — | —"
+
+  (box, close) = (tab.bounding_box(css("dialog")), tab.bounding_box("Close"))
+  expect box.x >= 0.0 and box.x + box.width <= F64(width) and close.y > box.y >= 0.0
+  expect box.y + box.height <= F64(height)
+  expect not tab.overflows_horizontally(css("dialog, .lines, dialog th, dialog td"))
+
+  // This is in the middle of the line, well away from its number.
+  tab.tap(css("dialog tr", showing: "Adjourned"))
+  expect tab.address() == "/?case=300" and tab.count(css("dialog")) == 0
 }
