@@ -1,4 +1,4 @@
-// The page has no list of cases, so the browser's history is the way back to one.
+// The browser's history has to lead back to the cases that it showed.
 import random
 import test_tabs { BrowserTab, css, open_tab }
 

@@ -100,15 +100,19 @@ fn hearing_of(number: CaseNumber) -> List<Move> {
 fn look(tab: BrowserTab, number: CaseNumber) -> List<Text> {
   count = Inspector.see.calls.size
   tab.press("f9")
-  [tab.screen(), without_table_id(Inspector.see.calls[count].args.markup)].map(
+  [tab.screen(), without_table_ids(Inspector.see.calls[count].args.markup)].map(
     seen => seen.replace("ase={number}", "").replace("Case {number}", "")
   )
 }
 
-// The data table gives itself a random id.
-fn without_table_id(markup: Str) -> Text {
-  rest = markup.cut_text(`id="table-top-`).1 else return markup
-  markup.replace(rest.cut('"').0, "")
+// Each data table gives itself a random id.
+fn without_table_ids(markup: Str) -> Text {
+  var plain: Text = markup
+  for rest in markup.split_text(`id="table-top-`).list()[1..] {
+    plain = plain.replace(rest.cut('"').0, "")
+  }
+
+  plain
 }
 
 // It compares a tag at a time, so that a failure shows the one that leaks.
@@ -153,6 +157,10 @@ fn tour(number: CaseNumber, moves: List<Move>) -> List<Text> {
   tab.click("Rules")
   seen += look(tab, number)
   tab.click("Quite so")
+  tab.click("Casebook")
+  expect tab.count(css("dialog td", text: "Adjourned")) == if moves.is_empty() { 0 } else { 1 }
+  seen += look(tab, number)
+  tab.click("Close")
 
   tab.click("Witnesses")
   for name in tab.texts(css(".bench .name")) {

@@ -1,7 +1,13 @@
 import json
+import random
 import test_tabs { BrowserTab, css, open_blank_tab, open_tab, role }
 import ../casebook { hearing }
+import ../rules/changes { together }
 import ../rules/inquiry { Move }
+import ../rules/record { true_part }
+import ../rules/verdict { fair_finding }
+import ../story/case { CaseNumber, case_count }
+import ../story/generate { generate }
 import ./steps { confront, fair_inquiry, find, finish, hear_everyone, open_inquiry, reenact }
 
 with test_tabs
@@ -254,4 +260,55 @@ test "on a phone, 300 cases scroll inside the list, and a touch anywhere on a li
   // This is in the middle of the line, well away from its number.
   tab.tap(css("dialog tr", showing: "Adjourned"))
   expect tab.address() == "/?case=300" and tab.count(css("dialog")) == 0
+}
+
+// A chair who knows the truth, but sometimes confronts the wrong witness, and leaves out `omitted`
+// findings.
+fn drawn_inquiry(number: CaseNumber, omitted: Int) -> List<Move> {
+  var rng = random.new(number), moves = hearing(number)
+  case = generate(number)
+  for seat, person in case.people {
+    match true_part(case.day, seat) {
+      some(:alone) => moves.push(:reenact([seat]))
+      some(:in_pair(other)) => moves.extend([:reenact([other]), :reenact(together(seat, other))])
+      none => {}
+    }
+
+    if person.excuse is some(named) and (case.day.prompts[seat] is none) == (rng.below(4) > 0) {
+      moves.extend([:reenact([named]), :confront(seat, [named])])
+    }
+
+    if seat >= omitted { moves.push(:find(seat, fair_finding(case.day, seat))) }
+  }
+
+  moves + [if rng.below(4) == 0 { Move.publish_by_old_rules } else { :publish_report }]
+}
+
+test "each line has what its case's own pages show" {
+  set_time_limit(3m)
+  var rng = random.new(1)
+  numbers = rng.sample(List.filled_by(case_count, at => at + 1), 16)
+  entries = List.filled_by(numbers.size, at => {
+    "[{numbers[at]},{json.encode(drawn_inquiry(numbers[at], at / 3))}]"
+  })
+
+  text = `{"moves":[` + entries.join(",") + "]}"
+  tab = open_save(text, "/")
+  shown = look(tab)
+  expect shown.size == 16
+
+  // All four headlines come up.
+  expect Set.of(shown.map(line => line.split('|').list()[1].trim())).size == 4
+
+  for line in shown {
+    title = line.cut('|').0.trim()
+    tab.click("Casebook")
+    tab.click(role(:button, title))
+    (front, totals) = (tab.texts(css(".case-number, .splash h2")), tab.texts(css(".totals dd")))
+    tab.click("Reenactments")
+    held = tab.count(css(".minutes tbody tr"))
+    expect line == "{front.join(" | ")} | {held} | {totals[0]} | {totals.get(4) else "—"}"
+  }
+
+  expect saved(tab) == text
 }
