@@ -15,6 +15,9 @@ claim before game.play(move) { move != :publish_report or dialog.confirm returne
 claim before game.play(move) { move != :publish_by_old_rules }
 claim never uses Storage.set except [game.play]
 
+// Moves are only made inside a case, so looking at the casebook or opening a case saves nothing.
+claim never uses game.play except [Sitting]
+
 with game.Cases = game.Generator {}
 with inspection.Inspector = inspection.NoInspector {}
 

@@ -23,8 +23,39 @@ fn line_for(number: CaseNumber, inquiry: Inquiry) -> Line {
 
 // `saved` has each case's moves. A save that was edited may have a number that isn't a case's.
 pub fn lines(saved: Map<Int, List<Move>>) -> List<Line> {
+  // Just those cases are listed that have a move, and each line goes by its own case's moves.
+  claim every number: CaseNumber {
+    result.any(line => line.number == number)
+      == (saved.get(number) is some(moves) and not moves.is_empty())
+  }
+
+  claim every line in result {
+    saved.get(line.number) is some(moves)
+      and line == line_for(line.number, Inquiry(Cases.numbered(line.number), moves))
+  }
+
+  // The best come first. No line comes before itself, so no case is listed twice.
+  claim every later in 0..result.size {
+    every earlier in 0..later { comes_before(result[earlier], result[later]) }
+  }
+
   var found = List<Line>()
   for entry, moves in saved {
+    invariant every line in found {
+      not _rest.has(line.number)
+        and saved.get(line.number) is some(own)
+        and not own.is_empty()
+        and line == line_for(line.number, Inquiry(Cases.numbered(line.number), own))
+    }
+
+    invariant every done: CaseNumber {
+      if not _rest.has(done) and saved.get(done) is some(own) and not own.is_empty() {
+        found.any(line => line.number == done)
+      }
+    }
+
+    invariant found.all_distinct(line => line.number)
+
     number = CaseNumber.of(entry) else continue
     if not moves.is_empty() {
       found.push(line_for(number, Inquiry(Cases.numbered(number), moves)))
@@ -32,6 +63,11 @@ pub fn lines(saved: Map<Int, List<Move>>) -> List<Line> {
   }
 
   found.sort_by(rank)
+  prove found.all_distinct(line => line.number)
+  prove every later in 0..found.size {
+    every earlier in 0..later { rank(found[earlier]) <= rank(found[later]) }
+  }
+
   found
 }
 
@@ -40,4 +76,18 @@ fn rank(line: Line) -> (Int, Int, Int) {
   fair: Int = line.score?.fair else -1
   caught: Int = line.score?.excuses?.caught else -1
   (-fair, -caught, line.number)
+}
+
+// This mustn't call `rank`, which it's there to check.
+spec fn comes_before(one: Line, other: Line) -> Bool {
+  (fair, others_fair) = (one.score?.fair, other.score?.fair)
+  (caught, others_caught) = (one.score?.excuses?.caught, other.score?.excuses?.caught)
+  if fair != others_fair { return beats(fair, others_fair) }
+  if caught != others_caught { return beats(caught, others_caught) }
+  one.number < other.number
+}
+
+// A dash comes after every number.
+spec fn beats(figure: Size?, other: Size?) -> Bool {
+  figure is some(mine) and if other is some(theirs) { mine > theirs }
 }
