@@ -6,6 +6,11 @@ h2 { font-size: 1.5rem; }
 .row-link { color: var(--green); font-weight: 600; }
 .badge { background: var(--green); color: #fff; }
 
+/* This keeps a line's focus ring off its number. */
+@media (min-width: 901px) {
+  .lines :global(tr > :first-child) { padding-left: 0.5rem; }
+}
+
 @media (max-width: 600px) {
   .casebook { padding: 1rem; }
 }
