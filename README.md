@@ -40,12 +40,12 @@ It's written in Stet, whose pages are experimental. This one has only been tried
 ## The casebook
 
 - **It has a line for each case with a saved move,** finished or not. "Open the inquiry" isn't a move. A case that a damaged save lost has none until it's played again.
-- **A line gives** the case's number, its headline, the reenactments on its record, how many were treated fairly, and how many false excuses were caught. It never disagrees with the newsletter, so repeats and anything after publishing don't count.
+- **A line gives** the case's number, with "Current" on the open one, its headline, the reenactments on its record, how many were treated fairly, and how many false excuses were caught. It never disagrees with the newsletter, so repeats and anything after publishing don't count.
 - **An unfinished case is "Adjourned",** with dashes for fairness and for excuses, since either figure would give its secrets away. One that was published before there were confrontations has a dash for excuses, even if it had none to catch.
 - **The best come first:** most treated fairly, then most false excuses caught, then the lowest number. "None to catch" counts as 0, and a dash comes after every number. So the adjourned cases come last, by number.
 - **Pressing a line opens its case** at the stage that it had reached, and Back returns. The open case's line only closes the list, as do Escape and "Close".
 - **Neither looking nor opening saves anything.** So a plain address still opens the case that was last played, and the notice of a damaged save stays.
-- The list follows moves in other tabs while it's open.
+- The list follows moves in other tabs, and catches up with any that were made while its own was asleep.
 
 ## A damaged save
 
@@ -96,6 +96,13 @@ These hold for any case and any moves, and not just for the generated cases.
 - If everyone is treated fairly, no excuse stands and nobody is wronged, none of the nine holds a grudge. The chair is honored just then, and is ousted if fewer than five were treated fairly.
 - The outcome, the fate of the excuse and the grudge in each of the newsletter's stories go by that person's own finding and the inquiry's own record and confrontations. Appeals and punishments don't depend on confrontations at all.
 
+**The casebook**
+
+- Of the saved games that it's given, it lists just the cases that have a move, once each, and the best first.
+- Each line goes by its own case's moves, and counts the reenactments on that record. An unfinished case has no score.
+- A published case's line has the score that the newsletter is drawn from. The chair's standing, the number treated fairly and the false excuses in it are those of the newsletter's nine stories, and it has no figure for excuses just when it's by the old rules. How both print that score is only tested.
+- Nothing in the casebook makes a move, so it saves nothing. This rests on the same experimental model of a page.
+
 **Secrets**
 
 - Two unpublished inquiries that have heard and seen the same get the same account and remark from the clerk for each reenactment on the record, the same names under "Fell away", the same words in each confrontation, the same draft report, and the same layout, arrows for excuses and causes of mishaps on the board, however their cases differ otherwise. `Inquiry.looks_like` says what "the same" covers.
@@ -113,8 +120,9 @@ The claims take a case as given, and say nothing about what's drawn, or whether 
   - A liar who retracts gives their real reason, and their words on the mishap are true and name nobody.
   - A report with fair findings says only what's true of those whom it names, by the test's own reading of each wording.
 - **The words on appeals,** in drawn cases and records: the clerk names everyone whom a reenactment counts against, and nobody who could appeal, and a lost appeal cites reenactments that show it.
-- **That the rest of the page keeps the secrets.** In eleven inquiries, the page's whole markup is the same for the real case as for a twin with other secrets: every word, shape, class, style and attribute, but for the case's number and the data table's random id. It's compared for each witness, each choice of reenactment to confront them with, each card selected alone and with its neighbor, four moments of each film, each finding on everyone heard, and the other two dialogs. In one, a liar and an honest witness have both stood firm, and they swap in the twin. In three, the cards' places are compared too. A leak that shows only in some other state would get past that. The case is worked out in the browser, so nothing hides it from someone who reads the code.
+- **That the rest of the page keeps the secrets.** In eleven inquiries, the page's whole markup is the same for the real case as for a twin with other secrets: every word, shape, class, style and attribute, but for the case's number and the data tables' random ids. It's compared for each witness, each choice of reenactment to confront them with, each card selected alone and with its neighbor, four moments of each film, each finding on everyone heard, the casebook, and the other two dialogs. In one, a liar and an honest witness have both stood firm, and they swap in the twin. In three, the cards' places are compared too. A leak that shows only in some other state would get past that. The case is worked out in the browser, so nothing hides it from someone who reads the code.
 - **Saves:** that replaying a list of moves leaves out none that was allowed, that a save from the first version still opens, that two tabs share one, that the sound cases in a damaged one open and are saved as if the others had never been there, and that the page goes back to its opening if the save is cleared.
+- **The casebook on the page:** that in sixteen drawn inquiries each line reads as its own newsletter and record do, that it follows other tabs and leaves out lost cases, what pressing a line does, and that 300 cases work by keys and on a phone.
 - That each place in a tab's history keeps its case, through reloads and moves in other tabs.
 - Whom an answer names, which accomplice is resented if several escaped, Mr. Gribble's grudge, the newsletter's totals, and the rest of what becomes of the chair.
 - That the stakes are told before a confrontation, that backing out changes nothing, and that the button for the remaining questions only asks those.
@@ -127,8 +135,9 @@ The claims take a case as given, and say nothing about what's drawn, or whether 
 | rules/ | Reenacting a day, the record and its appeals, excuses, the verdict, and the inquiry's moves |
 | story/ | The cast, the case generator, and the words of the testimony, the report and the newsletter |
 | scene/ | The hovercraft's flight, the drawings and the film player |
-| views/ | The four stages of the inquiry, and their page tests |
+| views/ | The four stages of the inquiry, the casebook, and their page tests |
 | game.stet | Which case is open, and saving |
+| casebook.stet | Which cases are listed, their figures and their order |
 | salvage.stet | Reading a damaged save one case at a time |
 | damage.tests | The tests of the page on damaged saves |
 | history.tests | The test of reloads, Back and Forward |
