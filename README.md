@@ -59,7 +59,7 @@ It's written in Stet, whose pages are experimental. This one has only been tried
 
 ### Proved
 
-These hold for any case and any moves, and not just for the generated cases.
+These hold for any case and any moves, and not just for the generated cases. They're about what the game works out. What the page draws, whether its words are right, and what the browser really keeps are only tested, and REVIEWS.md has the known bugs.
 
 **Reenactments**
 
@@ -75,42 +75,51 @@ These hold for any case and any moves, and not just for the generated cases.
 - A finding on someone who has owned up is entered against them, and no other move alters theirs.
 - A witness can be confronted just when their excuse has been heard and named someone, once, and with a reenactment that's on the record. No other move alters what was put to them, and whoever was named stays in the inquiry.
 - No move alters the case, and none alters anything once the findings are published.
-- An inquiry that's replayed from a save has no answer, reenactment, confrontation or finding that isn't among its moves, and is published just when they say so, by the rules that they say.
-- Adding a move to a save puts it at the end of its own case's list, and leaves every other case's alone.
-- Once a damaged save has been split into cases, a case is lost just when its own entry is unreadable, and every other keeps all its moves. Splitting and reading the text, opening and saving what was kept, and the notice are only tested.
-- Only `game.play` saves anything, and it's told to publish only after a yes in a dialog, and never by the old rules. This one rests on Stet's experimental model of a page. That it saves the move that it's given, and what the dialog asks, are only tested.
+
+**Saves**
+
+- An inquiry that's opened from a save has no answer, reenactment, confrontation or finding that wasn't saved. It's published just when the save says so, and by the same rules: today's, or the old ones from before confrontations.
+- A new move goes at the end of its own case's list, and leaves every other case alone. That the list then reaches the browser's storage is only tested.
+- In a damaged save, a case should be lost only if its own moves can't be read. That's proved for a save that has been split into cases with different numbers. If two have the same number, one can replace the other. Reading the text, noticing the damage and saying what was lost are only tested.
+- Only a move changes the saved games, and the casebook makes none. That a case makes no move by itself as it opens is only tested.
+- A report is published only after a yes in a dialog, and always by today's rules. What the dialog asks is only tested.
+
+The last two rest on Stet's experimental model of a page.
 
 **Confrontations**
 
-- A witness retracts just when the reenactment that was put to them catches them out, so nobody with a true excuse ever does. Otherwise the reason that's chosen is the first that applies.
-- A mishap's kind of cause is known just when a witness whose deed belongs to that mishap has retracted, and it's the true kind. That their arrows end at that mishap is only tested, in all 9,999 cases.
-- The decisions that count as having fallen away are just those that did, among people who have owned up. Until publishing, an excuse's arrow is crossed just when it was retracted, and is otherwise solid just when that decision fell away in one of the reenactments that the board is given. An arrow into a mishap stays dotted.
+- A witness retracts just when the reenactment that was put to them catches them out, so nobody with a true excuse ever does. Otherwise they stand firm, for the first of the clerk's reasons that applies.
+- How a mishap came about is told just when a witness whose deed belongs to it has retracted, and what's told is true. That it's the mishap at the end of their arrows is only tested, in all 9,999 cases.
+- The decisions that count as having fallen away are just those that did, among people who have owned up.
+- Until publishing, an excuse's arrow is crossed just when it was retracted. Otherwise it's solid just when that decision fell away in a reenactment that the chair has seen. An arrow into a mishap stays dotted. Which reenactments count as seen is only tested.
 
 **The aftermath**
 
 - A blamed person wins their appeal just when the inquiry's reenactments fail to show that they mattered. They show it if that person's change saved the marrows alone, or with a partner who was selected in any reenactment that flattened them.
 - Someone who loses an appeal loses their post if they were found to have mattered alone, and has to apologize if in a pair. Nobody else is punished.
 - Nobody is made to resign or to apologize for the accident if their decision made no difference, alone or in any pair.
+- Someone is treated fairly just when the finding on them is the true one, and isn't overturned on appeal.
 - An excuse stands just when it's false and wasn't retracted, and a witness is wronged just when they were confronted over a true one. By the old rules there's neither, and no retraction to report.
-- Just those resent the chair who were wronged, left in doubt, blamed though innocent, or forced out unfairly. Anyone else resents an accomplice just when they were punished and one escaped, and it's such an accomplice whom they resent. Anyone still left resents a liar just when a standing excuse names them, and it's the first such liar.
+- Each of the nine holds the first of these grudges that applies, or else none:
+  1. against the chair, if they were wronged, left in doubt, blamed though innocent, or forced out unfairly;
+  2. against an accomplice who escaped, if they themselves were punished;
+  3. against the first liar whose standing excuse names them.
 - If everyone is treated fairly, no excuse stands and nobody is wronged, none of the nine holds a grudge. The chair is honored just then, and is ousted if fewer than five were treated fairly.
-- The outcome, the fate of the excuse and the grudge in each of the newsletter's stories go by that person's own finding and the inquiry's own record and confrontations. Appeals and punishments don't depend on confrontations at all.
+- The newsletter has a story on each of the nine, which follows these rules from the inquiry's own findings, record and confrontations. Confrontations never affect an appeal or a punishment.
 
 **The casebook**
 
 - Of the saved games that it's given, it lists just the cases that have a move, once each, and the best first.
 - Each line goes by its own case's moves, and counts the reenactments on that record. An unfinished case has no score.
-- A published case's line has the score that the newsletter is drawn from. The chair's standing, the number treated fairly and the false excuses in it are those of the newsletter's nine stories, and it has no figure for excuses just when it's by the old rules. How both print that score is only tested.
-- Nothing in the casebook makes a move, so it saves nothing. This rests on the same experimental model of a page.
+- A published case's score agrees with its newsletter's nine stories, on the chair's standing, the number treated fairly and the false excuses caught. The figure for excuses is left out just when it was published by the old rules.
 
 **Secrets**
 
-- Two unpublished inquiries that have heard and seen the same get the same account and remark from the clerk for each reenactment on the record, the same names under "Fell away", the same words in each confrontation, the same draft report, and the same layout, arrows for excuses and causes of mishaps on the board, however their cases differ otherwise. `Inquiry.looks_like` says what "the same" covers.
-- A failed confrontation tells nothing new, if the named person has owned up or their decision couldn't have fallen away. It would have failed for the same reason in any such inquiry that looked the same, and the two would still look the same. That one of those two conditions always holds is only tested, in all 9,999 cases.
+- Until publishing, these tell nothing that the inquiry hasn't heard or seen: the clerk's account of each reenactment and remark on it, the names under "Fell away", the words of each confrontation, the draft report, and the board's arrows for excuses and causes of mishaps. That is, they're the same in any two inquiries that have heard and seen the same, as `Inquiry.looks_like` defines it.
+- The board's layout tells just one thing more, which is how many shortcuts lead to each mishap. The film of the accident has a clue to each of those.
+- A failed confrontation tells nothing new, not even whether the excuse was true. That's proved when the person named in the excuse has owned up, or their decision couldn't have fallen away. That one of those is always so is only tested, in all 9,999 cases.
 
 ### Only tested
-
-The claims take a case as given, and say nothing about what's drawn, or whether the words are right.
 
 - **In all 9,999 cases:**
   - The number gives the case that it always has. Fingerprints cover who did what, the excuses, the sightings and the real causes, but not the wording.
