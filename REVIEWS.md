@@ -39,3 +39,50 @@ README.md names both of these gaps, and each can cost a player games.
 
 - **A save that's cut short loses every case.** With its last five characters gone, both cases started again, though the first was whole. The notice is shown and the text is kept under `.unread`, but the page has no way to get it back.
 - **A tab that still has the page from before confrontations undoes newer moves.** In the simulated browser, with that page (b1eba9a) open on case 7, case 42 was reenacted and published in the save. One question in case 7 put 42 back to where the old tab had last seen it, with no notice. The text is kept under `.unread`.
+
+## 2027-01-09, a second review, at 2d399a2
+
+The code hasn't changed since the review above, so its bugs stand. These are new.
+
+**Tried,** on the released site in Chromium:
+
+- A random inquiry in each of 198 cases, and then all 45 reenactments of each. A model written apart from the game agreed with every confrontation, appeal, punishment and true or false excuse, and with the totals but for grudges, which it leaves out.
+- About 3,900 random presses, reloads, Backs and Forwards in two tabs, with no panic and no lost move.
+- A damaged save with two tabs open, and with full storage; blocked storage; a killed browser; and a move with 2,000 cases saved.
+- Odd addresses, the site in a subfolder, double clicks and taps on eleven buttons, sorting the record, and that each of the sixteen clues can be seen in the film.
+- The board at widths of 340 to 1,280 px, a phone on its side, dark mode, forced colors, reduced motion, and where the keyboard's focus goes.
+
+I didn't go through what README.md calls proved, as the issue said to leave that.
+
+### Bugs, worst first
+
+Bugs 5 and 6 begin the same way. In tab A, hear everyone in case 42, reenact Big Sandra, find that she mattered alone, and publish. Leave A on its newsletter, which has 1 of 9 treated fairly. In the text under `hovercraft-inquiry`, change `publish_report` to `publish_repxrt`. A still shows that newsletter.
+
+**5. A page that was open before the damage loses its games at another tab's move, with no notice.**
+
+- Input: open case 7 in a new tab B, which says that case 42 was lost, and ask a question.
+- Right: A keeps case 42. README.md says that a page that was open before the damage "keeps the games that it had, and saves them again at its next move". It does if A moves before B.
+- Seen: A's newsletter turns into "Who flattened the marrows?", and A says nothing. Its casebook has only case 7, and 42 is still unplayed after a reload. It's the same if the damage is that the last five characters are gone. The text is kept under `.unread`, but the page can't get it back.
+
+**6. The page can show a newsletter, and what really happened, for an inquiry that isn't published.**
+
+- Input: open case 42 in tab B, where it starts again, and ask one question.
+- Right: A either keeps its published inquiry, or follows B to the unfinished one and leaves the aftermath. README.md says that before publishing the page tells only what the inquiry has heard or reenacted, and the ticket says that a case's line never disagrees with its newsletter.
+- Seen: A prints a new newsletter for the one-question inquiry, with 0 of 9 treated fairly, "Big Sandra gets away with it", and the real cause of each mishap. A's casebook has the same case as "Adjourned", with dashes.
+
+**7. The clerk's account gives the wrong cause for a decision that fell away.**
+
+- Input: hear everyone in case 6, and reenact Miss Finch alone.
+- Right: Mrs. Pargeter's decision falls away because Miss Finch's was changed, as the board's solid arrow says. Young Kevin has nothing to do with it, and who led to what is the very thing that the player has to work out.
+- Seen: "Miss Finch keeps the cork in the parsnip wine. Young Kevin now has no excuse, and does the same thing anyway. So Mrs. Pargeter leaves the bales where they are." A single change read this way in 16 of the 198 cases.
+- A pair can mislead too. Case 42, with Dr. Rao and Mr. Chen, has "Mr. Chen charges the batteries slowly, from the vestry. So Mrs. Pargeter leaves it at two vacuum cleaners." She followed from Dr. Rao.
+
+**8. In a narrow window, the card that has the keyboard's focus can be wholly hidden.**
+
+- Input: in a window of 390 by 700 px, hear everyone in case 42, reenact Big Sandra, and reload. Put the focus on Young Kevin's card, and press Shift+Tab six times.
+- Right: Mrs. Pargeter's card has the focus, and is scrolled into sight, so that the player sees what Enter will select.
+- Seen: it's wholly behind the bar that has "Reenact", and no focus shows anywhere. So is Dr. Rao's at the next press. Major Blythe's is hidden likewise at 640 by 400, which is a 1,280 by 800 window zoomed to 200%.
+
+### For the owner to decide
+
+- **A browser that crashes can lose about a minute of play, even a publication, with no notice.** I played case 42 to its newsletter in 32 moves, waited 10 seconds and killed Chromium. The case came back at its witnesses, with 6 moves. After a wait of 30 seconds, all 32 were kept. `stet doc storage -v` names this limit of the storage that the page uses, but README.md says only that the browser keeps your progress.
