@@ -1,4 +1,6 @@
+import ../casebook { hearing }
 import ../rules/inquiry { Move }
+import ./case { CaseNumber }
 import ./generate { generate }
 
 // Case 45 is set out in views/steps.tests. The remark is on the last reenactment.
@@ -75,6 +77,24 @@ test "an excuse that nobody has asked about isn't exposed" {
   expect differences(Inquiry(generate(42), moves), [0]).size == 2
   expect differences(Inquiry(generate(42), moves + [Move.ask(8, :why)]), [0])[2..]
     == ["Young Kevin now has no excuse, and does the same thing anyway."]
+}
+
+fn account_of(number: CaseNumber, changes: Changes) -> Text {
+  differences(Inquiry(generate(number), hearing(number)), changes).join(" ")
+}
+
+test "a decision that fell away is told straight after the change that it came from" {
+  expect account_of(6, [0])
+    == "Miss Finch keeps the cork in the parsnip wine. So Mrs. Pargeter leaves the bales where they are. Young Kevin now has no excuse, and does the same thing anyway."
+  expect account_of(45, [0])
+    == "Lady Agatha looks in the airing cupboard, and finds the tortoise. So Desmond flies without the Labrador. And Miss Finch bolts the skirt on properly."
+}
+
+test "with two changes, the clerk doesn't say which one a decision came from" {
+  expect account_of(42, [1, 5])
+    == "Dr. Rao lets the mayor be bored. Major Blythe pulls up the croquet hoops. Because of one change or the other, Mrs. Pargeter leaves it at two vacuum cleaners."
+  expect account_of(42, [0, 1])
+    == "Big Sandra leaves the piano where it is. Dr. Rao lets the mayor be bored. Because of one change or the other, Mrs. Pargeter leaves it at two vacuum cleaners. And Desmond parks the van in the field. Young Kevin now has no excuse, and does the same thing anyway."
 }
 
 expect listed([]) == "" and listed(["A"]) == "A" and listed(["A", "B", "C"]) == "A, B and C"
