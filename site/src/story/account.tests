@@ -97,4 +97,58 @@ test "with two changes, the clerk doesn't say which one a decision came from" {
     == "Big Sandra leaves the piano where it is. Dr. Rao lets the mayor be bored. Because of one change or the other, Mrs. Pargeter leaves it at two vacuum cleaners. And Desmond parks the van in the field. Young Kevin now has no excuse, and does the same thing anyway."
 }
 
+// Whether a decision is one of these, or really came from one by a chain of favors.
+fn comes_from(case: Case, seat: Seat, causes: [Seat]) -> Bool {
+  causes.has(seat) or (case.day.prompts[seat] is some(asker) and comes_from(case, asker, causes))
+}
+
+// Reads an account as a player would. "So" blames the sentence before it, "And" shares that one's
+// cause, and "one change or the other" blames the two before it. It returns whom each is about.
+fn read_causes(case: Case, account: [Text]) -> List<Seat> {
+  var told = List<Seat>(), blamed = List<Seat>()
+  for sentence in account {
+    seat = all_seats.first_where(seat => {
+      (name, instead) = (case.name(seat), case.script(seat).instead)
+      sentence.ends_with("{name} {instead}.") or sentence.starts_with("{name} now has no excuse")
+    }) else panic("it's about nobody: {sentence}")
+
+    if sentence.starts_with("So ") {
+      expect told.size == 1
+      blamed = copy told
+    } else if sentence.starts_with("Because of one change or the other, ") {
+      expect told.size == 2
+      blamed = copy told
+    } else if not sentence.starts_with("And ") {
+      blamed = []
+    }
+
+    expect blamed.is_empty() == sentence.starts_with(case.name(seat))
+    expect blamed.is_empty() or comes_from(case, seat, blamed)
+    told.push(seat)
+  }
+
+  told
+}
+
+test "every account gives true causes, and tells of changes, then falls, then lost excuses" (
+  number: CaseNumber,
+  unasked: u8,
+) {
+  (case, questions) = (generate(number), hearing(number))
+  inquiry = Inquiry(case, questions[..questions.size - Int(unasked) % questions.size])
+  heard = all_seats.filter(seat => inquiry.has_confessed(seat))
+  for one in heard {
+    for other in heard.filter(seat => seat >= one) {
+      changes = together(one, other)
+      gone = heard.filter(seat => comes_from(case, seat, changes))
+      fallen = gone.filter(seat => not changes.has(seat))
+      unexcused = heard.filter(seat => {
+        not gone.has(seat) and inquiry.known_excuse(seat) is some(named) and gone.has(named)
+      })
+
+      expect read_causes(case, differences(inquiry, changes)) == changes[..] + fallen + unexcused
+    }
+  }
+}
+
 expect listed([]) == "" and listed(["A"]) == "A" and listed(["A", "B", "C"]) == "A, B and C"
