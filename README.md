@@ -23,6 +23,7 @@ It's written in Stet, whose pages are experimental. This one has only been tried
 - **An appeal is about whether someone mattered, and not how.** So a finding of "alone" stands against someone whom the record shows to have mattered only in a pair. They're forced out, which counts as unfair.
 - **A decision has to be selected to be shown to matter.** A reenactment isn't evidence against someone whose decision only fell away as a consequence, and doesn't show that they failed as a partner.
 - **"Alone" means that changing that one decision saves the marrows.** So where a mishap needed two people, each mattered alone. They mattered in a pair where either would have been enough.
+- **The clerk's account** tells of the changed decisions, then those that fell away, and then those that go on without their excuse, each group in the day's order. What fell away begins with "So" after one change, and with "Because of one change or the other," after two.
 - **The limit of twelve** isn't in the brief. It's there so that the chair has to choose. Repeats and the unchanged day are free, and so is anything after publishing, which counts for nothing.
 - **What may the page tell before publishing?** Only what the inquiry has heard or reenacted, which includes what's said in a retraction. The film of the accident counts as seen, and it has a clue to each shortcut, so the board starts with a blank card for each. A favor gets its card when someone gives it as an excuse. The order in which people made their decisions is no secret.
 
@@ -128,6 +129,7 @@ The last two rest on Stet's experimental model of a page.
   - One inquiry that's published by the old rules has the headline, stories and grudges that it had before, by their fingerprints.
   - A liar who retracts gives their real reason, and their words on the mishap are true and name nobody.
   - A report with fair findings says only what's true of those whom it names, by the test's own reading of each wording.
+- **The clerk's account,** of every reenactment in drawn cases, fully or partly heard: whom it mentions, in what order, and that each cause that it gives is true.
 - **The words on appeals,** in drawn cases and records: the clerk names everyone whom a reenactment counts against, and nobody who could appeal, and a lost appeal cites reenactments that show it.
 - **That the rest of the page keeps the secrets.** In eleven inquiries, the page's whole markup is the same for the real case as for a twin with other secrets: every word, shape, class, style and attribute, but for the case's number and the data tables' random ids. It's compared for each witness, each choice of reenactment to confront them with, each card selected alone and with its neighbor, four moments of each film, each finding on everyone heard, the casebook, and the other two dialogs. In one, a liar and an honest witness have both stood firm, and they swap in the twin. In three, the cards' places are compared too. A leak that shows only in some other state would get past that. The case is worked out in the browser, so nothing hides it from someone who reads the code.
 - **Saves:** that replaying a list of moves leaves out none that was allowed, that a save from the first version still opens, that two tabs share one, that the sound cases in a damaged one open and are saved as if the others had never been there, and that the page goes back to its opening if the save is cleared.

@@ -1,28 +1,40 @@
 // The clerk's account of a reenactment. It only tells of what the inquiry has heard or seen.
 import ../rules/changes { Changes, Seat, alone, together }
-import ../rules/day { Replay }
+import ../rules/day { Fate, Replay }
 import ../rules/inquiry { Inquiry }
 import ../rules/record { Record }
 import ./case { Case, all_seats }
 
 part account_secrecy
 
-// How people behave differently, in the order in which they do it.
+// How people behave differently.
 pub fn differences(inquiry: Inquiry, changes: Changes) -> List<Text> {
   if changes.is_empty() { return ["Everyone does just what they did on the day."] }
 
   replay = inquiry.case.day.reenact(changes)
-  all_seats.filter_map(seat => difference(inquiry, replay, seat))
+  telling_order(inquiry, replay).filter_map(seat => difference(inquiry, changes, replay, seat))
 }
 
-fn difference(inquiry: Inquiry, replay: Replay, seat: Seat) -> Text? {
+// Nobody comes between the changes and what fell away, or they'd read as its cause.
+fn telling_order(inquiry: Inquiry, replay: Replay) -> List<Seat> {
+  seats_with(inquiry, replay, :changed)
+    + seats_with(inquiry, replay, :knocked_on)
+    + seats_with(inquiry, replay, :as_on_the_day)
+}
+
+fn seats_with(inquiry: Inquiry, replay: Replay, fate: Fate) -> List<Seat> {
+  all_seats.filter(seat => inquiry.known_fate(replay, seat) == fate)
+}
+
+fn difference(inquiry: Inquiry, changes: Changes, replay: Replay, seat: Seat) -> Text? {
   case = inquiry.case
   match try inquiry.known_fate(replay, seat) {
     :changed => "{case.name(seat)} {case.script(seat).instead}."
     :knocked_on => {
       follows_another =
         all_seats.any(other => other < seat and inquiry.known_fate(replay, other) == :knocked_on)
-      "{if follows_another { "And" } else { "So" }} {case.name(seat)} {case.script(seat).instead}."
+      cause = if changes.size == 1 { "So" } else { "Because of one change or the other," }
+      "{if follows_another { "And" } else { cause }} {case.name(seat)} {case.script(seat).instead}."
     }
     :as_on_the_day => {
       asker = try inquiry.known_excuse(seat)

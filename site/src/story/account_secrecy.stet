@@ -7,7 +7,11 @@ pub proof fn account_keeps_secrets(one: Inquiry, other: Inquiry, changes: Change
   claim differences(one, changes) == differences(other, changes)
 
   if changes.is_empty() { return }
-  lines_agree(one, other, one.case.day.reenact(changes), other.case.day.reenact(changes), all_seats)
+  (replay, twin) = (one.case.day.reenact(changes), other.case.day.reenact(changes))
+  seats_agree(one, other, replay, twin, :changed)
+  seats_agree(one, other, replay, twin, :knocked_on)
+  seats_agree(one, other, replay, twin, :as_on_the_day)
+  lines_agree(one, other, changes, replay, twin, telling_order(one, replay))
 }
 
 // Nor does the remark on it, so it never tells how a reenactment that wasn't held would have gone.
@@ -42,21 +46,46 @@ pub proof fn record_keeps_secrets(one: Inquiry, other: Inquiry, changes: Changes
   names_agree(one, other, one.fell_away(changes))
 }
 
-proof fn lines_agree(one: Inquiry, other: Inquiry, replay: Replay, twin: Replay, seats: [Seat]) {
-  require one.looks_like(other)
+proof fn seats_agree(one: Inquiry, other: Inquiry, replay: Replay, twin: Replay, fate: Fate) {
   require every seat: Seat { one.known_fate(replay, seat) == other.known_fate(twin, seat) }
-  claim seats.filter_map(seat => difference(one, replay, seat))
-    == seats.filter_map(seat => difference(other, twin, seat))
+  claim identical(seats_with(one, replay, fate), seats_with(other, twin, fate))
 
-  if seats.is_empty() { return }
-  lines_agree(one, other, replay, twin, seats[..seats.size - 1])
-  line_agrees(one, other, replay, twin, seats[seats.size - 1])
+  filter_same(
+    all_seats,
+    seat => one.known_fate(replay, seat) == fate,
+    seat => other.known_fate(twin, seat) == fate,
+  )
 }
 
-proof fn line_agrees(one: Inquiry, other: Inquiry, replay: Replay, twin: Replay, seat: Seat) {
+proof fn lines_agree(
+  one: Inquiry,
+  other: Inquiry,
+  changes: Changes,
+  replay: Replay,
+  twin: Replay,
+  seats: [Seat],
+) {
+  require one.looks_like(other)
+  require every seat: Seat { one.known_fate(replay, seat) == other.known_fate(twin, seat) }
+  claim seats.filter_map(seat => difference(one, changes, replay, seat))
+    == seats.filter_map(seat => difference(other, changes, twin, seat))
+
+  if seats.is_empty() { return }
+  lines_agree(one, other, changes, replay, twin, seats[..seats.size - 1])
+  line_agrees(one, other, changes, replay, twin, seats[seats.size - 1])
+}
+
+proof fn line_agrees(
+  one: Inquiry,
+  other: Inquiry,
+  changes: Changes,
+  replay: Replay,
+  twin: Replay,
+  seat: Seat,
+) {
   require one.looks_like(other)
   require every each: Seat { one.known_fate(replay, each) == other.known_fate(twin, each) }
-  claim difference(one, replay, seat) == difference(other, twin, seat)
+  claim difference(one, changes, replay, seat) == difference(other, changes, twin, seat)
 }
 
 proof fn results_agree(one: Inquiry, other: Inquiry) {
