@@ -2,6 +2,7 @@
 import random
 import test_tabs { BrowserTab, css, open_blank_tab, open_tab }
 import ./salvage { unreadable_moves }
+import ./views/steps { cases_listed, hear_everyone, reenact }
 
 with test_tabs
 
@@ -11,6 +12,9 @@ const spare_key = "hovercraft-inquiry.unread"
 // Case 45 is published, and case 7 has a reenactment of three.
 const damaged_save = `{"latest":45,"moves":[[45,[{"ask":[6,"what"]},"publish"]],`
   + `[7,["publish",{"reenact":[1,2,3]}]]]}`
+
+const all_lost = "The saved games couldn't be read, so every case starts again."
+const nameless = "A saved game was lost whose number couldn't be read."
 
 fn open_save(text: Str, address: Str = "/") -> BrowserTab {
   tab = open_blank_tab()
@@ -43,7 +47,7 @@ test "if the text can't be split into cases, they all start again, and the page 
   text = each("marrow", "", "[]", `{"moves":7}`, `{"latest":7,"moves":[[45,["publish"]],[7,["pub`)
   tab = open_save(text)
   expect tab.is_visible("Case 45")
-  expect notices(tab) == ["The saved games couldn't be read, so every case starts again."]
+  expect notices(tab) == [all_lost]
   tab.click("Open the inquiry")
   tab.click("What did you do that day?")
   tab.reload()
@@ -57,7 +61,6 @@ test "a missing or sound save brings no notice" {
 
 test "damage outside the moves spares the sound cases too" {
   lost_7 = "Case 7 was lost, as its saved moves couldn't be read. It starts again."
-  nameless = "A saved game was lost whose number couldn't be read."
   (entries, notice) = each(
     (`[7,"marrow"]`, lost_7),
     (`[7]`, lost_7),
@@ -72,6 +75,41 @@ test "damage outside the moves spares the sound cases too" {
   )
   tab = open_save(`{"moves":[` + entries + `,[45,["publish"]]]}`)
   expect tab.is_visible("The Dithering Bugle") and notices(tab) == [notice]
+}
+
+test "a number that's there twice or can't be, or a missing list, is damage too" {
+  set_time_limit(2m)
+  (sound, damaged, notice, is_42_kept) = each(
+    (
+      "[45,[",
+      "[42,[",
+      "Case 42 was lost, as its saved moves couldn't be read. It starts again.",
+      false,
+    ),
+    ("[45,[", "[-5,[", nameless, true),
+    ("[45,[", "[10000,[", nameless, true),
+    (`"moves"`, `"movez"`, all_lost, false),
+  )
+  first = hear_everyone("/?case=42")
+  reenact(first, ["Big Sandra"])
+  first.close()
+  second = hear_everyone("/?case=45")
+  text = (second.stored(:local, save_key) else panic("nothing is saved")).replace(sound, damaged)
+  second.close()
+
+  tab = open_save(text, address: "/?case=42")
+  expect notices(tab) == [notice]
+  if is_42_kept {
+    expect cases_listed(tab) == ["Case 42: Adjourned"]
+    expect tab.texts(css("tbody button")) == ["Big Sandra"]
+    reenact(tab, ["Desmond"])
+  } else {
+    expect cases_listed(tab) == []
+    tab.click("Open the inquiry")
+    tab.click("What did you do that day?")
+  }
+
+  expect notices(tab).is_empty() and tab.stored(:local, spare_key) == text
 }
 
 test "no case is lost if only the number of the latest can't be read" {

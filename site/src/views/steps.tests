@@ -78,6 +78,14 @@ pub fn finish(tab: BrowserTab) {
   publish(tab)
 }
 
+// Opens the casebook, reads each line's case and headline, and closes it again.
+pub fn cases_listed(tab: BrowserTab) -> List<Text> {
+  tab.click("Casebook")
+  cells = tab.texts(css("dialog tbody td"))
+  tab.click("Close")
+  cells.chunks(5).map(line => "{line[0].replace(" Current", "")}: {line[1]}")
+}
+
 // Case 42, with a fair finding on everyone, and nobody confronted yet.
 pub fn fair_inquiry() -> BrowserTab {
   tab = hear_everyone("/?case=42")
