@@ -203,3 +203,51 @@ test "whatever happens to some cases, the others open and are saved as if those 
   expect tab.stored(:local, save_key) == model.stored(:local, save_key)
   expect tab.stored(:local, spare_key) == save_of(entries)
 }
+
+// With so few numbers, two entries often have the same one.
+table Label | text: Str {
+  first     | "1"
+  middle    | "42"
+  last      | "9999"
+  zero      | "0"
+  negative  | "-5"
+  beyond    | "10000"
+  word      | `"42"`
+}
+
+table Contents | text: Str {
+  published    | `["publish_report"]`
+  adjourned    | `[{"ask":[0,"what"]}]`
+  unreadable   | "[0]"
+}
+
+type Entries = List<(Label, Contents)> where it.size <= 5
+
+test "each game in a save is either kept with its own moves, or said to be lost" (
+  entries: Entries,
+  has_list: Bool,
+) {
+  set_time_limit(2m)
+  written = entries.map(((label, contents)) => "[{label.text},{contents.text}]")
+  text = save_of(written).replace("moves", if has_list { "moves" } else { "movez" })
+  tab = open_save(text)
+  (said, shown) = (notices(tab).join(" "), cases_listed(tab))
+
+  cases = [Label.first, :middle, :last]
+  for label in cases {
+    own = entries.filter(entry => entry.0 == label).map(entry => entry.1)
+    lines = shown.filter(line => line.starts_with("Case {label.text}:"))
+    is_kept = has_list and own is [:published] | [:adjourned]
+    expect lines.size == if is_kept { 1 } else { 0 }
+    expect lines.all(line => line.ends_with("Adjourned") == (own[0] == :adjourned))
+    expect said.contains(" {label.text}") == (has_list and not is_kept and not own.is_empty())
+  }
+
+  expect said.contains(nameless) == (has_list and entries.any(entry => not cases.has(entry.0)))
+  expect (said == all_lost) == not has_list
+
+  tab.click("Open the inquiry")
+  tab.click("What did you do that day?")
+  expect notices(tab).is_empty()
+  expect tab.stored(:local, spare_key) == if said.is_empty() { none } else { text }
+}

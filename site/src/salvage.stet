@@ -17,6 +17,10 @@ Outline is Json
 
 type Entry = sound(CaseNumber, List<Move>) | damaged(CaseNumber) | nameless
 
+spec fn Entry.is_for(self, number: CaseNumber) -> Bool {
+  self is :sound(own, _) | :damaged(own) and own == number
+}
+
 // It's none if the text can't be split into cases.
 pub fn salvage(text: Str) -> Remains? {
   outline = try json.try_decode<Outline>(text)
@@ -34,13 +38,20 @@ fn read_entry(entry: RawJson) -> Entry {
 }
 
 fn gather(latest: CaseNumber?, entries: [Entry]) -> Remains {
-  // A case is lost just when an entry of its own is damaged, and then none of its moves is kept.
-  claim every number: CaseNumber { result.lost.has(number) == entries.has(:damaged(number)) }
+  // A case is lost just when its entry is damaged or it has several, and then none of its moves is
+  // kept.
+  claim every number: CaseNumber {
+    result.lost.has(number)
+      == (entries.has(:damaged(number)) or entries.count(entry => entry.is_for(number)) > 1)
+  }
+
   claim every number in result.lost { not result.moves.has(number) }
 
   // Every other case is kept, with the moves that were saved for it.
   claim every entry in entries {
-    if entry is :sound(number, _) { result.lost.has(number) or result.moves.has(number) }
+    if entry is :sound(number, moves) {
+      result.lost.has(number) or result.moves.get(number) == moves
+    }
   }
 
   claim every number: CaseNumber {
