@@ -50,10 +50,10 @@ It's written in Stet, whose pages are experimental. This one has only been tried
 
 ## A damaged save
 
-- **Only a case with an unreadable move starts again,** from its beginning. That includes a seat or a pair that can't be. Every other case opens as it was left.
-- **If the text can't be split into cases, they all start again.** That's so of any text that isn't JSON, such as a save that was cut short.
+- **Only a case with an unreadable move, or whose number is there twice, starts again,** from its beginning. A seat or a pair that can't be makes a move unreadable. Every other case opens as it was left.
+- **If the text can't be split into cases, they all start again.** That's so of any text that isn't JSON, such as a save that was cut short, and of a save with no list of cases.
 - **A notice says which cases were lost,** until the next move in any case. That move keeps the whole damaged text under `hovercraft-inquiry.unread`, or under a numbered key after it if that's taken.
-- If a case's own number can't be read, the notice says that a game was lost. If only the number of the latest case can't be, nothing is lost, and a plain address opens case 45.
+- If a case's own number can't be read, or is outside 1 to 9,999, the notice says that a game was lost. If only the number of the latest case can't be, nothing is lost, and a plain address opens case 45.
 - A page that was open before the damage keeps the games that it had, and saves them again at its next move.
 
 ## The rules that it keeps
@@ -81,7 +81,7 @@ These hold for any case and any moves, and not just for the generated cases. The
 
 - An inquiry that's opened from a save has no answer, reenactment, confrontation or finding that wasn't saved. It's published just when the save says so, and by the same rules: today's, or the old ones from before confrontations.
 - A new move goes at the end of its own case's list, and leaves every other case alone. That the list then reaches the browser's storage is only tested.
-- In a damaged save, a case should be lost only if its own moves can't be read. That's proved for a save that has been split into cases with different numbers. If two have the same number, one can replace the other. Reading the text, noticing the damage and saying what was lost are only tested.
+- Once a damaged save has been split into entries, a case is lost just when its own entry can't be read, or it has more than one. Every other case keeps its own moves. Reading the text, noticing the damage and saying what was lost are only tested.
 - Only a move changes the saved games, and the casebook makes none. That a case makes no move by itself as it opens is only tested.
 - A report is published only after a yes in a dialog, and always by today's rules. What the dialog asks is only tested.
 

@@ -21,7 +21,7 @@ fn line_for(number: CaseNumber, inquiry: Inquiry) -> Line {
   }
 }
 
-// `saved` has each case's moves. A save that was edited may have a number that isn't a case's.
+// `saved` has each case's moves. A number that isn't a case's is left out.
 pub fn lines(saved: Map<Int, List<Move>>) -> List<Line> {
   // Just those cases are listed that have a move, and each line goes by its own case's moves.
   claim every number: CaseNumber {

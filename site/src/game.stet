@@ -58,11 +58,18 @@ fn mended(known: Saved, remains: Remains) -> Saved {
   all
 }
 
+// It's none if the save has any damage. The JSON reader alone would take any number for a case's,
+// let one entry replace another, and make do with no list at all.
+fn read_whole(text: Str) -> Saved? {
+  if (try salvage(text)).has_loss() { return none }
+  json.try_decode<Saved>(text)
+}
+
 const save_key = "hovercraft-inquiry"
 
 // This slot refuses a save with any damage in it, and so keeps that text under the spare key at the
 // next move. The second only follows the text, so that the sound cases can be salvaged from it.
-live saved = storage.slot(save_key, Saved {})
+live saved = storage.slot(save_key, Saved {}, from_text: read_whole)
 live saved_text = storage.slot<Text>(save_key, "", from_text: as_written)
 
 fn as_written(text: Str) -> Text? { text }

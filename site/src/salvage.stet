@@ -11,8 +11,10 @@ pub data Remains {
   has_nameless_loss: Bool = false,
 }
 
-// The shape of game.stet's `Saved`, with each part left unread.
-data Outline { latest: RawJson?, moves: List<RawJson> = [] }
+pub fn Remains.has_loss(self) -> Bool { @has_nameless_loss or not @lost.is_empty() }
+
+// The shape of game.stet's `Saved`, with each part left unread. Every save has its list of cases.
+data Outline { latest: RawJson?, moves: List<RawJson> }
 Outline is Json
 
 type Entry = sound(CaseNumber, List<Move>) | damaged(CaseNumber) | nameless
@@ -61,18 +63,26 @@ fn gather(latest: CaseNumber?, entries: [Entry]) -> Remains {
   var remains = Remains { latest, has_nameless_loss: entries.has(:nameless) }
   for at, entry in entries {
     invariant every number: CaseNumber {
-      remains.lost.has(number) == entries[..at].has(:damaged(number))
-        and not (remains.moves.has(number) and entries.has(:damaged(number)))
+      spec copies = entries[..at].count(done => done.is_for(number))
+      remains.lost.has(number) == (entries[..at].has(:damaged(number)) or copies > 1)
+        and remains.moves.has(number) == (copies > 0 and not remains.lost.has(number))
     }
 
     invariant every done in entries[..at] {
-      if done is :sound(number, _) { entries.has(:damaged(number)) or remains.moves.has(number) }
+      if done is :sound(number, moves) {
+        remains.lost.has(number) or remains.moves.get(number) == moves
+      }
     }
 
     match entry {
-      :sound(number, moves) if not entries.has(:damaged(number)) => remains.moves[number] = moves
-      :damaged(number) if not remains.lost.has(number) => remains.lost.push(number)
-      else => {}
+      :sound(number, _) | :damaged(number) if remains.lost.has(number) => {}
+      :sound(number, moves) if not remains.moves.has(number) => remains.moves[number] = moves
+      // Of two entries with one number, there's no telling which is that case's own.
+      :sound(number, _) | :damaged(number) => {
+        _ = remains.moves.swap_remove(number)
+        remains.lost.push(number)
+      }
+      :nameless => {}
     }
   }
 
