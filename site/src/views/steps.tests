@@ -68,6 +68,15 @@ pub fn find(tab: BrowserTab, finding: Str, names: [Str]) {
   for name in names { tab.click("{name}: {finding}") }
 }
 
+// The findings that are pressed, by name, each as "Desmond: Mattered alone".
+pub fn findings_shown(tab: BrowserTab) -> List<Text> {
+  names = tab.texts(css(".person:has([aria-pressed=true]) strong"))
+  findings = tab.texts(css(".choices [aria-pressed=true]"))
+  List.filled_by(names.size, at => "{names[at]}: {findings[at]}").sorted()
+}
+
+pub fn says(tab: BrowserTab, words: Str) -> Bool { tab.screen().contains(words) }
+
 pub fn publish(tab: BrowserTab) {
   tab.click("Publish the report")
   tab.click("Publish")
