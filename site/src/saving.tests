@@ -1,14 +1,21 @@
 // What becomes of moves that couldn't be saved when they were made.
-import test_tabs { BrowserTab, css, open_tab }
+import json
+import random
+import test_tabs { BrowserTab, css, open_blank_tab, open_tab }
+import ./casebook { hearing }
+import ./rules/inquiry { Move }
+import ./rules/verdict { Finding }
+import ./story/case { all_seats }
+import ./story/generate { generate }
+import ./story/report { label }
 import ./views/steps {
   cases_listed, find, findings_shown, hear_everyone, open_inquiry, publish, says,
 }
 
 with test_tabs
 
+const save_key = "hovercraft-inquiry"
 const not_saved = "Your changes couldn't be saved on this device."
-
-fn dropped_from(number: Int) -> Text { "Your unsaved moves in case {number} were dropped" }
 
 // In case 42, a finding on Big Sandra is saved and one on Desmond isn't. The storage is still full.
 fn fail_one_save() -> BrowserTab {
@@ -61,11 +68,104 @@ test "another tab's saved moves in the same case stand, and the unsaved ones are
   find(second, "Made no difference", ["Major Blythe"])
   kept: List<Text> = ["Big Sandra: Mattered alone", "Major Blythe: Made no difference"]
   expect findings_shown(first) == kept
-  expect says(first, dropped_from(42)) and not says(second, "dropped")
+  expect says(first, "Your unsaved moves in case 42 were dropped") and not says(second, "dropped")
 
   find(first, "Mattered alone", ["Miss Finch"])
   for tab in [first, second] {
     tab.reload()
     expect findings_shown(tab) == kept + ["Miss Finch: Mattered alone"]
+  }
+}
+
+const numbers = [7, 42]
+
+// The moves in each of those two cases.
+type Games = [List<Move>; 2]
+
+fn entries_of(games: Games) -> Text {
+  `"moves":[` + [0, 1].map(at => "[{numbers[at]},{json.encode(games[at])}]").join(",") + "]}"
+}
+
+fn finding_on(seat: Int, moves: [Move]) -> Finding {
+  if moves.last_where(move => move is :find(named, _) and named == seat)
+      is some(:find(_, finding)) {
+    finding
+  } else {
+    :open
+  }
+}
+
+data Player { tab: BrowserTab, open: Int, unsaved: Games = [[], []] }
+
+type Step = move | move_again | open_other_case | fill_or_free | reload
+
+// Each step waits for two pages, so this draws a few long sessions and not hundreds of short ones.
+test "in two tabs, each move is saved, or its tab says that it isn't or that it was dropped" {
+  set_time_limit(3m)
+  var rng = random.new(each(1..=6)), is_full = false
+  var saved: Games = [hearing(7) + [Move.find(0, :alone)], hearing(42) + [Move.find(0, :alone)]]
+  open_blank_tab().store(:local, save_key, "\{" + entries_of(saved))
+  var players = [0, 1].map(open => Player { tab: open_tab("/?case={numbers[open]}"), open })
+
+  for _ in 0..40 {
+    (mover, step) = (rng.below(2), Step.all[rng.below(Step.all.size)])
+    (tab, open) = (players[mover].tab, players[mover].open)
+    var notices: [Text; 2] = ["", ""]
+    match step {
+      :move | :move_again => {
+        (seat, pressed) =
+          (rng.below(9), rng.sample([Finding.no_difference, :in_pair, :alone], 1)[0])
+        is_withdrawn = finding_on(seat, saved[open] + players[mover].unsaved[open]) == pressed
+        tab.click("{generate(numbers[open]).name(seat)}: {label(pressed)}")
+        players[mover].unsaved[open].push(:find(seat, if is_withdrawn { :open } else { pressed }))
+        if is_full {
+          notices[mover] = not_saved
+        } else {
+          var clashes = List<Text>()
+          for at in 0..2 {
+            if players[mover].unsaved[at].is_empty() { continue }
+            saved[at] += replace(edit players[mover].unsaved[at], [])
+            if not replace(edit players[1 - mover].unsaved[at], []).is_empty() {
+              clashes.push("{numbers[at]}")
+            }
+          }
+
+          notices[1 - mover] = match clashes {
+            [] => ""
+            [only] => "Your unsaved moves in case {only} were dropped"
+            else => "Your unsaved moves in cases 7 and 42 were dropped"
+          }
+        }
+      }
+      :open_other_case => {
+        players[mover].open = 1 - open
+        tab.click("Casebook")
+        tab.click("Case {numbers[1 - open]}")
+      }
+      :fill_or_free => {
+        is_full = not is_full
+        for player in players { player.tab.set_storage_full(is_full) }
+      }
+      :reload => {
+        players[mover].unsaved = [[], []]
+        tab.reload()
+      }
+    }
+
+    expect (tab.stored(:local, save_key) else "").ends_with(entries_of(saved))
+    for at, player in players {
+      case = generate(numbers[player.open])
+      moves = saved[player.open] + player.unsaved[player.open]
+      found = all_seats.filter(seat => finding_on(seat, moves) != :open)
+      expect findings_shown(player.tab)
+        == found.map(seat => "{case.name(seat)}: {label(finding_on(seat, moves))}").sorted()
+
+      if not notices[at].is_empty() {
+        expect says(player.tab, notices[at])
+        player.tab.click("Dismiss")
+      }
+
+      expect not says(player.tab, not_saved) and not says(player.tab, "dropped")
+    }
   }
 }
