@@ -1,15 +1,12 @@
 // Which case is open, and what the chair has done in it. The address has the case's number, and the
 // browser keeps the moves.
-import json { Json }
 import router
 import storage
+import ./progress { Saved, mended, read_whole }
 import ./rules/inquiry { Inquiry, Move }
 import ./salvage { Remains, salvage }
 import ./story/case { Case, CaseNumber, case_count }
 import ./story/generate { generate }
-
-// It has a Labrador in it, which makes it a good one to begin with.
-const first_case = 45
 
 // Where cases come from. A test can swap in one with other secrets, and see that nothing shows it.
 pub port Cases {
@@ -20,49 +17,6 @@ pub data Generator {}
 
 pub Generator is Cases {
   fn numbered(self, number: CaseNumber) -> Case { generate(number) }
-}
-
-data Saved { latest: CaseNumber = first_case, moves: Map<Int, List<Move>> = Map() }
-Saved is Json
-
-fn Saved.add(edit self, number: CaseNumber, move: Move) {
-  // The move goes on the end of its own case's list, and no other move is added or lost.
-  claim @moves.get(number) == ((old @moves).get(number) else []) + [move]
-  claim every other: Int {
-    other == number or @moves.get(other) == (old @moves).get(other)
-  }
-
-  @latest = number
-  @moves.get_or_insert(number, []).push(move)
-}
-
-// Takes in the cases that a damaged save still has. The page may know more than the save does, if
-// it was open before the damage or hasn't been able to save since, and it keeps that.
-fn mended(known: Saved, remains: Remains) -> Saved {
-  // A sound case has all the moves that were saved for it, and no other case is touched.
-  claim every number: Int {
-    (own, kept) = (known.moves.get(number), result.moves.get(number))
-    match remains.moves.get(number) {
-      none => kept == own
-      some(moves) =>
-        kept == moves or (kept == own and own is some(more) and more.starts_with(moves))
-    }
-  }
-
-  var all = Saved { ..copy known, latest: remains.latest else known.latest }
-  for number, moves in remains.moves {
-    is_known = known.moves.get(number) is some(own) and own.starts_with(moves)
-    if not is_known { all.moves[number] = moves }
-  }
-
-  all
-}
-
-// It's none if the save has any damage. The JSON reader alone would take any number for a case's,
-// let one entry replace another, and make do with no list at all.
-fn read_whole(text: Str) -> Saved? {
-  if (try salvage(text)).has_loss() { return none }
-  json.try_decode<Saved>(text)
 }
 
 const save_key = "hovercraft-inquiry"

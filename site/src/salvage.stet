@@ -13,7 +13,8 @@ pub data Remains {
 
 pub fn Remains.has_loss(self) -> Bool { @has_nameless_loss or not @lost.is_empty() }
 
-// The shape of game.stet's `Saved`, with each part left unread. Every save has its list of cases.
+// The shape of progress.stet's `Saved`, with each part left unread. Every save has its list of
+// cases.
 data Outline { latest: RawJson?, moves: List<RawJson> }
 Outline is Json
 
