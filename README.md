@@ -48,6 +48,11 @@ It's written in Stet, whose pages are experimental. This one has only been tried
 - **Neither looking nor opening saves anything.** So a plain address still opens the case that was last played, and the notice of a damaged save stays.
 - The list follows moves in other tabs, and catches up with any that were made while its own was asleep.
 
+## Saving, and other tabs
+
+- **Every move that can't be saved says so,** even if the last notice was dismissed. The game goes on, and once there's room, the next move in any case saves all that tab's moves and keeps other tabs'. A reload before then loses them.
+- **If another tab has moved in the same case meanwhile, its saved moves stand.** The unsaved ones in that case are dropped, with a notice that stays until it's dismissed. So they are if that case has gone from the save.
+
 ## A damaged save
 
 - **Only a case with an unreadable move, or whose number is there twice, starts again,** from its beginning. A seat or a pair that can't be makes a move unreadable. Every other case opens as it was left.
@@ -80,7 +85,8 @@ These hold for any case and any moves, and not just for the generated cases. The
 **Saves**
 
 - An inquiry that's opened from a save has no answer, reenactment, confrontation or finding that wasn't saved. It's published just when the save says so, and by the same rules: today's, or the old ones from before confrontations.
-- A new move goes at the end of its own case's list, and leaves every other case alone. That the list then reaches the browser's storage is only tested.
+- A new move goes at the end of its own case's list, and leaves every other case alone. That the list then reaches the browser's storage, or the page says that it hasn't, is only tested.
+- When a tab takes in a changed save, each case begins with the moves that are saved for it. It keeps its unsaved moves just when its saved ones haven't changed, and the cases that lose any are the ones to be reported. Hearing of the change and showing the notice are only tested.
 - Once a damaged save has been split into entries, a case is lost just when its own entry can't be read, or it has more than one. Every other case keeps its own moves. Reading the text, noticing the damage and saying what was lost are only tested.
 - Only a move changes the saved games, and the casebook makes none. That a case makes no move by itself as it opens is only tested.
 - A report is published only after a yes in a dialog, and always by today's rules. What the dialog asks is only tested.
@@ -132,7 +138,7 @@ The last two rest on Stet's experimental model of a page.
 - **The clerk's account,** of every reenactment in drawn cases, fully or partly heard: whom it mentions, in what order, and that each cause that it gives is true.
 - **The words on appeals,** in drawn cases and records: the clerk names everyone whom a reenactment counts against, and nobody who could appeal, and a lost appeal cites reenactments that show it.
 - **That the rest of the page keeps the secrets.** In eleven inquiries, the page's whole markup is the same for the real case as for a twin with other secrets: every word, shape, class, style and attribute, but for the case's number and the data tables' random ids. It's compared for each witness, each choice of reenactment to confront them with, each card selected alone and with its neighbor, four moments of each film, each finding on everyone heard, the casebook, and the other two dialogs. In one, a liar and an honest witness have both stood firm, and they swap in the twin. In three, the cards' places are compared too. A leak that shows only in some other state would get past that. The case is worked out in the browser, so nothing hides it from someone who reads the code.
-- **Saves:** that replaying a list of moves leaves out none that was allowed, that a save from the first version still opens, that two tabs share one, that the sound cases in a damaged one open and are saved as if the others had never been there, and that the page goes back to its opening if the save is cleared.
+- **Saves:** that replaying a list of moves leaves out none that was allowed, that a save from the first version still opens, that two tabs share one, that in drawn sessions with full storage each of their moves is saved or has its notice, that the sound cases in a damaged one open and are saved as if the others had never been there, and that the page goes back to its opening if the save is cleared.
 - **The casebook on the page:** that in sixteen drawn inquiries each line reads as its own newsletter and record do, that it follows other tabs and leaves out lost cases, what pressing a line does, and that 300 cases work by keys and on a phone.
 - That each place in a tab's history keeps its case, through reloads and moves in other tabs.
 - Whom an answer names, which accomplice is resented if several escaped, Mr. Gribble's grudge, the newsletter's totals, and the rest of what becomes of the chair.
@@ -148,13 +154,16 @@ The last two rest on Stet's experimental model of a page.
 | scene/ | The hovercraft's flight, the drawings and the film player |
 | views/ | The four stages of the inquiry, the casebook, and their page tests |
 | game.stet | Which case is open, and saving |
+| progress.stet | The saved and unsaved moves, and what becomes of them when the save changes |
+| warnings.stet | The notices of moves that didn't reach the save |
 | casebook.stet | Which cases are listed, their figures and their order |
 | salvage.stet | Reading a damaged save one case at a time |
 | damage.tests | The tests of the page on damaged saves |
+| saving.tests | The tests of moves that couldn't be saved |
 | history.tests | The test of reloads, Back and Forward |
 | secrecy.tests | The test of the page against twins of its cases |
 | inspection.stet | Hands the page's markup to that test, and does nothing otherwise |
 
 A saved game is a case's number and a list of moves. So a change to what `generate` draws, or to the lists that it draws from, changes the cases behind people's saves and links. story/fingerprints.tests fails if that happens, and the cure is to undo the change. story/back_issues.tests does the same for the wording of newsletters that were published by the old rules.
 
-It uses Stet's look, icons, tabs, dialogs, toasts and data table. It leaves out extra/tree_view, since the board's chains branch and join again, and extra/zoomable, since the film is only there to be watched whole. The notice of a damaged save is the look's alert and not a toast, since it has to stay until the next move. It's always light, as the show was in the afternoon.
+It uses Stet's look, icons, tabs, dialogs, toasts and data table. It leaves out extra/tree_view, since the board's chains branch and join again, and extra/zoomable, since the film is only there to be watched whole. The notice of a damaged save is the look's alert and not a toast, since it has to stay until the next move. The notice of a failed save is a toast and not the slot's own, which doesn't come back once it's dismissed. It's always light, as the show was in the afternoon.

@@ -2,11 +2,11 @@
 // browser keeps the moves.
 import router
 import storage
-import ./progress { Saved, mended, read_whole }
+import ./progress { Progress, Saved, read_whole }
 import ./rules/inquiry { Inquiry, Move }
-import ./salvage { Remains, salvage }
 import ./story/case { Case, CaseNumber, case_count }
 import ./story/generate { generate }
+import ./warnings
 
 // Where cases come from. A test can swap in one with other secrets, and see that nothing shows it.
 pub port Cases {
@@ -21,26 +21,30 @@ pub Generator is Cases {
 
 const save_key = "hovercraft-inquiry"
 
-// This slot refuses a save with any damage in it, and so keeps that text under the spare key at the
-// next move. The second only follows the text, so that the sound cases can be salvaged from it.
-live saved = storage.slot(save_key, Saved {}, from_text: read_whole)
-live saved_text = storage.slot<Text>(save_key, "", from_text: as_written)
+// The games are saved through this slot. It refuses a save with any damage in it, and so keeps that
+// text under the spare key at the next move. Once it has failed to save, it stops following other
+// tabs, so `progress` does that.
+live saved = storage.slot(save_key, Saved {}, from_text: read_whole, shows_notice: false)
+live other_tabs = storage.watch(save_key, on.outside_change: catch_up())
 
-fn as_written(text: Str) -> Text? { text }
+var progress = Progress(saved_text(), @saved.found)
+live games = @progress.games()
+live remains = @progress.remains
 
-live remains: Remains? = if @saved.is_unreadable { salvage(@saved_text.value) } else { none }
-live games = if @remains is some(remains) { mended(@saved.value, remains) } else { @saved.value }
+fn saved_text() -> Text? { Storage.get(:local, save_key) }
 
 // A page that was open before the damage still has its games, so those aren't lost.
 pub live lost_cases = (@remains?.lost else []).filter(lost => not @games.moves.has(lost)).sorted()
 pub live has_nameless_loss = @saved.found is none and @remains?.has_nameless_loss == true
-pub live is_all_lost = @saved.found is none and @saved.is_unreadable and @remains is none
+
+pub live is_all_lost =
+  @saved.found is none and @saved.is_unreadable and @remains is none and @games.moves.is_empty()
 
 pub live moves_by_case = @games.moves
 
 pub live number: CaseNumber = number_in_address() else @games.latest
 pub live case = Cases.numbered(@number)
-pub live played_moves: List<Move> = @games.moves.get(@number) else []
+pub live played_moves = @games.moves_in(@number)
 pub live inquiry = Inquiry(@case, @played_moves)
 
 fn number_in_address() -> CaseNumber? { CaseNumber.of(try (try router.query("case")).to_int()) }
@@ -56,7 +60,12 @@ task put_number_in_address {
 // A tab that was asleep, as they often are on a phone, hasn't heard what was saved meanwhile.
 pub fn catch_up() {
   @saved.read_again()
-  @saved_text.read_again()
+  text = saved_text()
+  if text == @progress.text { return }
+  dropped = @progress.take_in(text)
+  if dropped.is_empty() { return }
+  if not @progress.has_unsaved_moves() { warnings.clear() }
+  warnings.say_dropped(dropped)
 }
 
 pub fn play(move: Move) {
@@ -65,11 +74,11 @@ pub fn play(move: Move) {
   // The save may have been damaged without this tab hearing of it.
   catch_up()
 
-  (played, salvaged) = (@number, @remains)
-  @saved.change(it => {
-    if salvaged is some(remains) { it = mended(it, remains) }
-    it.add(played, move)
-  })
+  @progress.add(@number, move)
+  @saved.set(@games)
+  if @saved.has_failed { return warnings.say_not_saved() }
+  @progress.note_saved(saved_text())
+  warnings.clear()
 }
 
 pub fn open_case(wanted: CaseNumber) { router.push("?case={wanted}") }

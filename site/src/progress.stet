@@ -10,7 +10,9 @@ const first_case = 45
 pub data Saved { latest: CaseNumber = first_case, moves: Map<Int, List<Move>> = Map() }
 pub Saved is Json
 
-pub fn Saved.add(edit self, number: CaseNumber, move: Move) {
+pub fn Saved.moves_in(self, number: Int) -> List<Move> { @moves.get(number) else [] }
+
+fn Saved.add(edit self, number: CaseNumber, move: Move) {
   // The move goes on the end of its own case's list, and no other move is added or lost.
   claim @moves.get(number) == ((old @moves).get(number) else []) + [move]
   claim every other: Int {
@@ -22,8 +24,8 @@ pub fn Saved.add(edit self, number: CaseNumber, move: Move) {
 }
 
 // Takes in the cases that a damaged save still has. The page may know more than the save does, if
-// it was open before the damage or hasn't been able to save since, and it keeps that.
-pub fn mended(known: Saved, remains: Remains) -> Saved {
+// it was open before the damage, and it keeps that.
+fn mended(known: Saved, remains: Remains) -> Saved {
   // A sound case has all the moves that were saved for it, and no other case is touched.
   claim every number: Int {
     (own, kept) = (known.moves.get(number), result.moves.get(number))
@@ -48,4 +50,90 @@ pub fn mended(known: Saved, remains: Remains) -> Saved {
 pub fn read_whole(text: Str) -> Saved? {
   if (try salvage(text)).has_loss() { return none }
   json.try_decode<Saved>(text)
+}
+
+// What one tab knows of the games.
+pub type Progress {
+  // The save as this tab last saw it, and what could be salvaged if it was damaged.
+  pub readonly text: Text? = none,
+  pub readonly remains: Remains? = none,
+  // The games in it, with any that this tab has kept from before the damage.
+  stored: Saved = Saved {},
+  // The moves that come after those, and have yet to be saved.
+  unsaved: Saved = Saved {},
+}
+
+// `whole` has the games in the text if it's sound, so that a long save isn't read twice.
+pub fn Progress.new(text: Text?, whole: Saved?) -> Progress {
+  if whole is some(stored) { return Progress { text, stored } }
+  var progress = Progress {}
+  _ = progress.take_in(text)
+  progress
+}
+
+pub fn Progress.has_unsaved_moves(self) -> Bool { not @unsaved.moves.is_empty() }
+
+// What the page shows, and what it saves at a move.
+pub fn Progress.games(self) -> Saved {
+  claim every number: Int {
+    result.moves_in(number) == @stored.moves_in(number) + @unsaved.moves_in(number)
+  }
+
+  var all = copy @stored
+  if @has_unsaved_moves() { all.latest = @unsaved.latest }
+  for number, moves in @unsaved.moves { all.moves[number] = @stored.moves_in(number) + moves }
+  all
+}
+
+pub fn Progress.add(edit self, number: CaseNumber, move: Move) {
+  claim every any_case: Int {
+    spec before = (old self).games().moves_in(any_case)
+    @games().moves_in(any_case) == if any_case == number { before + [move] } else { before }
+  }
+
+  @unsaved.add(number, move)
+}
+
+// The games have been saved, as this text.
+pub fn Progress.note_saved(edit self, text: Text?) {
+  claim not @has_unsaved_moves()
+  claim every number: Int {
+    @games().moves_in(number) == (old self).games().moves_in(number)
+  }
+
+  self = Progress { text, stored: @games() }
+}
+
+// Reads the save as it is now, and returns the cases whose unsaved moves had to be dropped.
+pub fn Progress.take_in(edit self, text: Text?) -> List<Int> {
+  (@text, @remains) = (text, none)
+  written = text else return @follow(Saved {})
+  if read_whole(written) is some(whole) { return @follow(whole) }
+  @remains = salvage(written)
+  @follow(mended(@stored, @remains else return []))
+}
+
+fn Progress.follow(edit self, take newest: Saved) -> List<Int> {
+  // Where the save has changed, its moves stand. Every other case keeps its unsaved moves too.
+  claim every number: Int {
+    spec has_changed = newest.moves_in(number) != (old @stored).moves_in(number)
+    result.has(number) == (has_changed and (old @unsaved).moves.has(number))
+      and @games().moves_in(number)
+        == if has_changed { newest.moves_in(number) } else { (old self).games().moves_in(number) }
+  }
+
+  // No saved move is written over, and no unsaved one goes unless its case is reported.
+  claim every number: Int {
+    @games().moves_in(number).starts_with(newest.moves_in(number))
+  }
+
+  claim every number: Int {
+    result.has(number) or @unsaved.moves_in(number) == (old @unsaved).moves_in(number)
+  }
+
+  clashes =
+    @unsaved.moves.keys().filter(number => newest.moves_in(number) != @stored.moves_in(number))
+  @unsaved.moves.retain((number, _) => not clashes.has(number))
+  @stored = newest
+  clashes
 }

@@ -1,7 +1,7 @@
 // What becomes of moves that couldn't be saved when they were made.
 import json
 import random
-import test_tabs { BrowserTab, css, open_blank_tab, open_tab }
+import test_tabs { BrowserTab, css, open_blank_tab, open_tab, wait }
 import ./casebook { hearing }
 import ./rules/inquiry { Move }
 import ./rules/verdict { Finding }
@@ -37,11 +37,37 @@ test "every move that can't be saved says so, even after the notice was dismisse
   expect says(tab, not_saved)
 }
 
+test "there's one notice however many moves fail, and it stays until they're saved or dropped" {
+  tab = fail_one_save()
+  find(tab, "Mattered alone", ["Miss Finch", "Dr. Rao"])
+  wait(10m)
+  expect tab.count("Dismiss") == 1 and says(tab, not_saved)
+  tab.set_storage_full(false)
+  find(if each(true, false) { tab } else { open_tab("/?case=42") }, "Mattered alone", ["Mr. Chen"])
+  expect not says(tab, not_saved)
+}
+
+test "a move that finds another tab's in its case drops the unsaved ones, and is saved itself" {
+  tab = fail_one_save()
+  tab.set_storage_full(false)
+  text = (tab.stored(:local, save_key) else "").replace("}]]]}", `},{"find":[5,"in_pair"]}]]]}`)
+  tab.store(:local, save_key, text, is_heard: false)
+  find(tab, "Mattered alone", ["Miss Finch"])
+  wait(10m)
+  expect says(tab, "Your unsaved moves in case 42 were dropped")
+  tab.reload()
+  expect findings_shown(tab) == [
+    "Big Sandra: Mattered alone",
+    "Major Blythe: Mattered in a pair",
+    "Miss Finch: Mattered alone",
+  ]
+}
+
 test "once there's room, the next move saves all of a tab's moves, and keeps another tab's" {
   set_time_limit(2m)
   first = fail_one_save()
   find(first, "Mattered alone", ["Miss Finch"])
-  if says(first, not_saved) { first.click("Dismiss") }
+  first.click("Dismiss")
   first.set_storage_full(false)
   second = open_inquiry("/?case=7")
   second.click("What did you do that day?")
