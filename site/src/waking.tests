@@ -1,9 +1,11 @@
 // What a tab does about changes to the save that it didn't hear of.
 import json
-import test_tabs { BrowserTab, css, open_tab }
-import ./rules/inquiry { Move }
+import test_tabs { BrowserTab, css, open_blank_tab }
+import ./casebook { hearing }
+import ./rules/inquiry { Inquiry, Move }
 import ./story/case { all_seats }
-import ./views/steps { find, findings_shown, hear_everyone, pick, publish, says }
+import ./story/generate { generate }
+import ./views/steps { call, find, findings_shown, hear_everyone, pick, publish, says }
 
 with test_tabs
 
@@ -74,4 +76,86 @@ test "nor does one that never heard that it had woken, and it says why not" {
   tab.click("Reenact")
   expect tab.count(css(".account")) == 0 and tab.texts(css(".film-title")) == ["The day itself"]
   expect says(tab, has_changed) and saved(tab) == full
+}
+
+// There's one question left to ask, and one reenactment to hold.
+fn nearly_done() -> List<Move> {
+  hearing(42).filter(move => move != :ask(7, :who_else)) + twelve_reenactments()[..11]
+}
+
+fn save_of(moves: List<Move>) -> Text { `{"latest":42,"moves":[[42,` + json.encode(moves) + "]]}" }
+
+// There's one of each kind that the page makes.
+const own_moves: List<Move> = [
+  :ask(7, :who_else),
+  :reenact([1, 3]),
+  :confront(8, [0]),
+  :find(5, :alone),
+  :publish_report,
+]
+
+const other_moves: List<Move> = [:reenact([2, 3]), :confront(8, [1]), :find(5, :in_pair)]
+
+// Opens the case and takes every step toward the move but the last, whose button it also returns.
+fn prepare(move: Move, browser: Str) -> (BrowserTab, Text) {
+  tab = open_blank_tab(browser: browser)
+  tab.store(:local, save_key, save_of(nearly_done()))
+  tab.visit("/?case=42")
+  match move {
+    :ask(_, _) => {
+      tab.click("Witnesses")
+      (tab, "Who else had a hand in it?")
+    }
+    :reenact(_) => {
+      for name in ["Dr. Rao", "Mr. Chen"] { pick(tab, name) }
+      (tab, "Reenact")
+    }
+    :confront(_, _) => {
+      call(tab, "Young Kevin")
+      tab.click("Confront Young Kevin")
+      tab.click(css("dialog strong", text: "Reenactment 1"))
+      (tab, "Put it to Young Kevin")
+    }
+    :find(_, _) => {
+      tab.click("Findings")
+      (tab, "Major Blythe: Mattered alone")
+    }
+    :publish_report | :publish_by_old_rules => {
+      tab.click("Findings")
+      tab.click("Publish the report")
+      (tab, "Publish")
+    }
+  }
+}
+
+test "whatever it slept through, a waking tab looks like one that heard it" {
+  set_time_limit(2m)
+  (move, missed) = (own_moves[each(0..5)], (own_moves + other_moves)[each(0..8)])
+  (sleeper, listener) = (prepare(move, "sleeper").0, prepare(move, "listener").0)
+  changed = save_of(nearly_done() + [missed])
+  sleep_through(sleeper, changed)
+  listener.store(:local, save_key, changed)
+  expect sleeper.screen() == listener.screen()
+}
+
+test "a move on a page that's out of date is saved if it's still allowed, or else the page says so" {
+  set_time_limit(2m)
+  (move, missed) = (own_moves[each(0..5)], (own_moves + other_moves)[each(0..8)])
+  (tab, button) = prepare(move, "tab")
+  newest = nearly_done() + [missed]
+  tab.store(
+    :local,
+    save_key,
+    save_of(newest),
+    is_heard: move == :publish_report and each(true, false),
+  )
+  tab.click(button)
+
+  // A yes to publishing is only a yes to the report as it was.
+  is_made = move != :publish_report and Inquiry(generate(42), newest).allows(move)
+  expect saved(tab) == save_of(if is_made { newest + [move] } else { newest })
+  expect says(tab, has_changed) == not is_made
+  if missed != :publish_report {
+    expect not says(tab, "Off the record") and tab.is_disabled("Aftermath")
+  }
 }
