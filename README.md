@@ -52,6 +52,8 @@ It's written in Stet, whose pages are experimental. This one has only been tried
 
 - **Every move that can't be saved says so,** even if the last notice was dismissed. The game goes on, and once there's room, the next move in any case saves all that tab's moves and keeps other tabs'. A reload before then loses them.
 - **If another tab has moved in the same case meanwhile, its saved moves stand.** The unsaved ones in that case are dropped, with a notice that stays until it's dismissed. So they are if that case has gone from the save.
+- **A tab that wakes shows the inquiry as it's saved.** Each move looks at the save first too. One that's no longer allowed isn't made, and the page says so.
+- **If the inquiry changes while you're being asked whether to publish,** nothing is published, and the page says why by the time that you've answered. Any move in that case counts as a change.
 
 ## A damaged save
 
@@ -89,7 +91,7 @@ These hold for any case and any moves, and not just for the generated cases. The
 - When a tab takes in a changed save, each case begins with the moves that are saved for it. It keeps its unsaved moves just when its saved ones haven't changed, and the cases that lose any are the ones to be reported. Hearing of the change and showing the notice are only tested.
 - Once a damaged save has been split into entries, a case is lost just when its own entry can't be read, or it has more than one. Every other case keeps its own moves. Reading the text, noticing the damage and saying what was lost are only tested.
 - Only a move changes the saved games, and the casebook makes none. That a case makes no move by itself as it opens is only tested.
-- A report is published only after a yes in a dialog, and always by today's rules. What the dialog asks is only tested.
+- A report is published only after a yes in a dialog and a check for changes that finds none, and always by today's rules. What the dialog asks, what the check compares and that it comes after the yes are only tested.
 
 The last two rest on Stet's experimental model of a page.
 
@@ -139,6 +141,7 @@ The last two rest on Stet's experimental model of a page.
 - **The words on appeals,** in drawn cases and records: the clerk names everyone whom a reenactment counts against, and nobody who could appeal, and a lost appeal cites reenactments that show it.
 - **That the rest of the page keeps the secrets.** In eleven inquiries, the page's whole markup is the same for the real case as for a twin with other secrets: every word, shape, class, style and attribute, but for the case's number and the data tables' random ids. It's compared for each witness, each choice of reenactment to confront them with, each card selected alone and with its neighbor, four moments of each film, each finding on everyone heard, the casebook, and the other two dialogs. In one, a liar and an honest witness have both stood firm, and they swap in the twin. In three, the cards' places are compared too. A leak that shows only in some other state would get past that. The case is worked out in the browser, so nothing hides it from someone who reads the code.
 - **Saves:** that replaying a list of moves leaves out none that was allowed, that a save from the first version still opens, that two tabs share one, that in drawn sessions with full storage each of their moves is saved or has its notice, that the sound cases in a damaged one open and are saved as if the others had never been there, and that the page goes back to its opening if the save is cleared.
+- **A tab that slept,** for each kind of move against each kind that it missed: that it wakes looking like one that heard, that its move is saved or refused with a notice, and that it publishes only the report that it showed.
 - **The casebook on the page:** that in sixteen drawn inquiries each line reads as its own newsletter and record do, that it follows other tabs and leaves out lost cases, what pressing a line does, and that 300 cases work by keys and on a phone.
 - That each place in a tab's history keeps its case, through reloads and moves in other tabs.
 - Whom an answer names, which accomplice is resented if several escaped, Mr. Gribble's grudge, the newsletter's totals, and the rest of what becomes of the chair.
@@ -160,6 +163,7 @@ The last two rest on Stet's experimental model of a page.
 | salvage.stet | Reading a damaged save one case at a time |
 | damage.tests | The tests of the page on damaged saves |
 | saving.tests | The tests of moves that couldn't be saved |
+| waking.tests | The tests of a tab that missed a change to the save |
 | history.tests | The test of reloads, Back and Forward |
 | secrecy.tests | The test of the page against twins of its cases |
 | inspection.stet | Hands the page's markup to that test, and does nothing otherwise |

@@ -10,8 +10,10 @@ import ./views/sitting { Sitting }
 // The built page works from any folder of a site.
 const config = site.Config { base: "./" }
 
-// Publishing can't be undone, so the page always asks first. And it's always by today's rules.
+// Publishing can't be undone, so the page always asks first, and checks that the inquiry hasn't
+// changed. And it's always by today's rules.
 claim before game.play(move) { move != :publish_report or dialog.confirm returned true }
+claim before game.play(move) { move != :publish_report or game.has_changed returned false }
 claim before game.play(move) { move != :publish_by_old_rules }
 claim never uses Storage.set except [game.play]
 

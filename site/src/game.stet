@@ -58,6 +58,13 @@ task put_number_in_address {
 }
 
 // A tab that was asleep, as they often are on a phone, hasn't heard what was saved meanwhile.
+task catch_up_on_waking {
+  loop {
+    await Window.wait_for(["visibilitychange", "pageshow", "focus"])
+    catch_up()
+  }
+}
+
 pub fn catch_up() {
   @saved.read_again()
   text = saved_text()
@@ -68,11 +75,18 @@ pub fn catch_up() {
   warnings.say_dropped(dropped)
 }
 
+// Whether a case's moves are no longer those that were seen, going by the save as it is now.
+pub fn has_changed(played: CaseNumber, seen: [Move]) -> Bool {
+  catch_up()
+  @games.moves_in(played) != seen
+}
+
 pub fn play(move: Move) {
   if not @inquiry.allows(move) { return }
 
-  // The save may have been damaged without this tab hearing of it.
+  // The save may have changed without this tab hearing of it.
   catch_up()
+  if not @inquiry.allows(move) { return warnings.say_not_made() }
 
   @progress.add(@number, move)
   @saved.set(@games)

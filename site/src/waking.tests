@@ -80,14 +80,14 @@ test "nor does one that never heard that it had woken, and it says why not" {
 
 // There's one question left to ask, and one reenactment to hold.
 fn nearly_done() -> List<Move> {
-  hearing(42).filter(move => move != :ask(7, :who_else)) + twelve_reenactments()[..11]
+  hearing(42).filter(move => move != :ask(1, :who_else)) + twelve_reenactments()[..11]
 }
 
 fn save_of(moves: List<Move>) -> Text { `{"latest":42,"moves":[[42,` + json.encode(moves) + "]]}" }
 
 // There's one of each kind that the page makes.
 const own_moves: List<Move> = [
-  :ask(7, :who_else),
+  :ask(1, :who_else),
   :reenact([1, 3]),
   :confront(8, [0]),
   :find(5, :alone),
@@ -103,7 +103,7 @@ fn prepare(move: Move, browser: Str) -> (BrowserTab, Text) {
   tab.visit("/?case=42")
   match move {
     :ask(_, _) => {
-      tab.click("Witnesses")
+      call(tab, "Dr. Rao")
       (tab, "Who else had a hand in it?")
     }
     :reenact(_) => {

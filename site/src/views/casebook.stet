@@ -37,12 +37,7 @@ pub view Casebook(on.close) {
   ]
   live table = data_table.table(@rows, row => "{row.number}", @columns, is_paged: false)
 
-  task follow_other_tabs {
-    loop {
-      game.catch_up()
-      await Window.wait_for(["visibilitychange"])
-    }
-  }
+  task catch_up { game.catch_up() }
 
   fn open(number: CaseNumber) {
     if number != game.number { game.open_case(number) }

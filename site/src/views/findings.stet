@@ -6,6 +6,7 @@ import ../rules/changes { Changes, Seat }
 import ../rules/verdict { Finding }
 import ../story/case { all_seats }
 import ../story/report { label, paragraphs }
+import ../warnings
 import ./layout { Layout }
 import ./portrait { Mood, Portrait }
 
@@ -15,7 +16,9 @@ pub view Findings(on.publish) {
   action publish() {
     skip if running
 
+    (number, seen) = (game.number, game.played_moves)
     is_sure = await dialog.confirm("Publish your findings?", detail: warning(), accept: "Publish")
+    if game.has_changed(number, seen) { return warnings.say_not_published() }
     if not is_sure { return }
     game.play(:publish_report)
     on.publish()

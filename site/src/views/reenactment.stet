@@ -36,9 +36,11 @@ pub view Reenactment(edit selected: Changes, on.finish) {
   }
 
   fn show(changes: Changes) {
-    if not can_watch(changes) { return }
     is_new = game.inquiry.allows(:reenact(changes))
     game.play(:reenact(changes))
+
+    // The move may have been refused, if another tab has held the last reenactment.
+    if not can_watch(changes) { return }
     @showing = Showing { changes, count: (@showing?.count else 0) + 1, is_new }
     @selected = []
     Window.focus("film")
