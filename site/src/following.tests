@@ -1,6 +1,11 @@
 // What an open page shows once moves that it had shown have gone from the save.
-import test_tabs { css }
-import ./views/steps { cases_listed, find, hear_everyone, open_inquiry, publish, reenact, says }
+import test_tabs { BrowserTab, css, open_blank_tab, open_tab }
+import ./casebook { hearing }
+import ./rules/inquiry { Move }
+import ./views/steps {
+  call, cases_listed, find, finish, hear_everyone, open_inquiry, pick, publish, reenact, says,
+}
+import ./waking { save_of, sleep_through }
 
 with test_tabs
 
@@ -25,4 +30,86 @@ test "a newsletter goes when its damaged case starts again in another tab" {
     first.click(stage)
     expect not secrets.any(words => says(first, words))
   }
+}
+
+fn open_moves(moves: List<Move>, browser: Str = "tab") -> BrowserTab {
+  tab = open_blank_tab(browser: browser)
+  tab.store(:local, save_key, save_of(moves))
+  tab.visit("/?case=42")
+  tab
+}
+
+// The stage that's open, and then each of the others that can be.
+fn look_round(tab: BrowserTab) -> List<Text> {
+  var seen = tab.texts(css("main"))
+  for stage in ["Witnesses", "Reenactments", "Findings"] {
+    tab.click(stage)
+    seen += tab.texts(css("main, [aria-pressed=true]"))
+  }
+
+  seen
+}
+
+// Calls a witness who isn't summoned at first, and leaves a film up and a card selected if the
+// stage has them.
+fn settle_at(tab: BrowserTab, stage: Str) {
+  call(tab, "Mr. Chen")
+  tab.click("Reenactments")
+  pick(tab, "Miss Finch")
+  tab.click(stage)
+  if stage == "Reenactments" {
+    reenact(tab, ["Dr. Rao"])
+    pick(tab, "Mrs. Pargeter")
+  }
+}
+
+const stages = ["Witnesses", "Reenactments", "Findings", "Aftermath"]
+
+test "whatever takes an inquiry's place in the save, the page shows what a new tab would" {
+  set_time_limit(2m)
+  tab = open_moves(hearing(42) + [Move.reenact([0]), :find(0, :alone), :publish_report])
+  settle_at(tab, stages[each(0..4)])
+  moves = each(
+    hearing(42)[..1].list(),
+    hearing(42) + [Move.reenact([5])],
+    hearing(42) + [Move.reenact([0]), :find(0, :alone)],
+    hearing(42)[..1] + [Move.publish_report],
+  )
+  if each(true, false) {
+    tab.store(:local, save_key, save_of(moves))
+  } else {
+    sleep_through(tab, save_of(moves))
+  }
+
+  expect look_round(tab) == look_round(open_moves(moves, browser: "newcomer"))
+}
+
+test "nothing is left on the page of unsaved moves that were dropped" {
+  set_time_limit(2m)
+  stage = stages[each(0..4)]
+  tab = open_moves(hearing(42))
+  tab.set_storage_full(true)
+  tab.click("Reenactments")
+  reenact(tab, ["Big Sandra"])
+  if stage == "Aftermath" { finish(tab) }
+  settle_at(tab, stage)
+  tab.set_storage_full(false)
+
+  other = open_tab("/?case=42")
+  other.click("Reenactments")
+  reenact(other, ["Major Blythe"])
+  other.reload()
+  expect says(tab, "were dropped") and look_round(tab) == look_round(other)
+}
+
+test "a page stays where it is while another tab only adds moves, or changes another case" {
+  tab = open_moves(hearing(42))
+  settle_at(tab, "Reenactments")
+  before = tab.screen()
+  other = open_tab("/?case=42")
+  other.click("Findings")
+  find(other, "Mattered alone", ["Desmond"])
+  open_inquiry("/?case=7").click("What did you do that day?")
+  tab.store(:local, save_key, (tab.stored(:local, save_key) else "").replace("[7,[", "[8,["))
+  expect tab.screen() == before
 }

@@ -20,7 +20,7 @@ fn with_moves(text: Str, moves: List<Move>) -> Text {
   start + moves.map(move => ",{json.encode(move)}").join("") + "]]]}"
 }
 
-fn sleep_through(tab: BrowserTab, text: Str) {
+pub fn sleep_through(tab: BrowserTab, text: Str) {
   tab.hide()
   tab.store(:local, save_key, text, is_heard: false)
   tab.show()
@@ -83,7 +83,7 @@ fn nearly_done() -> List<Move> {
   hearing(42).filter(move => move != :ask(1, :who_else)) + twelve_reenactments()[..11]
 }
 
-fn save_of(moves: List<Move>) -> Text { `{"latest":42,"moves":[[42,` + json.encode(moves) + "]]}" }
+pub fn save_of(moves: List<Move>) -> Text { `{"latest":42,"moves":[[42,` + json.encode(moves) + "]]}" }
 
 // There's one of each kind that the page makes.
 const own_moves: List<Move> = [
