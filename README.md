@@ -54,6 +54,7 @@ It's written in Stet, whose pages are experimental. This one has only been tried
 - **If another tab has moved in the same case meanwhile, its saved moves stand.** The unsaved ones in that case are dropped, with a notice that stays until it's dismissed. So they are if that case has gone from the save.
 - **A tab that wakes shows the inquiry as it's saved.** Each move looks at the save first too. One that's no longer allowed isn't made, and the page says so.
 - **If the inquiry changes while you're being asked whether to publish,** nothing is published, and the page says why by the time that you've answered. Any move in that case counts as a change.
+- **If moves that the page had shown are gone,** it goes to the stage that the saved inquiry has reached, as a reload would, with no film up and nobody selected. While another tab only adds moves, it stays at its own stage.
 
 ## A damaged save
 
@@ -140,7 +141,7 @@ The last two rest on Stet's experimental model of a page.
 - **The clerk's account,** of every reenactment in drawn cases, fully or partly heard: whom it mentions, in what order, and that each cause that it gives is true.
 - **The words on appeals,** in drawn cases and records: the clerk names everyone whom a reenactment counts against, and nobody who could appeal, and a lost appeal cites reenactments that show it.
 - **That the rest of the page keeps the secrets.** In eleven inquiries, the page's whole markup is the same for the real case as for a twin with other secrets: every word, shape, class, style and attribute, but for the case's number and the data tables' random ids. It's compared for each witness, each choice of reenactment to confront them with, each card selected alone and with its neighbor, four moments of each film, each finding on everyone heard, the casebook, and the other two dialogs. In one, a liar and an honest witness have both stood firm, and they swap in the twin. In three, the cards' places are compared too. A leak that shows only in some other state would get past that. The case is worked out in the browser, so nothing hides it from someone who reads the code.
-- **Saves:** that replaying a list of moves leaves out none that was allowed, that a save from the first version still opens, that two tabs share one, that in drawn sessions with full storage each of their moves is saved or has its notice, that the sound cases in a damaged one open and are saved as if the others had never been there, and that the page goes back to its opening if the save is cleared.
+- **Saves:** that replaying a list of moves leaves out none that was allowed, that a save from the first version still opens, that two tabs share one, that in drawn sessions with full storage each of their moves is saved or has its notice, that the sound cases in a damaged one open and are saved as if the others had never been there, that the page goes back to its opening if the save is cleared, and that from any stage it shows what a new tab would once its moves have been replaced or dropped.
 - **A tab that slept,** for each kind of move against each kind that it missed: that it wakes looking like one that heard, that its move is saved or refused with a notice, and that it publishes only the report that it showed.
 - **The casebook on the page:** that in sixteen drawn inquiries each line reads as its own newsletter and record do, that it follows other tabs and leaves out lost cases, what pressing a line does, and that 300 cases work by keys and on a phone.
 - That each place in a tab's history keeps its case, through reloads and moves in other tabs.
@@ -164,6 +165,7 @@ The last two rest on Stet's experimental model of a page.
 | damage.tests | The tests of the page on damaged saves |
 | saving.tests | The tests of moves that couldn't be saved |
 | waking.tests | The tests of a tab that missed a change to the save |
+| following.tests | The tests of a page whose moves have gone from the save |
 | history.tests | The test of reloads, Back and Forward |
 | secrecy.tests | The test of the page against twins of its cases |
 | inspection.stet | Hands the page's markup to that test, and does nothing otherwise |

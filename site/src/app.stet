@@ -27,7 +27,8 @@ view Page() {
   <div id="top" class="page light">
     <Masthead/>
     <Losses/>
-    <Sitting key={game.number}/>
+    // No stage, witness or film outlasts the moves that it came from, or it could tell a secret.
+    <Sitting key={(game.number, game.rewrites)}/>
     <dialog.ConfirmDialog/>
     <toasts.ToastList/>
   </div>

@@ -47,6 +47,10 @@ pub live case = Cases.numbered(@number)
 pub live played_moves = @games.moves_in(@number)
 pub live inquiry = Inquiry(@case, @played_moves)
 
+// How many times the open case has lost moves that the page had shown. The save may have been
+// cleared or damaged, or another tab's moves may have taken the place of unsaved ones.
+pub var rewrites = 0
+
 fn number_in_address() -> CaseNumber? { CaseNumber.of(try (try router.query("case")).to_int()) }
 
 // An address with no case in it means the latest, which changes with a move in any tab. So the
@@ -69,7 +73,9 @@ pub fn catch_up() {
   @saved.read_again()
   text = saved_text()
   if text == @progress.text { return }
+  shown = copy @played_moves
   dropped = @progress.take_in(text)
+  if not @played_moves.starts_with(shown) { @rewrites += 1 }
   if dropped.is_empty() { return }
   if not @progress.has_unsaved_moves() { warnings.clear() }
   warnings.say_dropped(dropped)

@@ -83,7 +83,9 @@ fn nearly_done() -> List<Move> {
   hearing(42).filter(move => move != :ask(1, :who_else)) + twelve_reenactments()[..11]
 }
 
-pub fn save_of(moves: List<Move>) -> Text { `{"latest":42,"moves":[[42,` + json.encode(moves) + "]]}" }
+pub fn save_of(moves: List<Move>) -> Text {
+  `{"latest":42,"moves":[[42,` + json.encode(moves) + "]]}"
+}
 
 // There's one of each kind that the page makes.
 const own_moves: List<Move> = [

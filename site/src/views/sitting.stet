@@ -31,13 +31,6 @@ pub view Sitting() {
   var witness: Seat = game.case.pilot
   var selected: Changes = []
 
-  // The browser can forget the moves while the page is open, as when its data is cleared.
-  task start_again {
-    run while stage_reached() is none
-
-    (@stage, @witness, @selected) = (none, game.case.pilot, [])
-  }
-
   // The button that led here has gone, so the focus starts again from the top.
   fn go_to(next: Stage) {
     @stage = next
