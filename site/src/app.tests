@@ -136,6 +136,19 @@ test "going back while the question is up publishes nothing" {
   expect case_number(tab) == "Case 45" and tab.is_disabled("Aftermath")
 }
 
+test "nor does going back to an adjourned case by its toast" {
+  tab = open_inquiry()
+  ask_everything(tab)
+  before = tab.stored(:local, "hovercraft-inquiry")
+  tab.click("New case")
+  tab.click("Open the inquiry")
+  tab.click("Findings")
+  tab.click("Publish the report")
+  tab.click("Go back to it")
+  expect tab.count(css("dialog")) == 0
+  expect case_number(tab) == "Case 45" and tab.stored(:local, "hovercraft-inquiry") == before
+}
+
 test "a damaged save starts again, and the game goes on when nothing can be saved" {
   tab = open_tab("/")
   tab.store(:local, "hovercraft-inquiry", `{"moves":[[45,[{"reenact":[[1,2,3]]}]]]}`)

@@ -102,6 +102,17 @@ test "nothing is left on the page of unsaved moves that were dropped" {
   expect says(tab, "were dropped") and look_round(tab) == look_round(other)
 }
 
+test "a yes publishes nothing if the case has gone from under the question" {
+  tab = open_moves(hearing(42))
+  tab.click("Findings")
+  tab.click("Publish the report")
+  text = each<Text?>(none, save_of(hearing(42)[..1]))
+  tab.store(:local, save_key, text, is_heard: each(true, false))
+  tab.click("Publish")
+  expect says(tab, "nothing was published") and tab.stored(:local, save_key) == text
+  expect tab.is_visible(if text is none { "Open the inquiry" } else { "Why did you do that?" })
+}
+
 test "a page stays where it is while another tab only adds moves, or changes another case" {
   tab = open_moves(hearing(42))
   settle_at(tab, "Reenactments")

@@ -49,7 +49,7 @@ test "nothing is published if the inquiry changes while the question is up" {
   tab.click("Publish the report")
   changed = with_blythe_blamed(saved(tab))
   sleep_through(tab, changed)
-  if tab.is_visible("Publish") { tab.click("Publish") }
+  tab.click("Publish")
   expect says(tab, has_changed) and saved(tab) == changed and tab.is_disabled("Aftermath")
 
   publish(tab)
