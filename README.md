@@ -62,13 +62,20 @@ It's written in Stet, whose pages are experimental. This one has only been tried
 - **If the text can't be split into cases, they all start again.** That's so of any text that isn't JSON, such as a save that was cut short, and of a save with no list of cases.
 - **A notice says which cases were lost,** until the next move in any case. That move keeps the whole damaged text under `hovercraft-inquiry.unread`, or under a numbered key after it if that's taken.
 - If a case's own number can't be read, or is outside 1 to 9,999, the notice says that a game was lost. If only the number of the latest case can't be, nothing is lost, and a plain address opens case 45.
-- A page that was open before the damage keeps the games that it had, and saves them again at its next move.
+- A page that was open before the damage keeps the games that it had, and saves them again if it moves before another tab does.
+
+## Limits
+
+- A save that's cut short loses every case, and damage that leaves a valid save goes unnoticed.
+- An open page keeps a damaged case only if it moves before another tab does. Otherwise it loses that case too, with no notice of its own.
+- A page from before confrontations can undo newer moves, and a browser's crash can undo the last minute's.
+- The reenactments need 340 px, and in a narrow window their bar can cover the focused card.
 
 ## The rules that it keeps
 
 ### Proved
 
-These hold for any case and any moves, and not just for the generated cases. They're about what the game works out. What the page draws, whether its words are right, and what the browser really keeps are only tested, and REVIEWS.md has the known bugs.
+These hold for any case and any moves, and not just for the generated cases. They're about what the game works out. What the page draws, whether its words are right, and what the browser really keeps are only tested, and the known faults are under "Limits".
 
 **Reenactments**
 
@@ -89,7 +96,7 @@ These hold for any case and any moves, and not just for the generated cases. The
 
 - An inquiry that's opened from a save has no answer, reenactment, confrontation or finding that wasn't saved. It's published just when the save says so, and by the same rules: today's, or the old ones from before confrontations.
 - A new move goes at the end of its own case's list, and leaves every other case alone. That the list then reaches the browser's storage, or the page says that it hasn't, is only tested.
-- When a tab takes in a changed save, each case begins with the moves that are saved for it. It keeps its unsaved moves just when its saved ones haven't changed, and the cases that lose any are the ones to be reported. Hearing of the change and showing the notice are only tested.
+- When a tab takes in a changed save, each case begins with the moves that are saved for it. A case keeps its unsaved moves just when its saved ones haven't changed, and any that loses them is picked out for a notice. Hearing of the change, reading the text and showing the notice are only tested.
 - Once a damaged save has been split into entries, a case is lost just when its own entry can't be read, or it has more than one. Every other case keeps its own moves. Reading the text, noticing the damage and saying what was lost are only tested.
 - Only a move changes the saved games, and the casebook makes none. That a case makes no move by itself as it opens is only tested.
 - A report is published only after a yes in a dialog and a check for changes that finds none, and always by today's rules. What the dialog asks, what the check compares and that it comes after the yes are only tested.
@@ -141,7 +148,7 @@ The last two rest on Stet's experimental model of a page.
 - **The clerk's account,** of every reenactment in drawn cases, fully or partly heard: whom it mentions, in what order, and that each cause that it gives is true.
 - **The words on appeals,** in drawn cases and records: the clerk names everyone whom a reenactment counts against, and nobody who could appeal, and a lost appeal cites reenactments that show it.
 - **That the rest of the page keeps the secrets.** In eleven inquiries, the page's whole markup is the same for the real case as for a twin with other secrets: every word, shape, class, style and attribute, but for the case's number and the data tables' random ids. It's compared for each witness, each choice of reenactment to confront them with, each card selected alone and with its neighbor, four moments of each film, each finding on everyone heard, the casebook, and the other two dialogs. In one, a liar and an honest witness have both stood firm, and they swap in the twin. In three, the cards' places are compared too. A leak that shows only in some other state would get past that. The case is worked out in the browser, so nothing hides it from someone who reads the code.
-- **Saves:** that replaying a list of moves leaves out none that was allowed, that a save from the first version still opens, that two tabs share one, that in drawn sessions with full storage each of their moves is saved or has its notice, that the sound cases in a damaged one open and are saved as if the others had never been there, that the page goes back to its opening if the save is cleared, and that from any stage it shows what a new tab would once its moves have been replaced or dropped.
+- **Saves:** that replaying a list of moves leaves out none that was allowed, that a save from the first version still opens, that two tabs share one, that in drawn sessions with full storage each of their moves is saved or has its notice, that in drawn saves each game is kept with its own moves or said to be lost, that the sound cases in a damaged one open and are saved as if the others had never been there, that the page goes back to its opening if the save is cleared, and that from any stage it shows what a new tab would once its moves have been replaced or dropped.
 - **A tab that slept,** for each kind of move against each kind that it missed: that it wakes looking like one that heard, that its move is saved or refused with a notice, and that it publishes only the report that it showed.
 - **The casebook on the page:** that in sixteen drawn inquiries each line reads as its own newsletter and record do, that it follows other tabs and leaves out lost cases, what pressing a line does, and that 300 cases work by keys and on a phone.
 - That each place in a tab's history keeps its case, through reloads and moves in other tabs.

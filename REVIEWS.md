@@ -1,5 +1,7 @@
 # Reviews
 
+Bugs 1, 2, 3, 6 and 7 below have been fixed. The owner chose to leave 4, 5, 8 and the three gaps, which README.md gives under "Limits".
+
 ## 2027-01-09, at 6c3127c
 
 **Tried,** in Chromium unless it says otherwise: case 42 played through; double clicks and double taps on the casebook's lines; a held Enter and a double click on publishing; two tabs, a frozen tab, and Back from another site; full storage; a dozen kinds of damage to a save; casebooks of 300 and 2,000 cases, and Tab through the 300; and widths of 320 to 390 px. In a test, each of the 9,999 cases got a random inquiry, with no overlapping or missing card and nobody naming or resenting themselves. Slips planted against the three claims on when the page saves and publishes were refused, but for a move made as a case opens, which README.md now names. I found nothing wrong in reenactments, appeals, confrontations or the casebook's figures and order.
