@@ -5,10 +5,14 @@ import ./story/account { listed }
 
 pub fn say_not_saved() { warn("Your changes couldn't be saved on this device.") }
 
-pub fn say_not_made() { warn("The inquiry has changed in another tab, so that move wasn't made.") }
+pub fn say_not_made() {
+  warn("The inquiry has changed in another tab, so that move wasn't made.")
+}
 
 pub fn say_not_published() {
-  warn("The inquiry has changed in another tab, so nothing was published here. Please look it over again.")
+  warn(
+    "The inquiry has changed in another tab, so nothing was published here. Please look it over again."
+  )
 }
 
 // This stays until it's dismissed, since a later move doesn't bring those moves back.
