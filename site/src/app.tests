@@ -1,24 +1,23 @@
-import test_tabs { BrowserTab, css, open_blank_tab, open_tab }
+import test_tabs { BrowserTab, css, open_tab }
 import ./rules/day { Hazard }
+import ./save_helpers { open_save, save_key, saved, spare_key }
 import ./story/case { all_seats }
 import ./story/gazette { explanation }
 import ./story/generate { generate }
 import ./story/hazards { happened }
 import ./views/steps {
-  ask_everything, call, confront, hear_everyone, open_inquiry, pick, publish, reenact,
+  ask_everything, call, case_shown, confront, hear_everyone, open_inquiry, pick, publish, reenact,
 }
 
 with test_tabs
-
-fn case_number(tab: BrowserTab) -> Text { tab.texts(css(".case-number")).join("") }
 
 test "a new case starts afresh, and the old one is kept" {
   tab = open_inquiry()
   ask_everything(tab)
   tab.click("New case")
-  expect case_number(tab) != "Case 45" and tab.is_visible("Open the inquiry")
+  expect case_shown(tab) != "Case 45" and tab.is_visible("Open the inquiry")
   tab.click("Go back to it")
-  expect case_number(tab) == "Case 45" and tab.count(css(".answer")) == 3
+  expect case_shown(tab) == "Case 45" and tab.count(css(".answer")) == 3
 }
 
 test "the page comes back to the case that was last played" {
@@ -26,11 +25,11 @@ test "the page comes back to the case that was last played" {
   tab.click("Findings")
   publish(tab)
   tab.visit("/")
-  expect case_number(tab) == "Case 7" and tab.is_visible("The Dithering Bugle")
+  expect case_shown(tab) == "Case 7" and tab.is_visible("The Dithering Bugle")
   tab.click("Chair next year's inquiry")
   expect tab.is_visible("Open the inquiry")
   tab.back()
-  expect case_number(tab) == "Case 7"
+  expect case_shown(tab) == "Case 7"
 }
 
 test "a shared link opens the same case, unplayed" {
@@ -53,10 +52,8 @@ const early_save = `{"latest":812,"moves":[[812,[`
   + `{"find":[6,"in_pair"]},{"find":[7,"no_difference"]},{"find":[7,"alone"]},"publish"]]]}`
 
 test "a game that was saved by the first version opens as it was left" {
-  tab = open_blank_tab()
-  tab.store(:local, "hovercraft-inquiry", early_save)
-  tab.visit("/")
-  expect case_number(tab) == "Case 812"
+  tab = open_save(early_save)
+  expect case_shown(tab) == "Case 812"
   expect tab.texts(css(".story h3"))[5..8]
     == ["Mr. Chen is left in doubt", "Desmond is let off lightly", "Rev. Okafor wins an appeal"]
   tab.click("Reenactments")
@@ -79,7 +76,7 @@ test "the page draws the same case from a number as the other tests do" {
 
 test "a number that isn't a case's opens the first case" {
   for query in ["0", "10000", "marrow", ""] {
-    expect case_number(open_tab("/?case={query}")) == "Case 45"
+    expect case_shown(open_tab("/?case={query}")) == "Case 45"
   }
 }
 
@@ -102,7 +99,7 @@ test "two tabs share one record, and publishing in one closes it in both" {
 test "playing another case in another tab leaves this one alone" {
   first = open_inquiry()
   ask_everything(open_inquiry("/?case=7"))
-  expect case_number(first) == "Case 45"
+  expect case_shown(first) == "Case 45"
 }
 
 test "a reload keeps the tab's own case, whatever has been played in another" {
@@ -110,7 +107,7 @@ test "a reload keeps the tab's own case, whatever has been played in another" {
   ask_everything(first)
   ask_everything(open_inquiry("/?case=7"))
   first.reload()
-  expect case_number(first) == "Case 45"
+  expect case_shown(first) == "Case 45"
 }
 
 test "Back finds an adjourned case, even after a reload" {
@@ -121,7 +118,7 @@ test "Back finds an adjourned case, even after a reload" {
   ask_everything(tab)
   tab.reload()
   tab.back()
-  expect case_number(tab) == "Case 45" and tab.count(css(".answer")) == 3
+  expect case_shown(tab) == "Case 45" and tab.count(css(".answer")) == 3
 }
 
 test "going back while the question is up publishes nothing" {
@@ -133,26 +130,24 @@ test "going back while the question is up publishes nothing" {
   tab.click("Publish the report")
   tab.back()
   expect tab.count(css("dialog")) == 0
-  expect case_number(tab) == "Case 45" and tab.is_disabled("Aftermath")
+  expect case_shown(tab) == "Case 45" and tab.is_disabled("Aftermath")
 }
 
 test "nor does going back to an adjourned case by its toast" {
   tab = open_inquiry()
   ask_everything(tab)
-  before = tab.stored(:local, "hovercraft-inquiry")
+  before = saved(tab)
   tab.click("New case")
   tab.click("Open the inquiry")
   tab.click("Findings")
   tab.click("Publish the report")
   tab.click("Go back to it")
   expect tab.count(css("dialog")) == 0
-  expect case_number(tab) == "Case 45" and tab.stored(:local, "hovercraft-inquiry") == before
+  expect case_shown(tab) == "Case 45" and saved(tab) == before
 }
 
 test "a damaged save starts again, and the game goes on when nothing can be saved" {
-  tab = open_tab("/")
-  tab.store(:local, "hovercraft-inquiry", `{"moves":[[45,[{"reenact":[[1,2,3]]}]]]}`)
-  tab.reload()
+  tab = open_save(`{"moves":[[45,[{"reenact":[[1,2,3]]}]]]}`)
   tab.set_storage_full(true)
   tab.click("Open the inquiry")
   ask_everything(tab)
@@ -162,14 +157,12 @@ test "a damaged save starts again, and the game goes on when nothing can be save
 test "a save with a seat or a pair that can't be loses just that case, and isn't erased" {
   bad = each(`{"reenact":[1,2,3]}`, `{"reenact":[7,6]}`, `{"reenact":[6,6]}`, `{"ask":[9,"what"]}`)
   save = `{"moves":[[45,[{"ask":[4,"what"]}]],[7,[` + bad + "]]]}"
-  tab = open_blank_tab()
-  tab.store(:local, "hovercraft-inquiry", save)
-  tab.visit("/")
+  tab = open_save(save)
   expect tab.count(css(".answer")) == 1
   tab.visit("/?case=7")
   tab.click("Open the inquiry")
   ask_everything(tab)
-  expect tab.stored(:local, "hovercraft-inquiry.unread") == save
+  expect tab.stored(:local, spare_key) == save
 }
 
 test "the newsletter goes when the browser forgets that the findings were published" {
@@ -177,7 +170,7 @@ test "the newsletter goes when the browser forgets that the findings were publis
   tab.click("Findings")
   publish(tab)
   expect tab.is_visible("What really happened")
-  tab.store(:local, "hovercraft-inquiry", none)
+  tab.store(:local, save_key, none)
   expect not tab.is_visible("What really happened") and tab.is_visible("Open the inquiry")
 }
 
@@ -195,9 +188,7 @@ fn look_round(tab: BrowserTab) -> List<Text> {
 test "once a save has gone, nothing is left of it at any stage" {
   set_time_limit(2m)
   stage = each("Witnesses", "Reenactments", "Findings", "Aftermath")
-  tab = open_blank_tab()
-  tab.store(:local, "hovercraft-inquiry", early_save)
-  tab.visit("/")
+  tab = open_save(early_save)
   tab.click("Witnesses")
   pick(tab, "Rev. Okafor")
   tab.click(stage)
@@ -205,7 +196,7 @@ test "once a save has gone, nothing is left of it at any stage" {
   if stage is "Reenactments" | "Aftermath" { pick(tab, "Desmond") }
   if stage == "Aftermath" { tab.click(stage) }
 
-  tab.store(:local, "hovercraft-inquiry", none)
+  tab.store(:local, save_key, none)
   expect look_round(tab) == look_round(open_tab("/?case=812", browser: "newcomer"))
 }
 
@@ -213,7 +204,7 @@ test "an open page keeps its game if the save is damaged, and mends that at the 
   tab = open_inquiry()
   tab.click("What did you do that day?")
   before = tab.screen()
-  tab.store(:local, "hovercraft-inquiry", "marrow")
+  tab.store(:local, save_key, "marrow")
   expect tab.screen() == before
   tab.click("Why did you do that?")
   tab.reload()

@@ -1,13 +1,11 @@
 // What the page makes of a save that it can't read in full.
 import random
-import test_tabs { BrowserTab, css, open_blank_tab, open_tab }
+import test_tabs { BrowserTab, css, open_tab }
 import ./salvage { unreadable_moves }
+import ./save_helpers { open_save, save_key, save_of, saved, spare_key }
 import ./views/steps { cases_listed, hear_everyone, reenact }
 
 with test_tabs
-
-const save_key = "hovercraft-inquiry"
-const spare_key = "hovercraft-inquiry.unread"
 
 // Case 45 is published, and case 7 has a reenactment of three.
 const damaged_save = `{"latest":45,"moves":[[45,[{"ask":[6,"what"]},"publish"]],`
@@ -15,13 +13,6 @@ const damaged_save = `{"latest":45,"moves":[[45,[{"ask":[6,"what"]},"publish"]],
 
 const all_lost = "The saved games couldn't be read, so every case starts again."
 const nameless = "A saved game was lost whose number couldn't be read."
-
-fn open_save(text: Str, address: Str = "/") -> BrowserTab {
-  tab = open_blank_tab()
-  tab.store(:local, save_key, text)
-  tab.visit(address)
-  tab
-}
 
 fn notices(tab: BrowserTab) -> List<Text> { tab.texts(css(".losses")) }
 
@@ -32,7 +23,7 @@ test "only the case with an unreadable move starts again, and the page says so u
 
   tab.visit("/?case=7")
   tab.click("Open the inquiry")
-  expect notices(tab).size == 1 and tab.stored(:local, save_key) == damaged_save
+  expect notices(tab).size == 1 and saved(tab) == damaged_save
   tab.click("What did you do that day?")
   expect notices(tab).is_empty()
 
@@ -94,7 +85,7 @@ test "a number that's there twice or can't be, or a missing list, is damage too"
   reenact(first, ["Big Sandra"])
   first.close()
   second = hear_everyone("/?case=45")
-  text = (second.stored(:local, save_key) else panic("nothing is saved")).replace(sound, damaged)
+  text = saved(second).replace(sound, damaged)
   second.close()
 
   tab = open_save(text, address: "/?case=42")
@@ -144,7 +135,7 @@ test "a salvaged case goes on while nothing can be saved, and is saved once it c
   tab.set_storage_full(true)
   tab.click("Why did you do that?")
   tab.click("Who else had a hand in it?")
-  expect tab.count(css(".answer")) == 3 and tab.stored(:local, save_key) == text
+  expect tab.count(css(".answer")) == 3 and saved(tab) == text
 
   tab.set_storage_full(false)
   tab.click(css("#move-on"))
@@ -162,8 +153,6 @@ const sound_moves: List<Text> = [
   `{"confront":[6,[6]]}`,
   `{"find":[6,"alone"]}`,
 ]
-
-fn save_of(entries: [Text]) -> Text { `{"latest":812,"moves":[` + entries.join(",") + "]}" }
 
 // Each case is a page to load, so this draws a few saves and not hundreds.
 test "whatever happens to some cases, the others open and are saved as if those had never been" {
@@ -185,8 +174,9 @@ test "whatever happens to some cases, the others open and are saved as if those 
     if not damaged.has(number) { sound_entries.push(entry) }
   }
 
-  (tab, model) = (open_save(save_of(entries)), open_blank_tab(browser: "model"))
-  model.store(:local, save_key, save_of(sound_entries))
+  text = save_of(entries, latest: 812)
+  tab = open_save(text)
+  model = open_save(save_of(sound_entries, latest: 812), browser: "model")
   expect tab.is_visible("Case 812")
   for number in numbers {
     for each_tab in [tab, model] { each_tab.visit("/?case={number}") }
@@ -200,8 +190,8 @@ test "whatever happens to some cases, the others open and are saved as if those 
     each_tab.click("What did you do that day?")
   }
 
-  expect tab.stored(:local, save_key) == model.stored(:local, save_key)
-  expect tab.stored(:local, spare_key) == save_of(entries)
+  expect saved(tab) == saved(model)
+  expect tab.stored(:local, spare_key) == text
 }
 
 // With so few numbers, two entries often have the same one.
@@ -229,7 +219,7 @@ test "each game in a save is either kept with its own moves, or said to be lost"
 ) {
   set_time_limit(2m)
   written = entries.map(((label, contents)) => "[{label.text},{contents.text}]")
-  text = save_of(written).replace("moves", if has_list { "moves" } else { "movez" })
+  text = save_of(written, latest: 812).replace("moves", if has_list { "moves" } else { "movez" })
   tab = open_save(text)
   (said, shown) = (notices(tab).join(" "), cases_listed(tab))
 

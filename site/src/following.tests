@@ -1,15 +1,13 @@
 // What an open page shows once moves that it had shown have gone from the save.
-import test_tabs { BrowserTab, css, open_blank_tab, open_tab }
+import test_tabs { BrowserTab, css, open_tab }
 import ./casebook { hearing }
 import ./rules/inquiry { Move }
+import ./save_helpers { open_moves, save_key, save_of_case, saved, sleep_through }
 import ./views/steps {
   call, cases_listed, find, finish, hear_everyone, open_inquiry, pick, publish, reenact, says,
 }
-import ./waking { save_of, sleep_through }
 
 with test_tabs
-
-const save_key = "hovercraft-inquiry"
 
 test "a newsletter goes when its damaged case starts again in another tab" {
   first = hear_everyone("/?case=42")
@@ -17,8 +15,7 @@ test "a newsletter goes when its damaged case starts again in another tab" {
   first.click("Findings")
   find(first, "Mattered alone", ["Big Sandra"])
   publish(first)
-  text = first.stored(:local, save_key) else panic("nothing is saved")
-  first.store(:local, save_key, text.replace("publish_report", "publish_repxrt"))
+  first.store(:local, save_key, saved(first).replace("publish_report", "publish_repxrt"))
   secrets = ["The Dithering Bugle", "What really happened", "Big Sandra"]
   expect secrets.all(words => says(first, words))
 
@@ -30,13 +27,6 @@ test "a newsletter goes when its damaged case starts again in another tab" {
     first.click(stage)
     expect not secrets.any(words => says(first, words))
   }
-}
-
-fn open_moves(moves: List<Move>, browser: Str = "tab") -> BrowserTab {
-  tab = open_blank_tab(browser: browser)
-  tab.store(:local, save_key, save_of(moves))
-  tab.visit("/?case=42")
-  tab
 }
 
 // The stage that's open, and then each of the others that can be.
@@ -67,7 +57,7 @@ const stages = ["Witnesses", "Reenactments", "Findings", "Aftermath"]
 
 test "whatever takes an inquiry's place in the save, the page shows what a new tab would" {
   set_time_limit(2m)
-  tab = open_moves(hearing(42) + [Move.reenact([0]), :find(0, :alone), :publish_report])
+  tab = open_moves(42, hearing(42) + [Move.reenact([0]), :find(0, :alone), :publish_report])
   settle_at(tab, stages[each(0..4)])
   moves = each(
     hearing(42)[..1].list(),
@@ -76,18 +66,18 @@ test "whatever takes an inquiry's place in the save, the page shows what a new t
     hearing(42)[..1] + [Move.publish_report],
   )
   if each(true, false) {
-    tab.store(:local, save_key, save_of(moves))
+    tab.store(:local, save_key, save_of_case(42, moves))
   } else {
-    sleep_through(tab, save_of(moves))
+    sleep_through(tab, save_of_case(42, moves))
   }
 
-  expect look_round(tab) == look_round(open_moves(moves, browser: "newcomer"))
+  expect look_round(tab) == look_round(open_moves(42, moves, browser: "newcomer"))
 }
 
 test "nothing is left on the page of unsaved moves that were dropped" {
   set_time_limit(2m)
   stage = stages[each(0..4)]
-  tab = open_moves(hearing(42))
+  tab = open_moves(42, hearing(42))
   tab.set_storage_full(true)
   tab.click("Reenactments")
   reenact(tab, ["Big Sandra"])
@@ -103,10 +93,10 @@ test "nothing is left on the page of unsaved moves that were dropped" {
 }
 
 test "a yes publishes nothing if the case has gone from under the question" {
-  tab = open_moves(hearing(42))
+  tab = open_moves(42, hearing(42))
   tab.click("Findings")
   tab.click("Publish the report")
-  text = each<Text?>(none, save_of(hearing(42)[..1]))
+  text = each<Text?>(none, save_of_case(42, hearing(42)[..1]))
   tab.store(:local, save_key, text, is_heard: each(true, false))
   tab.click("Publish")
   expect says(tab, "nothing was published") and tab.stored(:local, save_key) == text
@@ -114,13 +104,13 @@ test "a yes publishes nothing if the case has gone from under the question" {
 }
 
 test "a page stays where it is while another tab only adds moves, or changes another case" {
-  tab = open_moves(hearing(42))
+  tab = open_moves(42, hearing(42))
   settle_at(tab, "Reenactments")
   before = tab.screen()
   other = open_tab("/?case=42")
   other.click("Findings")
   find(other, "Mattered alone", ["Desmond"])
   open_inquiry("/?case=7").click("What did you do that day?")
-  tab.store(:local, save_key, (tab.stored(:local, save_key) else "").replace("[7,[", "[8,["))
+  tab.store(:local, save_key, saved(tab).replace("[7,[", "[8,["))
   expect tab.screen() == before
 }

@@ -1,12 +1,11 @@
 // The browser's history has to lead back to the cases that it showed.
 import random
-import test_tabs { BrowserTab, css, open_tab }
+import test_tabs { BrowserTab, open_tab }
+import ./views/steps { case_shown }
 
 with test_tabs
 
 type Step = ask | new_case | visit_plain_address | reload | back | forward | play_elsewhere
-
-fn case_shown(tab: BrowserTab) -> Text { tab.texts(css(".case-number")).join("") }
 
 // Makes a move in the open case, unless one has been made already.
 fn ask(tab: BrowserTab) {

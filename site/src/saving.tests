@@ -1,10 +1,10 @@
 // What becomes of moves that couldn't be saved when they were made.
-import json
 import random
 import test_tabs { BrowserTab, css, open_blank_tab, open_tab, wait }
 import ./casebook { hearing }
 import ./rules/inquiry { Move }
 import ./rules/verdict { Finding }
+import ./save_helpers { entry_of, save_key, save_of, saved }
 import ./story/case { all_seats }
 import ./story/generate { generate }
 import ./story/report { label }
@@ -14,7 +14,6 @@ import ./views/steps {
 
 with test_tabs
 
-const save_key = "hovercraft-inquiry"
 const not_saved = "Your changes couldn't be saved on this device."
 
 // In case 42, a finding on Big Sandra is saved and one on Desmond isn't. The storage is still full.
@@ -50,7 +49,7 @@ test "there's one notice however many moves fail, and it stays until they're sav
 test "a move that finds another tab's in its case drops the unsaved ones, and is saved itself" {
   tab = fail_one_save()
   tab.set_storage_full(false)
-  text = (tab.stored(:local, save_key) else "").replace("}]]]}", `},{"find":[5,"in_pair"]}]]]}`)
+  text = saved(tab).replace("}]]]}", `},{"find":[5,"in_pair"]}]]]}`)
   tab.store(:local, save_key, text, is_heard: false)
   find(tab, "Mattered alone", ["Miss Finch"])
   wait(10m)
@@ -108,9 +107,7 @@ const numbers = [7, 42]
 // The moves in each of those two cases.
 type Games = [List<Move>; 2]
 
-fn entries_of(games: Games) -> Text {
-  `"moves":[` + [0, 1].map(at => "[{numbers[at]},{json.encode(games[at])}]").join(",") + "]}"
-}
+fn text_of(games: Games) -> Text { save_of([0, 1].map(at => entry_of(numbers[at], games[at]))) }
 
 fn finding_on(seat: Int, moves: [Move]) -> Finding {
   if moves.last_where(move => move is :find(named, _) and named == seat)
@@ -129,8 +126,8 @@ type Step = move | move_again | open_other_case | fill_or_free | reload
 test "in two tabs, each move is saved, or its tab says that it isn't or that it was dropped" {
   set_time_limit(3m)
   var rng = random.new(each(1..=6)), is_full = false
-  var saved: Games = [hearing(7) + [Move.find(0, :alone)], hearing(42) + [Move.find(0, :alone)]]
-  open_blank_tab().store(:local, save_key, "\{" + entries_of(saved))
+  var kept: Games = [hearing(7) + [Move.find(0, :alone)], hearing(42) + [Move.find(0, :alone)]]
+  open_blank_tab().store(:local, save_key, text_of(kept))
   var players = [0, 1].map(open => Player { tab: open_tab("/?case={numbers[open]}"), open })
 
   for _ in 0..40 {
@@ -141,7 +138,7 @@ test "in two tabs, each move is saved, or its tab says that it isn't or that it 
       :move | :move_again => {
         (seat, pressed) =
           (rng.below(9), rng.sample([Finding.no_difference, :in_pair, :alone], 1)[0])
-        is_withdrawn = finding_on(seat, saved[open] + players[mover].unsaved[open]) == pressed
+        is_withdrawn = finding_on(seat, kept[open] + players[mover].unsaved[open]) == pressed
         tab.click("{generate(numbers[open]).name(seat)}: {label(pressed)}")
         players[mover].unsaved[open].push(:find(seat, if is_withdrawn { :open } else { pressed }))
         if is_full {
@@ -150,7 +147,7 @@ test "in two tabs, each move is saved, or its tab says that it isn't or that it 
           var clashes = List<Text>()
           for at in 0..2 {
             if players[mover].unsaved[at].is_empty() { continue }
-            saved[at] += replace(edit players[mover].unsaved[at], [])
+            kept[at] += replace(edit players[mover].unsaved[at], [])
             if not replace(edit players[1 - mover].unsaved[at], []).is_empty() {
               clashes.push("{numbers[at]}")
             }
@@ -178,10 +175,11 @@ test "in two tabs, each move is saved, or its tab says that it isn't or that it 
       }
     }
 
-    expect (tab.stored(:local, save_key) else "").ends_with(entries_of(saved))
+    // The number of the latest case comes first, and the model leaves that out.
+    expect saved(tab).ends_with(text_of(kept)[1..])
     for at, player in players {
       case = generate(numbers[player.open])
-      moves = saved[player.open] + player.unsaved[player.open]
+      moves = kept[player.open] + player.unsaved[player.open]
       found = all_seats.filter(seat => finding_on(seat, moves) != :open)
       expect findings_shown(player.tab)
         == found.map(seat => "{case.name(seat)}: {label(finding_on(seat, moves))}").sorted()

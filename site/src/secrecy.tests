@@ -1,13 +1,13 @@
 // Before publishing, the page tells only what the inquiry has heard or reenacted. So it has to look
 // the same for a case as for a twin with other secrets, wherever the chair looks.
-import json
 import random
-import test_tabs { BrowserTab, css, open_blank_tab }
+import test_tabs { BrowserTab, css }
 import ./game { Cases }
 import ./inspection { Inspector }
 import ./rules/changes { alone, together }
 import ./rules/inquiry { Inquiry, Move, Question }
 import ./rules/verdict { Finding }
+import ./save_helpers { open_moves }
 import ./story/case { Case, CaseNumber, all_seats }
 import ./story/generate { generate }
 import ./story/report { label }
@@ -126,13 +126,6 @@ fn expect_same(real: [Text], twin: [Text]) {
   expect real == twin
 }
 
-fn open_saved(number: CaseNumber, moves: List<Move>, browser: Str) -> BrowserTab {
-  tab = open_blank_tab(browser: browser)
-  tab.store(:local, "hovercraft-inquiry", "\{\"moves\":[[{number},{json.encode(moves)}]]}")
-  tab.visit("/?case={number}")
-  tab
-}
-
 fn look_at_film(tab: BrowserTab, number: CaseNumber) -> List<Text> {
   var seen = look(tab, number)
   for time in ["2500", "5500"] {
@@ -147,7 +140,7 @@ fn look_at_film(tab: BrowserTab, number: CaseNumber) -> List<Text> {
 // Looks at every witness, card, film and finding, without hearing or reenacting anything new.
 fn tour(number: CaseNumber, moves: List<Move>) -> List<Text> {
   // The markup has the browser's name in it, so the tours take turns in one.
-  tab = open_saved(number, moves, "tours")
+  tab = open_moves(number, moves, browser: "tours")
   var seen = look(tab, number)
   if moves.is_empty() {
     seen += look_at_film(tab, number)
@@ -250,7 +243,7 @@ test "the cards stand in the same places for both" {
   set_time_limit(2m)
   number = each(4, 12, 42)
   places = [number, number + twin_offset].map(opened => {
-    tab = open_saved(opened, moves_in(number), "for case {opened}")
+    tab = open_moves(opened, moves_in(number), browser: "for case {opened}")
     tab.click(if moves_in(number).is_empty() { "Open the inquiry" } else { "Witnesses" })
     tab.bounding_boxes(css(".cell"))
   })
@@ -259,8 +252,8 @@ test "the cards stand in the same places for both" {
 }
 
 test "the page is given the twin, and tells it apart once the findings are out" {
-  real = open_saved(45, [:publish_report], "real")
-  twin = open_saved(45 + twin_offset, [:publish_report], "twin")
+  real = open_moves(45, [:publish_report], browser: "real")
+  twin = open_moves(45 + twin_offset, [:publish_report], browser: "twin")
   expect real.texts(css(".truth p")) != twin.texts(css(".truth p"))
   expect real.texts(css(".decision .who")) != twin.texts(css(".decision .who"))
 }

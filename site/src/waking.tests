@@ -1,29 +1,21 @@
 // What a tab does about changes to the save that it didn't hear of.
 import json
-import test_tabs { BrowserTab, css, open_blank_tab }
+import test_tabs { BrowserTab, css }
 import ./casebook { hearing }
 import ./rules/inquiry { Inquiry, Move }
+import ./save_helpers { open_moves, save_key, save_of_case, saved, sleep_through }
 import ./story/case { all_seats }
 import ./story/generate { generate }
 import ./views/steps { call, find, findings_shown, hear_everyone, pick, publish, says }
 
 with test_tabs
 
-const save_key = "hovercraft-inquiry"
 const has_changed = "The inquiry has changed"
-
-fn saved(tab: BrowserTab) -> Text { tab.stored(:local, save_key) else panic("nothing is saved") }
 
 // The save, with more moves in its last case.
 fn with_moves(text: Str, moves: List<Move>) -> Text {
   start = text.strip_suffix("]]]}") else panic("it isn't a save")
   start + moves.map(move => ",{json.encode(move)}").join("") + "]]]}"
-}
-
-pub fn sleep_through(tab: BrowserTab, text: Str) {
-  tab.hide()
-  tab.store(:local, save_key, text, is_heard: false)
-  tab.show()
 }
 
 fn clear_blythe() -> BrowserTab {
@@ -83,10 +75,6 @@ fn nearly_done() -> List<Move> {
   hearing(42).filter(move => move != :ask(1, :who_else)) + twelve_reenactments()[..11]
 }
 
-pub fn save_of(moves: List<Move>) -> Text {
-  `{"latest":42,"moves":[[42,` + json.encode(moves) + "]]}"
-}
-
 // There's one of each kind that the page makes.
 const own_moves: List<Move> = [
   :ask(1, :who_else),
@@ -100,9 +88,7 @@ const other_moves: List<Move> = [:reenact([2, 3]), :confront(8, [1]), :find(5, :
 
 // Opens the case and takes every step toward the move but the last, whose button it also returns.
 fn prepare(move: Move, browser: Str) -> (BrowserTab, Text) {
-  tab = open_blank_tab(browser: browser)
-  tab.store(:local, save_key, save_of(nearly_done()))
-  tab.visit("/?case=42")
+  tab = open_moves(42, nearly_done(), browser: browser)
   match move {
     :ask(_, _) => {
       call(tab, "Dr. Rao")
@@ -134,7 +120,7 @@ test "whatever it slept through, a waking tab looks like one that heard it" {
   set_time_limit(2m)
   (move, missed) = (own_moves[each(0..5)], (own_moves + other_moves)[each(0..8)])
   (sleeper, listener) = (prepare(move, "sleeper").0, prepare(move, "listener").0)
-  changed = save_of(nearly_done() + [missed])
+  changed = save_of_case(42, nearly_done() + [missed])
   sleep_through(sleeper, changed)
   listener.store(:local, save_key, changed)
   expect sleeper.screen() == listener.screen()
@@ -148,14 +134,14 @@ test "a move on a page that's out of date is saved if it's still allowed, or els
   tab.store(
     :local,
     save_key,
-    save_of(newest),
+    save_of_case(42, newest),
     is_heard: move == :publish_report and each(true, false),
   )
   tab.click(button)
 
   // A yes to publishing is only a yes to the report as it was.
   is_made = move != :publish_report and Inquiry(generate(42), newest).allows(move)
-  expect saved(tab) == save_of(if is_made { newest + [move] } else { newest })
+  expect saved(tab) == save_of_case(42, if is_made { newest + [move] } else { newest })
   expect says(tab, has_changed) == not is_made
   if missed != :publish_report {
     expect not says(tab, "Off the record") and tab.is_disabled("Aftermath")

@@ -1,51 +1,30 @@
-import json
 import random
-import test_tabs { BrowserTab, css, open_blank_tab, open_tab, role }
+import test_tabs { BrowserTab, css, open_tab, role }
 import ../casebook { hearing }
 import ../rules/changes { together }
 import ../rules/inquiry { Move }
 import ../rules/record { true_part }
 import ../rules/verdict { fair_finding }
+import ../save_helpers { entry_of, open_save, save_key, save_of, saved }
 import ../story/case { CaseNumber, case_count }
 import ../story/generate { generate }
-import ./steps { confront, fair_inquiry, find, finish, hear_everyone, open_inquiry, reenact }
+import ./steps {
+  confront, fair_inquiry, find, finish, hear_everyone, lines_shown, no_cases, open_inquiry,
+  read_casebook, reenact,
+}
 
 with test_tabs
 
-const save_key = "hovercraft-inquiry"
-const no_cases = "There are no cases yet. Each one goes in here at your first move."
 const ousted = "Inquiry Into Inquiry Demanded"
-
-fn lines_shown(tab: BrowserTab) -> List<Text> {
-  tab.texts(css("dialog tbody td")).chunks(5).map(cells => cells.join(" | "))
-}
-
-// Opens the casebook, reads it, and closes it again.
-fn look(tab: BrowserTab) -> List<Text> {
-  tab.click("Casebook")
-  (shown, is_empty) = (lines_shown(tab), tab.is_visible(no_cases))
-  expect shown.is_empty() == is_empty
-  tab.click("Close")
-  shown
-}
 
 fn order(shown: [Text]) -> Text { shown.map(line => line.split(' ').list()[1]).join(", ") }
 
-fn saved(tab: BrowserTab) -> Text { tab.stored(:local, save_key) else panic("nothing is saved") }
-
-fn open_save(text: Str, address: Str) -> BrowserTab {
-  tab = open_blank_tab()
-  tab.store(:local, save_key, text)
-  tab.visit(address)
-  tab
-}
-
 test "the casebook has no cases until a move is made" {
-  expect look(open_tab("/")) == []
+  expect read_casebook(open_tab("/")) == []
   tab = open_inquiry("/?case=42")
-  expect look(tab) == [] and tab.stored_keys(:local) == []
+  expect read_casebook(tab) == [] and tab.stored_keys(:local) == []
   tab.click("What did you do that day?")
-  expect look(tab) == ["Case 42 Current | Adjourned | 0 | — | —"]
+  expect read_casebook(tab) == ["Case 42 Current | Adjourned | 0 | — | —"]
 }
 
 test "a case is adjourned until it's published, and its line is then fixed" {
@@ -54,15 +33,15 @@ test "a case is adjourned until it's published, and its line is then fixed" {
   confront(tab, "Young Kevin", 1)
   for stage in ["Witnesses", "Reenactments", "Findings"] {
     tab.click(stage)
-    expect look(tab) == ["Case 42 Current | Adjourned | 8 | — | —"]
+    expect read_casebook(tab) == ["Case 42 Current | Adjourned | 8 | — | —"]
   }
 
   finish(tab)
   honored = "Case 42 Current | Justice for the Marrows | 8 | 9 of 9 | 1 of 1"
-  expect look(tab) == [honored]
+  expect read_casebook(tab) == [honored]
   tab.click("Reenactments")
   reenact(tab, ["Major Blythe"])
-  expect tab.is_visible("Off the record") and look(tab) == [honored]
+  expect tab.is_visible("Off the record") and read_casebook(tab) == [honored]
 }
 
 // Plays and publishes 42, 45, 11, 4 and 9, and returns the tab that's on case 9.
@@ -94,7 +73,7 @@ test "five cases are listed best first, opened by keys, and then altered in the 
   set_time_limit(3m)
   tab = play_five_cases()
   for _ in 0..2 {
-    expect look(tab) == [
+    expect read_casebook(tab) == [
       "Case 42 | Justice for the Marrows | 8 | 9 of 9 | 1 of 1",
       "Case 11 | {ousted} | 1 | 1 of 9 | 0 of 3",
       "Case 9 Current | {ousted} | 1 | 0 of 9 | 2 of 2",
@@ -121,14 +100,14 @@ test "five cases are listed best first, opened by keys, and then altered in the 
   // Case 4, which was saved just before 9, was published before there were confrontations.
   older = text.replace(`"publish_report"]],[9,`, `"publish"]],[9,`)
   tab.store(:local, save_key, older)
-  expect order(look(tab)) == "42, 11, 9, 45, 4"
-  expect look(tab)[4] == "Case 4 | {ousted} | 0 | 0 of 9 | —"
+  expect order(read_casebook(tab)) == "42, 11, 9, 45, 4"
+  expect read_casebook(tab)[4] == "Case 4 | {ousted} | 0 | 0 of 9 | —"
 
   // One of case 11's moves is damaged.
   damaged = older.replace(`[11,[{"ask"`, `[11,[{"asc"`)
   tab.store(:local, save_key, damaged)
   tab.visit("/?case=42")
-  expect order(look(tab)) == "42, 9, 45, 4"
+  expect order(read_casebook(tab)) == "42, 9, 45, 4"
   tab.click("Casebook")
   tab.click("Case 45")
   expect tab.texts(css(".losses"))
@@ -136,14 +115,14 @@ test "five cases are listed best first, opened by keys, and then altered in the 
   expect saved(tab) == damaged and tab.stored_keys(:local) == [save_key]
 
   open_inquiry("/?case=11").click("What did you do that day?")
-  expect order(look(tab)) == "42, 9, 45, 4, 11"
+  expect order(read_casebook(tab)) == "42, 9, 45, 4, 11"
 }
 
 const two_cases =
   `{"latest":42,"moves":[[45,[{"ask":[4,"what"]}]],` + `[42,[{"ask":[7,"what"]},{"reenact":[7]}]]]}`
 
 test "an adjourned case opens where it was left" {
-  tab = open_save(two_cases, "/?case=7")
+  tab = open_save(two_cases, address: "/?case=7")
   for (number, stage) in [(42, "Reenactments"), (45, "Witnesses")] {
     tab.click("Casebook")
     tab.click("Case {number}")
@@ -155,7 +134,7 @@ test "an adjourned case opens where it was left" {
 }
 
 test "the open case's line only closes the list, as do Escape and the button" {
-  tab = open_save(two_cases, "/?case=7")
+  tab = open_save(two_cases, address: "/?case=7")
   tab.visit("/?case=42")
   tab.click("Findings")
   before = tab.screen()
@@ -187,7 +166,7 @@ test "an open casebook follows what's done in another tab" {
 test "the casebook catches up with moves that this tab didn't hear of" {
   tab = open_tab("/?case=7")
   tab.store(:local, save_key, two_cases, is_heard: false)
-  expect order(look(tab)) == "42, 45"
+  expect order(read_casebook(tab)) == "42, 45"
 }
 
 test "an open casebook catches up when its tab is shown again" {
@@ -200,22 +179,22 @@ test "an open casebook catches up when its tab is shown again" {
 }
 
 test "looking doesn't lose the moves that couldn't be saved" {
-  tab = open_save(two_cases, "/?case=7")
+  tab = open_save(two_cases, address: "/?case=7")
   tab.set_storage_full(true)
   tab.click("Open the inquiry")
   tab.click("Ask all remaining questions")
-  expect order(look(tab)) == "7, 42, 45"
+  expect order(read_casebook(tab)) == "7, 42, 45"
   expect tab.count(css(".answer")) == 3 and saved(tab) == two_cases
 }
 
 test "a page that was open before the damage still lists the case that it kept" {
-  tab = open_save(two_cases, "/?case=45")
+  tab = open_save(two_cases, address: "/?case=45")
   damaged = two_cases.replace("reenact", "marrow")
   tab.store(:local, save_key, damaged, is_heard: each(true, false))
-  expect order(look(tab)) == "42, 45"
+  expect order(read_casebook(tab)) == "42, 45"
   expect tab.count(css(".losses")) == 0 and saved(tab) == damaged
   tab.reload()
-  expect order(look(tab)) == "45" and tab.count(css(".losses")) == 1
+  expect order(read_casebook(tab)) == "45" and tab.count(css(".losses")) == 1
 }
 
 // Cases 1 to `count`, all heard and published with no findings, but for the last, which is
@@ -223,15 +202,15 @@ test "a page that was open before the damage still lists the case that it kept" 
 fn long_save(count: Int) -> Text {
   entries = List.filled_by(count, at => {
     ending: List<Move> = if at < count - 1 { [:publish_report] } else { [] }
-    "[{at + 1},{json.encode(hearing(at + 1) + ending)}]"
+    entry_of(at + 1, hearing(at + 1) + ending)
   })
 
-  `{"moves":[` + entries.join(",") + "]}"
+  save_of(entries)
 }
 
 test "Tab goes through each of 300 cases, and the last one opens" {
   set_time_limit(3m)
-  tab = open_save(long_save(300), "/?case=1")
+  tab = open_save(long_save(300), address: "/?case=1")
   for key in ["tab", "tab", "tab", "enter", "tab"] { tab.press(key) }
   for number in 1..=300 {
     tab.press("tab")
@@ -245,7 +224,7 @@ test "Tab goes through each of 300 cases, and the last one opens" {
 test "on a phone, 300 cases scroll inside the list, and a touch anywhere on a line opens it" {
   set_time_limit(2m)
   (width, height) = each((320, 568), (844, 390))
-  tab = open_save(long_save(300), "/?case=1")
+  tab = open_save(long_save(300), address: "/?case=1")
   tab.resize(width, height)
   expect not tab.overflows_horizontally(css("html"))
   tab.tap("Casebook")
@@ -289,12 +268,12 @@ test "each line has what its case's own pages show" {
   var rng = random.new(1)
   numbers = rng.sample(List.filled_by(case_count, at => at + 1), 16)
   entries = List.filled_by(numbers.size, at => {
-    "[{numbers[at]},{json.encode(drawn_inquiry(numbers[at], at / 3))}]"
+    entry_of(numbers[at], drawn_inquiry(numbers[at], at / 3))
   })
 
-  text = `{"moves":[` + entries.join(",") + "]}"
-  tab = open_save(text, "/")
-  shown = look(tab)
+  text = save_of(entries)
+  tab = open_save(text)
+  shown = read_casebook(tab)
   expect shown.size == 16
 
   // All four headlines come up.

@@ -1,11 +1,10 @@
 import test_tabs { BrowserTab, css, open_tab }
+import ../save_helpers { saved }
 import ./steps { call, confront, hear_everyone, open_inquiry, publish, reenact }
 
 with test_tabs
 
 fn exchange(tab: BrowserTab) -> List<Text> { tab.texts(css(".showdown > *")) }
-
-fn save(tab: BrowserTab) -> Text? { tab.stored(:local, "hovercraft-inquiry") }
 
 test "it takes an excuse that names someone, and a reenactment on the record" {
   tab = hear_everyone("/?case=42")
@@ -48,7 +47,7 @@ test "the chair is told the stakes, and backing out changes nothing" {
   reenact(tab, ["Miss Finch"])
   reenact(tab, ["Big Sandra"])
   call(tab, "Young Kevin")
-  before = (tab.screen(), save(tab))
+  before = (tab.screen(), saved(tab))
   for by_key in [false, true] {
     tab.click("Confront Young Kevin")
     expect tab.has_text(css(".stakes"), "one try") and tab.has_text(css(".stakes"), "against you")
@@ -59,7 +58,7 @@ test "the chair is told the stakes, and backing out changes nothing" {
     expect tab.is_disabled("Put it to Young Kevin")
     tab.click(css("dialog strong", text: "Reenactment 2"))
     if by_key { tab.press("escape") } else { tab.click("Back out") }
-    expect (tab.screen(), save(tab)) == before and tab.is_focused("Confront Young Kevin")
+    expect (tab.screen(), saved(tab)) == before and tab.is_focused("Confront Young Kevin")
   }
 }
 

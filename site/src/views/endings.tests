@@ -1,5 +1,6 @@
 // What excuses count for in the newsletter.
-import test_tabs { BrowserTab, css, open_blank_tab }
+import test_tabs { css }
+import ../save_helpers { open_save }
 import ./steps {
   confront, fair_inquiry, find, finish, hear_everyone, open_inquiry, publish, reenact,
 }
@@ -23,19 +24,8 @@ const early_moves = `{"latest":42,"moves":[[42,[`
   + `{"find":[1,"in_pair"]},{"find":[3,"in_pair"]},{"find":[4,"in_pair"]},`
   + `{"find":[5,"no_difference"]},{"find":[8,"no_difference"]}`
 
-fn open_early_save(is_published: Bool) -> BrowserTab {
-  tab = open_blank_tab()
-  tab.store(
-    :local,
-    "hovercraft-inquiry",
-    early_moves + if is_published { `,"publish"]]]}` } else { "]]]}" },
-  )
-  tab.visit("/")
-  tab
-}
-
 test "an inquiry that was published before there were confrontations keeps its newsletter" {
-  tab = open_early_save(true)
+  tab = open_save(early_moves + `,"publish"]]]}`)
   for _ in 0..2 {
     expect tab.texts(css(".splash h2")) == ["Justice for the Marrows"]
     expect tab.texts(css(".totals dd")) == ["9 of 9", "0", "4", "0"]
@@ -67,7 +57,7 @@ test "a fair report has three endings, also if it was begun before there were co
     (["Desmond", "Rev. Okafor"], "Report Divides Village", ["3", "0 of 1"], kevin_stands),
   )
   (confronted, headline, totals, kevins_sequel) = ending
-  tab = if each(false, true) { open_early_save(false) } else { fair_inquiry() }
+  tab = if each(false, true) { open_save(early_moves + "]]]}") } else { fair_inquiry() }
   for name in confronted { confront(tab, name, 1) }
   finish(tab)
   tab.reload()

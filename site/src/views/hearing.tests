@@ -1,4 +1,5 @@
 import test_tabs { css, open_tab }
+import ../save_helpers { saved }
 import ./steps { ask_everything, hear_everyone, open_inquiry }
 
 with test_tabs
@@ -54,6 +55,6 @@ test "one button asks whatever is left, in order, as if each had been pressed" {
   tab.click("Ask all remaining questions")
   for question in by_hand.texts(css(".question")) { by_hand.click(question) }
   expect tab.count(css(".answer")) == 3 and tab.screen() == by_hand.screen()
-  expect tab.stored(:local, "hovercraft-inquiry") == by_hand.stored(:local, "hovercraft-inquiry")
+  expect saved(tab) == saved(by_hand)
   expect tab.is_focused("Call Rev. Okafor") and not tab.is_visible("Ask all remaining questions")
 }

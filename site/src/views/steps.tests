@@ -87,12 +87,28 @@ pub fn finish(tab: BrowserTab) {
   publish(tab)
 }
 
-// Opens the casebook, reads each line's case and headline, and closes it again.
-pub fn cases_listed(tab: BrowserTab) -> List<Text> {
+pub fn case_shown(tab: BrowserTab) -> Text { tab.texts(css(".case-number")).join("") }
+
+pub const no_cases = "There are no cases yet. Each one goes in here at your first move."
+
+// The lines of the open casebook, each as "Case 45 | Adjourned | 0 | — | —".
+pub fn lines_shown(tab: BrowserTab) -> List<Text> {
+  tab.texts(css("dialog tbody td")).chunks(5).map(cells => cells.join(" | "))
+}
+
+// Opens the casebook, reads its lines, and closes it again.
+pub fn read_casebook(tab: BrowserTab) -> List<Text> {
   tab.click("Casebook")
-  cells = tab.texts(css("dialog tbody td"))
+  shown = lines_shown(tab)
+  expect shown.is_empty() == tab.is_visible(no_cases)
   tab.click("Close")
-  cells.chunks(5).map(line => "{line[0].replace(" Current", "")}: {line[1]}")
+  shown
+}
+
+// Just the case and the headline of each line, as "Case 45: Adjourned".
+pub fn cases_listed(tab: BrowserTab) -> List<Text> {
+  read_casebook(tab)
+    .map(line => line.replace(" Current", "").split_text(" | ").list()[..2].join(": "))
 }
 
 // Case 42, with a fair finding on everyone, and nobody confronted yet.
