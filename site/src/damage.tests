@@ -3,7 +3,7 @@ import random
 import test_tabs { BrowserTab, css, open_tab }
 import ./salvage { unreadable_moves }
 import ./save_helpers { open_save, save_key, save_of, saved, spare_key }
-import ./views/steps { cases_listed, hear_everyone, reenact }
+import ./views/steps { ask_everything, cases_listed, hear_everyone, open_inquiry, reenact }
 
 with test_tabs
 
@@ -43,6 +43,17 @@ test "if the text can't be split into cases, they all start again, and the page 
   tab.click("What did you do that day?")
   tab.reload()
   expect notices(tab).is_empty() and tab.stored(:local, spare_key) == text
+}
+
+test "a save with a seat or a pair that can't be loses just that case, and isn't erased" {
+  bad = each(`{"reenact":[1,2,3]}`, `{"reenact":[7,6]}`, `{"reenact":[6,6]}`, `{"ask":[9,"what"]}`)
+  save = `{"moves":[[45,[{"ask":[4,"what"]}]],[7,[` + bad + "]]]}"
+  tab = open_save(save)
+  expect tab.count(css(".answer")) == 1
+  tab.visit("/?case=7")
+  tab.click("Open the inquiry")
+  ask_everything(tab)
+  expect tab.stored(:local, spare_key) == save
 }
 
 test "a missing or sound save brings no notice" {
@@ -116,6 +127,17 @@ test "a move in one tab ends the notice in both, and each keeps its case" {
   expect notices(first).is_empty() and first.is_visible("The Dithering Bugle")
 }
 
+test "an open page keeps its game if the save is damaged, and mends that at the next move" {
+  tab = open_inquiry()
+  tab.click("What did you do that day?")
+  before = tab.screen()
+  tab.store(:local, save_key, "marrow")
+  expect tab.screen() == before
+  tab.click("Why did you do that?")
+  tab.reload()
+  expect tab.count(css(".answer")) == 2
+}
+
 test "an open page keeps its own damaged case, and the sound ones that it hadn't seen" {
   tab = open_tab("/?case=7")
   tab.click("Open the inquiry")
@@ -127,6 +149,14 @@ test "an open page keeps its own damaged case, and the sound ones that it hadn't
   expect tab.count(css(".answer")) == 2
   tab.visit("/?case=45")
   expect tab.is_visible("The Dithering Bugle") and tab.stored(:local, spare_key) == damaged_save
+}
+
+test "a damaged save starts again, and the game goes on when nothing can be saved" {
+  tab = open_save(`{"moves":[[45,[{"reenact":[[1,2,3]]}]]]}`)
+  tab.set_storage_full(true)
+  tab.click("Open the inquiry")
+  ask_everything(tab)
+  expect tab.count(css(".answer")) == 3
 }
 
 test "a salvaged case goes on while nothing can be saved, and is saved once it can be" {

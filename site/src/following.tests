@@ -2,12 +2,49 @@
 import test_tabs { BrowserTab, css, open_tab }
 import ./casebook { hearing }
 import ./rules/inquiry { Move }
-import ./save_helpers { open_moves, save_key, save_of_case, saved, sleep_through }
+import ./save_helpers {
+  early_save, open_moves, open_save, save_key, save_of_case, saved, sleep_through,
+}
 import ./views/steps {
   call, cases_listed, find, finish, hear_everyone, open_inquiry, pick, publish, reenact, says,
 }
 
 with test_tabs
+
+test "the newsletter goes when the browser forgets that the findings were published" {
+  tab = open_inquiry()
+  tab.click("Findings")
+  publish(tab)
+  expect tab.is_visible("What really happened")
+  tab.store(:local, save_key, none)
+  expect not tab.is_visible("What really happened") and tab.is_visible("Open the inquiry")
+}
+
+// What a newcomer would see of the opening, and then of each stage.
+fn look_from_opening(tab: BrowserTab) -> List<Text> {
+  var seen: List<Text> = [tab.screen()]
+  for target in ["Open the inquiry", "Reenactments", "Findings"] {
+    tab.click(target)
+    seen.push(tab.screen())
+  }
+
+  seen
+}
+
+test "once a save has gone, nothing is left of it at any stage" {
+  set_time_limit(2m)
+  stage = each("Witnesses", "Reenactments", "Findings", "Aftermath")
+  tab = open_save(early_save)
+  tab.click("Witnesses")
+  pick(tab, "Rev. Okafor")
+  tab.click(stage)
+  if stage == "Reenactments" { reenact(tab, ["Rev. Okafor"]) }
+  if stage is "Reenactments" | "Aftermath" { pick(tab, "Desmond") }
+  if stage == "Aftermath" { tab.click(stage) }
+
+  tab.store(:local, save_key, none)
+  expect look_from_opening(tab) == look_from_opening(open_tab("/?case=812", browser: "newcomer"))
+}
 
 test "a newsletter goes when its damaged case starts again in another tab" {
   first = hear_everyone("/?case=42")

@@ -7,6 +7,13 @@ import ./rules/inquiry { Move }
 pub const save_key = "hovercraft-inquiry"
 pub const spare_key = "hovercraft-inquiry.unread"
 
+// The game wrote this when it first came out.
+pub const early_save = `{"latest":812,"moves":[[812,[`
+  + `{"ask":[6,"what"]},{"ask":[6,"why"]},{"ask":[6,"who_else"]},`
+  + `{"ask":[7,"what"]},{"ask":[7,"why"]},{"ask":[7,"who_else"]},`
+  + `{"reenact":[6]},{"reenact":[6,7]},`
+  + `{"find":[6,"in_pair"]},{"find":[7,"no_difference"]},{"find":[7,"alone"]},"publish"]]]}`
+
 pub fn entry_of(number: Int, moves: List<Move>) -> Text { "[{number},{json.encode(moves)}]" }
 
 pub fn save_of(entries: [Text], latest: Int? = none) -> Text {
