@@ -114,6 +114,32 @@ test "a number that's there twice or can't be, or a missing list, is damage too"
   expect notices(tab).is_empty() and tab.stored(:local, spare_key) == text
 }
 
+test "one notice gives every lost case in order, and then the game with no number" {
+  tab = open_save(`{"moves":[[812,[0]],[0,[]],[7,[]],[42,[0]],[7,[]],[45,[{"ask":[4,"what"]}]]]}`)
+  expect tab.is_visible("Case 45")
+  expect tab.texts(css("[role=tab][aria-selected=true]")) == ["Witnesses"]
+  expect notices(tab) == [
+    "Cases 7, 42 and 812 were lost, as their saved moves couldn't be read. They start again. {nameless}",
+  ]
+
+  tab.click("Why did you do that?")
+  expect notices(tab).is_empty()
+  expect saved(tab) == `{"latest":45,"moves":[[45,[{"ask":[4,"what"]},{"ask":[4,"why"]}]]]}`
+}
+
+test "a second damaged text is kept beside the first" {
+  for text in ["marrow", "parsnip"] {
+    tab = open_save(text)
+    tab.click("Open the inquiry")
+    tab.click("What did you do that day?")
+    tab.close()
+  }
+
+  last = open_tab("/")
+  expect last.stored(:local, spare_key) == "marrow"
+  expect last.stored(:local, "{spare_key}.2") == "parsnip"
+}
+
 test "no case is lost if only the number of the latest can't be read" {
   tab = open_save(`{"latest":0,"moves":[[45,["publish"]]]}`)
   expect tab.is_visible("The Dithering Bugle") and notices(tab).is_empty()
@@ -149,6 +175,27 @@ test "an open page keeps its own damaged case, and the sound ones that it hadn't
   expect tab.count(css(".answer")) == 2
   tab.visit("/?case=45")
   expect tab.is_visible("The Dithering Bugle") and tab.stored(:local, spare_key) == damaged_save
+}
+
+test "an open page tells of damage that names no case, unless it had a sound save or a failed one" {
+  (text, notice) = each((`{"movez":[]}`, all_lost), (`{"moves":[null]}`, nameless))
+  (has_moved, has_failed, is_cleared, is_told) = each(
+    (false, false, false, true),
+    (true, false, false, false),
+    (true, false, true, true),
+    (true, true, true, false),
+  )
+  tab = open_inquiry()
+  if has_moved { tab.click("What did you do that day?") }
+  if has_failed {
+    tab.set_storage_full(true)
+    tab.click("Why did you do that?")
+    tab.set_storage_full(false)
+  }
+
+  if is_cleared { tab.store(:local, save_key, none) }
+  tab.store(:local, save_key, text)
+  expect notices(tab).join("") == if is_told { notice } else { "" }
 }
 
 test "a damaged save starts again, and the game goes on when nothing can be saved" {

@@ -102,6 +102,23 @@ test "another tab's saved moves in the same case stand, and the unsaved ones are
   }
 }
 
+test "unsaved moves are dropped if the save is cleared, and that notice outlasts the next move" {
+  dropped =
+    "Your unsaved moves in case 42 were dropped, as another tab has changed what's saved there."
+  tab = open_inquiry("/?case=42")
+  tab.click("What did you do that day?")
+  tab.set_storage_full(true)
+  tab.click("Why did you do that?")
+  expect says(tab, not_saved)
+  tab.set_storage_full(false)
+  tab.store(:local, save_key, none)
+  expect cases_listed(tab) == [] and says(tab, dropped) and not says(tab, not_saved)
+
+  tab.click("Open the inquiry")
+  tab.click("What did you do that day?")
+  expect says(tab, dropped) and saved(tab) == `{"latest":42,"moves":[[42,[{"ask":[7,"what"]}]]]}`
+}
+
 const numbers = [7, 42]
 
 // The moves in each of those two cases.

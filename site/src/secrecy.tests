@@ -12,7 +12,7 @@ import ./story/case { Case, CaseNumber, all_seats }
 import ./story/generate { generate }
 import ./story/report { label }
 import ./story/twins { twin_of }
-import ./views/steps { pick }
+import ./views/steps { call, hear_everyone, pick, reenact }
 
 with test_tabs
 with Cases = WithTwins {}
@@ -215,6 +215,21 @@ test "those who stand firm in case 9 are a liar and an honest witness, who swap 
   })
 
   expect sequels == [[:stands(0), :retracted, :wronged], [:wronged, :retracted, :stands(1)]]
+}
+
+test "nothing but its words marks the reenactment that would catch a witness out" {
+  tab = hear_everyone("/?case=42")
+  for name in ["Miss Finch", "Big Sandra"] { reenact(tab, [name]) }
+  call(tab, "Young Kevin")
+  tab.click("Confront Young Kevin")
+  expect tab.count(css("dialog input")) == 2 and tab.count(css("dialog input:checked")) == 0
+
+  // Each choice's tags, without the words between them.
+  choices = look(tab, 42)[1].split_text("<label").list()[1..].map(rest => {
+    rest.cut_text("</label>").0.split('<').list().map(tag => tag.cut('>').0)
+  })
+
+  expect choices.size == 2 and choices[0] == choices[1]
 }
 
 type WithTwinOfHearing {}

@@ -1,5 +1,5 @@
 import test_tabs { BrowserTab, css, role }
-import ./steps { find, hear_everyone, open_inquiry, pick, publish, reenact }
+import ./steps { call, find, hear_everyone, open_inquiry, pick, publish, reenact }
 
 with test_tabs
 
@@ -87,6 +87,18 @@ fn story_on(tab: BrowserTab, name: Str) -> Text {
   headings = tab.texts(css(".story h3"))
   at = headings.find_where(heading => heading.starts_with(name)) else panic("there's no such story")
   "{headings[at]}. {tab.texts(css(".news"))[at]}"
+}
+
+test "a scapegoat whom no witness has accused gets an apology from the village" {
+  tab = open_inquiry()
+  call(tab, "Rev. Okafor")
+  tab.click("What did you do that day?")
+  tab.click("Findings")
+  find(tab, "Made no difference", ["Rev. Okafor"])
+  publish(tab)
+  expect story_on(tab, "Rev. Okafor")
+    == "Rev. Okafor is cleared. Rev. Okafor made no difference after all. An apology and a sponge cake have arrived from the village."
+  expect tab.texts(css(".totals dd")) == ["1 of 9", "0", "0", "2", "None to catch"]
 }
 
 fn blame_after_failed_pair(tries_chen_alone: Bool) -> BrowserTab {

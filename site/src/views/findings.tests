@@ -1,5 +1,5 @@
 import test_tabs { css }
-import ./steps { hear_everyone, open_inquiry, publish, reenact }
+import ./steps { find, hear_everyone, open_inquiry, publish, reenact }
 
 with test_tabs
 
@@ -88,4 +88,21 @@ test "publishing asks first, and warns of those who are left out" {
   publish(tab)
   tab.click("Findings")
   expect tab.is_visible("Published") and tab.is_disabled("Desmond: Made no difference")
+}
+
+test "two who mattered alone share a paragraph, and a full report has just the one warning" {
+  tab = hear_everyone()
+  tab.click("Findings")
+  culprits: List<Str> = ["Desmond", "Miss Finch"]
+  for name in tab.texts(css(".person strong")) {
+    find(tab, if culprits.has(name) { "Mattered alone" } else { "Made no difference" }, [name])
+  }
+
+  expect tab.texts(css(".report li"))[1]
+    == "Desmond took a stout Labrador along for the ride. Miss Finch fastened the skirt with clothes pegs. But for any one of these acts, the marrows would be with us today. Desmond and Miss Finch should resign."
+  tab.click("Publish the report")
+  expect tab.texts(css("dialog :is(h2, p)")) == [
+    "Publish your findings?",
+    "They can't be changed afterward, and no later reenactment will count.",
+  ]
 }

@@ -1,6 +1,6 @@
 import test_tabs { BrowserTab, css, open_tab, wait }
 import ../scene/flight { Ending }
-import ./steps { hear_everyone, open_inquiry, pick, reenact }
+import ./steps { finish, hear_everyone, open_inquiry, pick, read_casebook, reenact, says }
 
 with test_tabs
 
@@ -74,6 +74,18 @@ test "unchanged, the film is the accident's, even after other reenactments" {
   expect tab.is_visible("11 reenactments left")
 }
 
+test "the unchanged day can be reenacted before any question, and isn't a move" {
+  tab = open_inquiry()
+  for target in ["Reenactments", "Reenact it unchanged", "Skip to the end"] { tab.click(target) }
+  expect tab.texts(css(".film-title, .differences, .remark")) == [
+    "Nothing changed",
+    "Everyone does just what they did on the day.",
+    "The marrows are flattened. With nothing changed, it's the same accident, down to the last begonia.",
+  ]
+  expect tab.is_visible("12 reenactments left")
+  expect tab.stored_keys(:local) == [] and read_casebook(tab) == []
+}
+
 test "a result is kept back until its film ends, but isn't lost by leaving" {
   tab = hear_everyone()
   pick(tab, "Desmond")
@@ -108,14 +120,34 @@ test "a double click holds one reenactment, and watching it again is free" {
   expect tab.is_visible("11 reenactments left")
 }
 
-test "there's no thirteenth reenactment" {
+fn hold_all_twelve() -> BrowserTab {
   tab = hear_everyone()
   for name in tab.texts(css(".decision .who")) { reenact(tab, [name]) }
   for name in ["Mr. Chen", "Miss Finch", "Big Sandra"] { reenact(tab, ["Desmond", name]) }
+  tab
+}
+
+test "there's no thirteenth reenactment" {
+  tab = hold_all_twelve()
   pick(tab, "Mr. Chen")
   expect not tab.is_disabled("Watch again")
   pick(tab, "Big Sandra")
   expect tab.is_disabled("Reenact") and tab.is_visible("The stand-in marrows have run out.")
+}
+
+test "after the twelfth, publishing lets the chair go on off the record" {
+  tab = hold_all_twelve()
+  expect tab.texts(css(".planner h2")) == ["That was the last one. On to your findings."]
+  expect says(tab, "reenactments left")
+  finish(tab)
+  tab.click("Reenactments")
+  expect tab.texts(css(".planner h2")) == ["Try anything you like, off the record."]
+  expect not says(tab, "reenactments left")
+
+  reenact(tab, ["Big Sandra", "Mr. Chen"])
+  expect tab.texts(css(".film-title, .remark")) == ["Off the record", "The marrows are saved."]
+  expect read_casebook(tab)
+    == ["Case 45 Current | Inquiry Into Inquiry Demanded | 12 | 0 of 9 | None to catch"]
 }
 
 test "there's nothing to reenact before anyone has owned up" {
