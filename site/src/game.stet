@@ -2,7 +2,7 @@
 // browser keeps the moves.
 import router
 import storage
-import ./progress { Progress, Saved, read_whole }
+import ./progress { Progress, Saved, read_sound }
 import ./rules/inquiry { Inquiry, Move }
 import ./story/case { Case, CaseNumber, case_count }
 import ./story/generate { generate }
@@ -21,25 +21,19 @@ pub Generator is Cases {
 
 const save_key = "hovercraft-inquiry"
 
-// The games are saved through this slot. It refuses a save with any damage in it, and so keeps that
-// text under the spare key at the next move. Once it has failed to save, it stops following other
-// tabs, so `progress` does that.
-live saved = storage.slot(save_key, Saved {}, from_text: read_whole, shows_notice: false)
+// The slot is only for writing. It refuses a save with any damage in it, and so keeps that text
+// under a spare key at the next move. Once it has failed to save, it stops following other tabs, so
+// nothing on the page goes by what it holds.
+live slot = storage.slot(save_key, Saved {}, from_text: read_sound, shows_notice: false)
 live other_tabs = storage.watch(save_key, on.outside_change: catch_up())
 
-var progress = Progress(saved_text(), @saved.found)
+// The slot has just read the save, so this starts from its reading.
+var progress = Progress(saved_text(), @slot.found)
 live games = @progress.games()
-live remains = @progress.remains
 
 fn saved_text() -> Text? { Storage.get(:local, save_key) }
 
-// A page that was open before the damage still has its games, so those aren't lost.
-pub live lost_cases = (@remains?.lost else []).filter(lost => not @games.moves.has(lost)).sorted()
-pub live has_nameless_loss = @saved.found is none and @remains?.has_nameless_loss == true
-
-pub live is_all_lost =
-  @saved.found is none and @saved.is_unreadable and @remains is none and @games.moves.is_empty()
-
+pub live loss = @progress.loss()
 pub live moves_by_case = @games.moves
 
 pub live number: CaseNumber = number_in_address() else @games.latest
@@ -70,7 +64,7 @@ task catch_up_on_waking {
 }
 
 pub fn catch_up() {
-  @saved.read_again()
+  @slot.read_again()
   text = saved_text()
   if text == @progress.text { return }
   shown = copy @played_moves
@@ -95,10 +89,14 @@ pub fn play(move: Move) {
   if not @inquiry.allows(move) { return warnings.say_not_made() }
 
   @progress.add(@number, move)
-  @saved.set(@games)
-  if @saved.has_failed { return warnings.say_not_saved() }
-  @progress.note_saved(saved_text())
-  warnings.clear()
+  @slot.set(@games)
+  if @slot.has_failed {
+    @progress.note_not_saved()
+    warnings.say_not_saved()
+  } else {
+    @progress.note_saved(saved_text())
+    warnings.clear()
+  }
 }
 
 pub fn open_case(wanted: CaseNumber) { router.push("?case={wanted}") }

@@ -45,30 +45,75 @@ fn mended(known: Saved, remains: Remains) -> Saved {
   all
 }
 
-// It's none if the save has any damage. The JSON reader alone would take any number for a case's,
-// let one entry replace another, and make do with no list at all.
-pub fn read_whole(text: Str) -> Saved? {
-  if (try salvage(text)).has_loss() { return none }
-  json.try_decode<Saved>(text)
+// What a text from the browser turns out to be. A hopeless one can't even be split into cases.
+type Reading = missing | sound(Saved) | damaged(Remains) | hopeless
+
+// It's salvaged first, since the JSON reader alone would take any number for a case's, let one
+// entry replace another, and make do with no list at all.
+fn read_save(text: Text?) -> Reading {
+  written = text else return :missing
+  remains = salvage(written) else return :hopeless
+  if remains.has_loss() { return :damaged(remains) }
+  :sound(json.try_decode<Saved>(written) else return :damaged(remains))
 }
 
-// What one tab knows of the games.
+// It's none if the save has any damage.
+pub fn read_sound(text: Str) -> Saved? {
+  match take read_save(text) {
+    :sound(games) => games
+    :missing | :damaged(_) | :hopeless => none
+  }
+}
+
+// What state the save is in. It's what's left of a `Reading` once the games have been taken in.
+type State = missing | sound | damaged(lost: List<CaseNumber>, has_nameless_loss: Bool) | hopeless
+
+// All that one tab knows of the save and the games.
 pub type Progress {
-  // The save as this tab last saw it, and what could be salvaged if it was damaged.
+  // The save as this tab last saw it.
   pub readonly text: Text? = none,
-  pub readonly remains: Remains? = none,
+  state: State = :missing,
   // The games in it, with any that this tab has kept from before the damage.
   stored: Saved = Saved {},
   // The moves that come after those, and have yet to be saved.
   unsaved: Saved = Saved {},
+  // It has read or written a sound save since it last found none.
+  had_sound_save: Bool = false,
+  // Its last move couldn't be saved.
+  has_failed: Bool = false,
 }
 
-// `whole` has the games in the text if it's sound, so that a long save isn't read twice.
-pub fn Progress.new(text: Text?, whole: Saved?) -> Progress {
-  if whole is some(stored) { return Progress { text, stored } }
+// `sound` has the games in the text if it's sound, so that a long save isn't read twice.
+pub fn Progress.new(text: Text?, sound: Saved?) -> Progress {
+  if sound is some(games) { return of_sound_save(text, games) }
   var progress = Progress {}
   _ = progress.take_in(text)
   progress
+}
+
+fn of_sound_save(text: Text?, take games: Saved) -> Progress {
+  Progress { text, state: :sound, stored: games, had_sound_save: true }
+}
+
+// What the damage to a save has cost one tab.
+pub type Loss = games(cases: List<CaseNumber>, has_nameless: Bool) | everything
+
+const no_loss = Loss.games([], false)
+
+// A page that was open before the damage still has its games, so those aren't lost. If the
+// damage names no case, such a page can't tell whether it has that game, and reports nothing.
+pub fn Progress.loss(self) -> Loss {
+  has_own_games = @had_sound_save or @has_failed
+  match @state {
+    :missing | :sound => no_loss
+    :damaged(lost, has_nameless_loss) => {
+      cases =
+        lost.filter(number => not @stored.moves.has(number) and not @unsaved.moves.has(number))
+      :games(cases.sorted(), has_nameless_loss and not has_own_games)
+    }
+    :hopeless if has_own_games or not @stored.moves.is_empty() => no_loss
+    :hopeless => :everything
+  }
 }
 
 pub fn Progress.has_unsaved_moves(self) -> Bool { not @unsaved.moves.is_empty() }
@@ -101,16 +146,33 @@ pub fn Progress.note_saved(edit self, text: Text?) {
     @games().moves_in(number) == (old self).games().moves_in(number)
   }
 
-  self = Progress { text, stored: @games() }
+  self = of_sound_save(text, @games())
 }
+
+pub fn Progress.note_not_saved(edit self) { @has_failed = true }
 
 // Reads the save as it is now, and returns the cases whose unsaved moves had to be dropped.
 pub fn Progress.take_in(edit self, text: Text?) -> List<Int> {
-  (@text, @remains) = (text, none)
-  written = text else return @follow(Saved {})
-  if read_whole(written) is some(whole) { return @follow(whole) }
-  @remains = salvage(written)
-  @follow(mended(@stored, @remains else return []))
+  @text = text
+  match take read_save(text) {
+    :missing => {
+      (@state, @had_sound_save) = (:missing, false)
+      @follow(Saved {})
+    }
+    :sound(games) => {
+      (@state, @had_sound_save) = (:sound, true)
+      @follow(games)
+    }
+    :damaged(remains) => {
+      @state = :damaged(remains.lost, remains.has_nameless_loss)
+      @follow(mended(@stored, remains))
+    }
+    // There's nothing to take in, so the tab keeps what it had.
+    :hopeless => {
+      @state = :hopeless
+      []
+    }
+  }
 }
 
 fn Progress.follow(edit self, take newest: Saved) -> List<Int> {

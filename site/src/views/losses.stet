@@ -1,31 +1,30 @@
 // Says what a damaged save has cost, until the next move replaces it.
 import ../game
+import ../progress { Loss }
 import ../story/account { listed }
+import ../story/case { CaseNumber }
 
 pub view Losses() {
-  live words = sentences().join(" ")
+  live words = sentences(game.loss).join(" ")
 
   if not @words.is_empty() { <p class="losses alert warning" role="alert">{@words}</p> }
 }
 
-fn sentences() -> List<Text> {
-  if game.is_all_lost {
-    return ["The saved games couldn't be read, so every case starts again."]
+fn sentences(loss: Loss) -> List<Text> {
+  match loss {
+    :games(cases, false) => on_cases(cases)
+    :games(cases, true) =>
+      on_cases(cases) + ["A saved game was lost whose number couldn't be read."]
+    :everything => ["The saved games couldn't be read, so every case starts again."]
   }
+}
 
-  var said = List<Text>()
-  match game.lost_cases.map(number => "{number}") {
-    [] => {}
-    [only] =>
-      said.push("Case {only} was lost, as its saved moves couldn't be read. It starts again.")
-    several => said.push(
-      "Cases {listed(several)} were lost, as their saved moves couldn't be read. They start again."
-    )
+fn on_cases(lost: [CaseNumber]) -> List<Text> {
+  match lost.map(number => "{number}") {
+    [] => []
+    [only] => ["Case {only} was lost, as its saved moves couldn't be read. It starts again."]
+    several => [
+      "Cases {listed(several)} were lost, as their saved moves couldn't be read. They start again.",
+    ]
   }
-
-  if game.has_nameless_loss {
-    said.push("A saved game was lost whose number couldn't be read.")
-  }
-
-  said
 }
