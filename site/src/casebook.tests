@@ -1,21 +1,9 @@
 import ./game { Generator }
-import ./rules/inquiry { Question }
+import ./rules/questioning { hearing }
 import ./story/case { all_seats }
 import ./story/gazette { Catch }
-import ./story/generate { generate }
 
 with Cases = Generator {}
-
-// Every question, in an order that's allowed.
-pub fn hearing(number: CaseNumber) -> List<Move> {
-  var inquiry = Inquiry(generate(number), []), heard = 0
-  while inquiry.summoned.get(heard) is some(seat) {
-    for question in Question.all { inquiry.play(:ask(seat, question)) }
-    heard += 1
-  }
-
-  inquiry.asked.map(((seat, question)) => Move.ask(seat, question))
-}
 
 fn book_of(games: [(Int, List<Move>)]) -> List<Line> { lines(Map.of(games, game => game)) }
 

@@ -1,7 +1,7 @@
 // What an open page shows once moves that it had shown have gone from the save.
 import test_tabs { BrowserTab, css, open_tab }
-import ./casebook { hearing }
 import ./rules/inquiry { Move }
+import ./rules/questioning { hearing }
 import ./save_helpers {
   early_save, open_moves, open_save, save_key, save_of_case, saved, sleep_through,
 }

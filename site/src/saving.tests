@@ -1,8 +1,8 @@
 // What becomes of moves that couldn't be saved when they were made.
 import random
 import test_tabs { BrowserTab, css, open_blank_tab, open_tab, wait }
-import ./casebook { hearing }
 import ./rules/inquiry { Move }
+import ./rules/questioning { hearing }
 import ./rules/verdict { Finding }
 import ./save_helpers { entry_of, save_key, save_of, saved }
 import ./story/case { all_seats }

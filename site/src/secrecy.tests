@@ -5,7 +5,8 @@ import test_tabs { BrowserTab, css }
 import ./game { Cases }
 import ./inspection { Inspector }
 import ./rules/changes { alone, together }
-import ./rules/inquiry { Inquiry, Move, Question }
+import ./rules/inquiry { Inquiry, Move }
+import ./rules/questioning { all_questions, hearing }
 import ./rules/verdict { Finding }
 import ./save_helpers { open_moves }
 import ./story/case { Case, CaseNumber, all_seats }
@@ -49,8 +50,7 @@ fn moves_in(number: CaseNumber) -> List<Move> {
     // It has a chain of three, and nothing has been asked.
     4 => []
     // P.C. Dobbs retracts. Miss Finch, who lied, stands firm, and so does Dr. Rao, who didn't.
-    9 => hearing_of(9)
-      + [Move.reenact([2]), :confront(4, [2]), :confront(1, [2]), :confront(6, [2])]
+    9 => hearing(9) + [Move.reenact([2]), :confront(4, [2]), :confront(1, [2]), :confront(6, [2])]
     // Desmond and Young Kevin both blame the piano. Kevin's excuse is false, and still unasked.
     42 => [:ask(7, :what), :ask(7, :why), :ask(0, :what), :ask(8, :what), :reenact([0])]
     // The tortoise knocks on Miss Finch, and before her Desmond, who hasn't been heard.
@@ -62,21 +62,22 @@ fn moves_in(number: CaseNumber) -> List<Move> {
       :ask(0, :what),
       :reenact([0]),
     ]
-    else => random_moves(number, number)
+    // The rest are numbered from 8 to 27, and each has that many questions asked. So they range
+    // from barely begun to fully heard.
+    else => random_moves(number, questions_asked: number)
   }
 }
 
-// It asks some questions. Then it holds a few reenactments, makes a
-// few findings, and confronts a witness.
+// It asks some questions. Then it holds a few reenactments, makes a few findings, and confronts a
+// witness.
 fn random_moves(number: CaseNumber, questions_asked: Int) -> List<Move> {
   var rng = random.new(number), inquiry = Inquiry(generate(number), []), moves = List<Move>()
-  questions = all_seats.flat_map(seat => Question.all.map(question => Move.ask(seat, question)))
   pairs = all_seats.flat_map(one => all_seats.map(other => together(one, other)))
   trials = pairs.map(changes => Move.reenact(changes))
   findings = all_seats.flat_map(seat => Finding.all.map(finding => Move.find(seat, finding)))
   challenges = all_seats.flat_map(seat => pairs.map(changes => Move.confront(seat, changes)))
   for (choices, count) in [
-    (questions, questions_asked),
+    (all_questions(), questions_asked),
     (trials, 3),
     (findings, 3),
     (challenges, 1),
@@ -89,11 +90,6 @@ fn random_moves(number: CaseNumber, questions_asked: Int) -> List<Move> {
   }
 
   moves
-}
-
-// Every question, and no other move.
-fn hearing_of(number: CaseNumber) -> List<Move> {
-  random_moves(number, 27).filter(move => move is :ask(_, _))
 }
 
 // The words on the screen, and all the markup, with every element, class, style and attribute.
@@ -237,7 +233,7 @@ type WithTwinOfHearing {}
 WithTwinOfHearing is Cases {
   fn numbered(self, number: CaseNumber) -> Case {
     if number > twin_offset {
-      twin_of(Inquiry(generate(45), hearing_of(45)))
+      twin_of(Inquiry(generate(45), hearing(45)))
     } else {
       generate(number)
     }
@@ -250,8 +246,8 @@ test "hearing everyone doesn't show who mattered" with Cases = WithTwinOfHearing
     all_seats.filter(seat => Cases.numbered(number).day.is_saved_by(alone(seat)))
   })
 
-  expect hearing_of(45).size == 27 and culprits == [[0, 1, 3, 4, 5], [6]]
-  expect_same(tour(45, hearing_of(45)), tour(45 + twin_offset, hearing_of(45)))
+  expect hearing(45).size == 27 and culprits == [[0, 1, 3, 4, 5], [6]]
+  expect_same(tour(45, hearing(45)), tour(45 + twin_offset, hearing(45)))
 }
 
 test "the cards stand in the same places for both" {

@@ -1,8 +1,8 @@
 // What a tab does about changes to the save that it didn't hear of.
 import json
 import test_tabs { BrowserTab, css }
-import ./casebook { hearing }
 import ./rules/inquiry { Inquiry, Move }
+import ./rules/questioning { hearing }
 import ./save_helpers { open_moves, save_key, save_of_case, saved, sleep_through }
 import ./story/case { all_seats }
 import ./story/generate { generate }

@@ -1,19 +1,10 @@
 import ../story/case { CaseNumber, case_count }
 import ../story/generate { generate }
 import ../story/testimony { answer }
-
-fn hear_everyone(case: Case) -> Inquiry {
-  var inquiry = Inquiry(case, []), heard = 0
-  while inquiry.summoned.get(heard) is some(seat) {
-    for question in Question.all { inquiry.play(:ask(seat, question)) }
-    heard += 1
-  }
-
-  inquiry
-}
+import ./questioning { fully_heard }
 
 test "asking every question brings all nine before the inquiry" {
-  inquiry = hear_everyone(generate(each(1..=case_count)))
+  inquiry = fully_heard(generate(each(1..=case_count)))
   expect inquiry.summoned.sorted() == [0, 1, 2, 3, 4, 5, 6, 7, 8]
   expect inquiry.asked.size == 27
   expect inquiry.accusers().size >= 3
@@ -80,7 +71,7 @@ test "a retraction tells how the mishap at the end of the witness's arrows came 
   case = generate(each(1..=case_count))
   for seat in all_seats {
     named = case.people[seat].excuse else continue
-    var inquiry = hear_everyone(case), last = seat
+    var inquiry = fully_heard(case), last = seat
     while case.obliged_by(last).first() is some(next) { last = next }
 
     inquiry.play(:reenact([named]))
@@ -99,15 +90,7 @@ test "a retraction tells how the mishap at the end of the witness's arrows came 
 test "a decision can't fall away in a reenactment until it has come out, if an excuse names it" {
   case = generate(each(1..=case_count))
   for silent in all_seats.filter(seat => not case.obliged_by(seat).is_empty()) {
-    var inquiry = Inquiry(case, []), heard = 0
-    while inquiry.summoned.get(heard) is some(seat) {
-      for question in Question.all {
-        if (seat, question) != (silent, :what) { inquiry.play(:ask(seat, question)) }
-      }
-
-      heard += 1
-    }
-
+    inquiry = fully_heard(case, except: Move.ask(silent, :what))
     for seat in all_seats.filter(seat => inquiry.has_confessed(seat)) {
       expect case.day.reenact([seat]).repeats(silent)
     }

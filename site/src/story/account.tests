@@ -1,5 +1,5 @@
-import ../casebook { hearing }
 import ../rules/inquiry { Move }
+import ../rules/questioning { hearing }
 import ./case { CaseNumber }
 import ./generate { generate }
 

@@ -1,7 +1,8 @@
 // Whatever is reenacted, the clerk and the newsletter agree with the standing orders. These tests
 // go by the results alone, and don't use the code that weighs them.
 import ../rules/changes { Changes, Seat, together }
-import ../rules/inquiry { Inquiry, Question }
+import ../rules/inquiry { Inquiry }
+import ../rules/questioning { fully_heard }
 import ./account { remark }
 import ./case { CaseNumber, all_seats }
 import ./gazette { stories }
@@ -10,12 +11,7 @@ import ./generate { generate }
 data Trial { number: Int, changes: Changes, is_saved: Bool }
 
 fn inquiry_after(number: CaseNumber, pairs: [(Seat, Seat)]) -> Inquiry {
-  var inquiry = Inquiry(generate(number), []), heard = 0
-  while inquiry.summoned.get(heard) is some(seat) {
-    for question in Question.all { inquiry.play(:ask(seat, question)) }
-    heard += 1
-  }
-
+  var inquiry = fully_heard(generate(number))
   for (one, other) in pairs { inquiry.play(:reenact(together(one, other))) }
   inquiry
 }

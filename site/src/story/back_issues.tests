@@ -5,7 +5,8 @@ import json
 import random
 import sha256 { Sha256 }
 import ../rules/changes { alone, together }
-import ../rules/inquiry { Inquiry, Move, Question }
+import ../rules/inquiry { Inquiry, Move }
+import ../rules/questioning { fully_heard }
 import ../rules/record { true_part }
 import ../rules/verdict { Finding, fair_finding }
 import ./case { CaseNumber, all_seats, case_count }
@@ -15,12 +16,7 @@ import ./generate { generate }
 // A chair who gets most things right, so that every standing comes up.
 fn published_long_ago(number: CaseNumber) -> Inquiry {
   case = generate(number)
-  var rng = random.new(number), inquiry = Inquiry(case, []), heard = 0
-  while inquiry.summoned.get(heard) is some(seat) {
-    for question in Question.all { inquiry.play(:ask(seat, question)) }
-    heard += 1
-  }
-
+  var rng = random.new(number), inquiry = fully_heard(case)
   for seat in all_seats {
     part = true_part(case.day, seat)
     if part is not none { inquiry.play(:reenact(alone(seat))) }

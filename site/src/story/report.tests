@@ -1,6 +1,7 @@
 import ../rules/changes { alone, together }
 import ../rules/day { Day }
-import ../rules/inquiry { Move, Question }
+import ../rules/inquiry { Move }
+import ../rules/questioning { all_questions, fully_heard }
 import ../rules/verdict { fair_finding }
 import ./case { CaseNumber, case_count }
 import ./generate { generate }
@@ -9,7 +10,7 @@ test "the report counts the witnesses who have spoken, and the reenactments that
   number: CaseNumber,
   choices: [u8; 20],
 ) {
-  moves = all_seats.flat_map(seat => Question.all.map(question => Move.ask(seat, question)))
+  moves = all_questions()
     + all_seats.flat_map(one => all_seats[one..].map(other => Move.reenact(together(one, other))))
 
   var inquiry = Inquiry(generate(number), []), speakers = Set<Seat>(), held = 0
@@ -51,12 +52,8 @@ fn is_true(words: Str, day: Day, seats: [Seat]) -> Bool {
 
 test "in every case, a report with fair findings says only what's true" {
   case = generate(each(1..=case_count))
-  var inquiry = Inquiry(case, []), heard = 0
-  while inquiry.summoned.get(heard) is some(seat) {
-    for question in Question.all { inquiry.play(:ask(seat, question)) }
-    inquiry.play(:find(seat, fair_finding(case.day, seat)))
-    heard += 1
-  }
+  var inquiry = fully_heard(case)
+  for seat in all_seats { inquiry.play(:find(seat, fair_finding(case.day, seat))) }
 
   expect paragraphs(inquiry).size == 4
   for words in paragraphs(inquiry)[1..] {

@@ -8,6 +8,7 @@ import ./desk { Desk }
 import ./gazette { growers_grudge, score, stories }
 import ./generate { generate }
 
+// It can't use `fully_heard`, which would hand this chair the whole case.
 fn hear_everyone(edit desk: Desk) {
   var heard = 0
   while desk.bench().get(heard) is some(seat) {

@@ -1,14 +1,10 @@
+import ../rules/questioning { fully_heard }
 import ./case { all_seats, case_count }
 import ./generate { generate }
 
 test "in every case, a liar who retracts gives their reason, and makes true amends that name nobody" {
   case = generate(each(1..=case_count))
-  var inquiry = Inquiry(case, []), heard = 0
-  while inquiry.summoned.get(heard) is some(seat) {
-    for question in Question.all { inquiry.play(:ask(seat, question)) }
-    heard += 1
-  }
-
+  var inquiry = fully_heard(case)
   for seat in all_seats.filter(seat => case.day.prompts[seat] is none) {
     named = case.people[seat].excuse else continue
     inquiry.play(:reenact([named]))

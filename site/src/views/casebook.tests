@@ -1,8 +1,8 @@
 import random
 import test_tabs { BrowserTab, css, open_tab, role }
-import ../casebook { hearing }
 import ../rules/changes { together }
 import ../rules/inquiry { Move }
+import ../rules/questioning { hearing }
 import ../rules/record { true_part }
 import ../rules/verdict { fair_finding }
 import ../save_helpers { entry_of, open_save, save_key, save_of, saved }

@@ -1,4 +1,5 @@
-import ../rules/inquiry { Move, Question }
+import ../rules/inquiry { Move }
+import ../rules/questioning { all_questions }
 import ../story/case { CaseNumber, case_count }
 import ../story/generate { generate }
 
@@ -39,9 +40,7 @@ test "the cards have their places after each answer, in any order of questioning
   var inquiry = Inquiry(generate(number), [])
   for choice in choices {
     check_board(inquiry)
-    moves = all_seats
-      .flat_map(seat => Question.all.map(question => Move.ask(seat, question)))
-      .filter(move => inquiry.allows(move))
+    moves = all_questions().filter(move => inquiry.allows(move))
     inquiry.play(moves[Int(choice) % moves.size])
   }
 }
