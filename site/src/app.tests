@@ -1,11 +1,11 @@
 // The page as a whole: its cases and links, two tabs at once, the rules, and a small phone.
 import test_tabs { css, open_tab }
-import ./rules/day { Hazard }
+import ./rules/day { Mishap }
 import ./save_helpers { early_save, open_save }
 import ./story/case { all_seats }
 import ./story/gazette { explanation }
 import ./story/generate { generate }
-import ./story/hazards { happened }
+import ./story/mishaps { happened }
 import ./views/steps {
   ask_everything, call, case_shown, confront, hear_everyone, open_inquiry, pick, publish, reenact,
 }
@@ -42,7 +42,7 @@ test "the page draws the same case from a number as the other tests do" {
   publish(tab)
   expect tab.texts(css(".village .name")) == all_seats.map(seat => case.name(seat))
   expect tab.texts(css(".truth p"))[..4]
-    == Hazard.all.map(hazard => "{happened(hazard)}. {explanation(case, hazard)}")
+    == Mishap.all.map(mishap => "{happened(mishap)}. {explanation(case, mishap)}")
   expect tab.count(css(".arrow.real[aria-label*=request]"))
     == case.day.prompts.count(prompt => prompt is not none)
 }

@@ -2,13 +2,13 @@
 import ./changes { Changes, Seat, alone, seat_count }
 
 // The four things that went wrong. It took all of them to flatten the marrows.
-pub type Hazard = runaway_motor | lost_skirt | open_ring | marrows_outside
+pub type Mishap = runaway_motor | lost_skirt | open_ring | marrows_outside
 
-// Which decisions a hazard really came from, whatever the witnesses say.
+// Which decisions a mishap really came from, whatever the witnesses say.
 pub type Cause = bad_luck | one(Seat) | both(Seat, Seat) | either(Seat, Seat)
 
 // If a decision was only made because of an earlier one, `prompts` has that one's seat. `causes` is
-// in the order of `Hazard.all`.
+// in the order of `Mishap.all`.
 pub data Day { prompts: [Seat?; seat_count], causes: [Cause; 4] }
   where every seat in 0..seat_count {
     if prompts[seat] is some(earlier) { earlier < seat }
@@ -18,19 +18,19 @@ pub data Day { prompts: [Seat?; seat_count], causes: [Cause; 4] }
 pub type Fate = as_on_the_day | changed | knocked_on
 
 // One run through the day.
-pub data Replay { fates: [Fate; seat_count], hazards: [Bool; 4] }
+pub data Replay { fates: [Fate; seat_count], mishaps: [Bool; 4] }
 
 // On the day itself, every corner was cut and everything went wrong.
-pub const accident = Replay { fates: [:as_on_the_day; seat_count], hazards: [true; 4] }
+pub const accident = Replay { fates: [:as_on_the_day; seat_count], mishaps: [true; 4] }
 
 pub fn Replay.repeats(self, seat: Seat) -> Bool { @fates[seat] == :as_on_the_day }
 
-pub fn Replay.has(self, hazard: Hazard) -> Bool { @hazards[Int(hazard)] }
+pub fn Replay.has(self, mishap: Mishap) -> Bool { @mishaps[Int(mishap)] }
 
 pub fn Replay.spares_marrows(self) -> Bool {
-  claim result == any hazard: Hazard { not @has(hazard) }
+  claim result == any mishap: Mishap { not @has(mishap) }
 
-  @hazards.has(false)
+  @mishaps.has(false)
 }
 
 pub fn Cause.involves(self, seat: Seat) -> Bool {
@@ -57,10 +57,10 @@ pub spec fn Day.is_downstream(self, seat: Seat, changes: Changes) -> Bool {
   changes.has(seat) or (@prompts[seat] is some(earlier) and @is_downstream(earlier, changes))
 }
 
-// Whether the changes put a hazard right. It's the rule that `Cause.is_met` is checked against, so
+// Whether the changes put a mishap right. It's the rule that `Cause.is_met` is checked against, so
 // it mustn't call that.
-pub spec fn Day.averts(self, hazard: Hazard, changes: Changes) -> Bool {
-  match @causes[Int(hazard)] {
+pub spec fn Day.averts(self, mishap: Mishap, changes: Changes) -> Bool {
+  match @causes[Int(mishap)] {
     :bad_luck => false
     :one(only) => @is_downstream(only, changes)
     // It took the two of them, so one could have prevented it.
@@ -75,7 +75,7 @@ pub fn Day.reenact(self, changes: Changes) -> Replay {
   claim if changes.is_empty() {
     result == accident
       and result.fates.all(fate => fate == :as_on_the_day)
-      and result.hazards.all(has_happened => has_happened)
+      and result.mishaps.all(has_happened => has_happened)
   }
 
   // The selected decisions change, and so do their consequences, and no others.
@@ -84,13 +84,13 @@ pub fn Day.reenact(self, changes: Changes) -> Replay {
     (result.fates[seat] == :as_on_the_day) == not @is_downstream(seat, changes)
   }
 
-  // Just those hazards go that the changes put right.
-  claim every hazard: Hazard { result.has(hazard) == not @averts(hazard, changes) }
+  // Just those mishaps go that the changes put right.
+  claim every mishap: Mishap { result.has(mishap) == not @averts(mishap, changes) }
 
   // Nothing is put right unless a change led to it.
-  claim every hazard: Hazard {
-    result.has(hazard) or any seat: Seat {
-      @causes[Int(hazard)].involves(seat) and @is_downstream(seat, changes)
+  claim every mishap: Mishap {
+    result.has(mishap) or any seat: Seat {
+      @causes[Int(mishap)].involves(seat) and @is_downstream(seat, changes)
     }
   }
 
@@ -103,12 +103,12 @@ pub fn Day.reenact(self, changes: Changes) -> Replay {
     }
   }
 
-  for at, cause in @causes { replay.hazards[at] = cause.is_met(replay.fates) }
+  for at, cause in @causes { replay.mishaps[at] = cause.is_met(replay.fates) }
   replay
 }
 
 pub fn Day.is_saved_by(self, changes: Changes) -> Bool {
-  claim result == any hazard: Hazard { @averts(hazard, changes) }
+  claim result == any mishap: Mishap { @averts(mishap, changes) }
 
   @reenact(changes).spares_marrows()
 }

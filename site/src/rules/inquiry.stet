@@ -2,7 +2,7 @@
 import json { Json }
 import ../story/case { Case, all_seats }
 import ./changes { Changes, Seat, seat_count }
-import ./day { Fate, Hazard, Replay }
+import ./day { Fate, Mishap, Replay }
 import ./excuses { Origin, Response, Sequel, origin_of, respond }
 import ./record { Record }
 import ./verdict { Finding, Findings }
@@ -150,13 +150,13 @@ pub fn Inquiry.has_retracted(self, seat: Seat) -> Bool {
 }
 
 // How a mishap came about, once someone whose arrows end at it has retracted.
-pub fn Inquiry.known_origin(self, hazard: Hazard) -> Origin? {
+pub fn Inquiry.known_origin(self, mishap: Mishap) -> Origin? {
   claim (result is not none) == any seat: Seat {
-    @has_retracted(seat) and @case.people[seat].deed.mishap() == hazard
+    @has_retracted(seat) and @case.people[seat].deed.eventual_mishap() == mishap
   }
 
   // It's always true.
-  spec cause = @case.day.causes[Int(hazard)]
+  spec cause = @case.day.causes[Int(mishap)]
   claim match result {
     none => true
     some(:bad_luck) => cause is :bad_luck
@@ -165,9 +165,10 @@ pub fn Inquiry.known_origin(self, hazard: Hazard) -> Origin? {
     some(:either) => cause is :either(_, _)
   }
 
-  is_told =
-    all_seats.any(seat => @has_retracted(seat) and @case.people[seat].deed.mishap() == hazard)
-  if is_told { origin_of(@case.day.causes[Int(hazard)]) } else { none }
+  is_told = all_seats.any(
+    seat => @has_retracted(seat) and @case.people[seat].deed.eventual_mishap() == mishap
+  )
+  if is_told { origin_of(@case.day.causes[Int(mishap)]) } else { none }
 }
 
 // What became of each excuse, by seat. This is for the newsletter, as it tells which were false.
@@ -217,7 +218,7 @@ pub spec fn Inquiry.looks_like(self, other: Inquiry) -> Bool {
 
   have_same_results = every changes in @record.held {
     (replay, twin) = (@case.day.reenact(changes), other.case.day.reenact(changes))
-    replay.hazards == twin.hazards and every seat: Seat {
+    replay.mishaps == twin.mishaps and every seat: Seat {
       not @asked.has((seat, :what)) or replay.fates[seat] == twin.fates[seat]
     }
   }
@@ -225,8 +226,8 @@ pub spec fn Inquiry.looks_like(self, other: Inquiry) -> Bool {
   // The same witnesses retracted, and told the same. It doesn't say which of the rest were honest.
   have_same_retractions = every seat: Seat {
     @has_retracted(seat) == other.has_retracted(seat)
-      and if @has_retracted(seat) and @case.people[seat].deed.mishap() is some(hazard) {
-        origin_of(@case.day.causes[Int(hazard)]) == origin_of(other.case.day.causes[Int(hazard)])
+      and if @has_retracted(seat) and @case.people[seat].deed.eventual_mishap() is some(mishap) {
+        origin_of(@case.day.causes[Int(mishap)]) == origin_of(other.case.day.causes[Int(mishap)])
       }
   }
 

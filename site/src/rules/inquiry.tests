@@ -78,9 +78,9 @@ test "a retraction tells how the mishap at the end of the witness's arrows came 
     inquiry.play(:confront(seat, [named]))
     is_false = case.day.prompts[seat] is none
     expect inquiry.has_retracted(seat) == is_false
-    for hazard in Hazard.all {
-      is_told = is_false and case.people[last].deed.hazard() == hazard
-      expect (inquiry.known_origin(hazard) is not none) == is_told
+    for mishap in Mishap.all {
+      is_told = is_false and case.people[last].deed.direct_mishap() == mishap
+      expect (inquiry.known_origin(mishap) is not none) == is_told
     }
   }
 }

@@ -133,7 +133,7 @@ pub fn grudge(day: Day, all: [Outcome], sequels: [Sequel], seat: Seat) -> Target
   :liar(try sequels.find(:stands(seat)))
 }
 
-// One put the other up to it, or they're the two causes of one hazard.
+// One put the other up to it, or they're the two causes of one mishap.
 pub spec fn were_in_it_together(day: Day, one: Seat, other: Seat) -> Bool {
   day.prompts[one] == other or day.prompts[other] == one or any cause in day.causes {
     cause == :both(one, other)

@@ -48,7 +48,7 @@ test "each kind of mistake has its own outcome" {
   expect outcome(record, 4, :alone) == :forced_out
 }
 
-test "accomplices resent the one who got away, and the wronged resent the chair" {
+test "accomplices resent the one who got away, and a blamed innocent resents the chair" {
   var findings = fair_findings
   findings[4] = :no_difference
   findings[8] = :alone

@@ -1,4 +1,4 @@
-// Where the hovercraft is at each moment of a replay. Nothing here is random, so the same hazards
+// Where the hovercraft is at each moment of a replay. Nothing here is random, so the same mishaps
 // always give the same film. Positions are in the picture's units, and times are in seconds.
 import ../rules/day { Replay }
 

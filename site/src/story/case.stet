@@ -1,6 +1,6 @@
 // One case for the inquiry: who did what, what each of them says, and what really led to what.
 import ../rules/changes { Seat, seat_count }
-import ../rules/day { Day, Hazard, Replay }
+import ../rules/day { Day, Mishap, Replay }
 import ./favors { Errand, favor_behind }
 import ./script { Script }
 import ./shortcuts { Shortcut }
@@ -42,23 +42,24 @@ pub fn Deed.script(self) -> Script {
   }
 }
 
-// The hazard that a shortcut seems to have led to.
-pub fn Deed.hazard(self) -> Hazard? {
-  if self is :shortcut(shortcut) { shortcut.hazard } else { none }
+// The mishap that a shortcut seems to have led to. A favor has none, as its arrow goes to a person.
+pub fn Deed.direct_mishap(self) -> Mishap? {
+  if self is :shortcut(shortcut) { shortcut.mishap } else { none }
 }
 
-// The hazard at the end of a decision's arrows. An errand has no excuse, so it's never asked this.
-pub fn Deed.mishap(self) -> Hazard? {
-  if self is :shortcut(shortcut) | :favor(shortcut) { shortcut.hazard } else { none }
+// The mishap at the end of a decision's arrows, which for a favor is that of the shortcut that it
+// led to. An errand has no excuse, so it's never asked this.
+pub fn Deed.eventual_mishap(self) -> Mishap? {
+  if self is :shortcut(shortcut) | :favor(shortcut) { shortcut.mishap } else { none }
 }
 
 pub fn Case.name(self, seat: Seat) -> Text { @people[seat].villager.called }
 
 pub fn Case.script(self, seat: Seat) -> Script { @people[seat].deed.script() }
 
-// Those who cut a corner that seems to have led to this hazard.
-pub fn Case.suspects(self, hazard: Hazard) -> List<Seat> {
-  all_seats.filter(seat => @people[seat].deed.hazard() == hazard)
+// Those who cut a corner that seems to have led to this mishap.
+pub fn Case.suspects(self, mishap: Mishap) -> List<Seat> {
+  all_seats.filter(seat => @people[seat].deed.direct_mishap() == mishap)
 }
 
 // Those who give this person as their excuse.

@@ -1,7 +1,7 @@
 // What a chair can do and see from the page. The inquiry is private, so a chair who's given a Desk
 // can't look at the truth, or at a reenactment that there was no room for.
 import ../rules/changes { Changes, Seat }
-import ../rules/day { Hazard, Replay }
+import ../rules/day { Mishap, Replay }
 import ../rules/inquiry { Inquiry, Move }
 import ./case { Case }
 
@@ -21,9 +21,9 @@ pub fn Desk.excuse(self, seat: Seat) -> Seat? { @inquiry.known_excuse(seat) }
 
 pub fn Desk.record(self) -> List<Changes> { @inquiry.record.held }
 
-// Those whose cards have an arrow to this hazard.
-pub fn Desk.suspects(self, hazard: Hazard) -> List<Seat> {
-  @inquiry.case.suspects(hazard).filter(seat => @inquiry.has_confessed(seat))
+// Those whose cards have an arrow to this mishap.
+pub fn Desk.suspects(self, mishap: Mishap) -> List<Seat> {
+  @inquiry.case.suspects(mishap).filter(seat => @inquiry.has_confessed(seat))
 }
 
 // How a reenactment went, if it's on the record.

@@ -5,7 +5,7 @@
 import codec
 import sha256 { Sha256 }
 import ../rules/changes { Seat }
-import ../rules/day { Cause, Hazard }
+import ../rules/day { Cause, Mishap }
 import ./case { Case, Deed, case_count }
 import ./generate { generate }
 
@@ -19,7 +19,7 @@ fn describe(case: Case) -> List<Text> {
     )
   }
 
-  for at, cause in case.day.causes { lines.push("{Hazard.all[at].name}: {describe_cause(cause)}") }
+  for at, cause in case.day.causes { lines.push("{Mishap.all[at].name}: {describe_cause(cause)}") }
   lines
 }
 

@@ -1,13 +1,13 @@
 // What the parish newsletter prints once the findings are out.
 import ../rules/changes { Seat, alone, seat_count, together }
-import ../rules/day { Hazard }
+import ../rules/day { Mishap }
 import ../rules/excuses { Sequel }
 import ../rules/inquiry { Inquiry }
 import ../rules/record { true_part }
 import ../rules/verdict { Outcome, Standing, Target, grudge, outcome, outcomes, standing }
 import ./account { listed }
 import ./case { Case, all_seats }
-import ./hazards { bad_luck }
+import ./mishaps { bad_luck }
 import ./villagers { naming }
 
 pub data Story { seat: Seat, outcome: Outcome, text: Text, sequel: Sequel, grudge: Target? }
@@ -175,10 +175,10 @@ pub fn growers_grudge(news: [Story]) -> Text? {
   "Mr. Gribble is sure that {escaped.with_noun("culprit", "culprits")} went free, and has moved his compost heap up against the Chair's fence."
 }
 
-// What a hazard really came from.
-pub fn explanation(case: Case, hazard: Hazard) -> Text {
-  match case.day.causes[Int(hazard)] {
-    :bad_luck => "That would have happened anyway. {bad_luck(hazard)}"
+// What a mishap really came from.
+pub fn explanation(case: Case, mishap: Mishap) -> Text {
+  match case.day.causes[Int(mishap)] {
+    :bad_luck => "That would have happened anyway. {bad_luck(mishap)}"
     :one(seat) => "That was because {case.name(seat)} {case.script(seat).did}."
     :both(one, other) => "Either {case.name(one)} or {case.name(other)} could have prevented it without the other, so each of them mattered alone."
     :either(one, other) => "{case.name(one)} and {case.name(other)} each did enough, so neither could have prevented it alone."

@@ -2,13 +2,13 @@
 // fingerprints.tests fails if a change here alters any of them.
 import random { Rng }
 import ../rules/changes { Seat, seat_count }
-import ../rules/day { Cause, Day, Hazard }
+import ../rules/day { Cause, Day, Mishap }
 import ./case { Case, CaseNumber, Deed, Person, all_seats }
 import ./favors { Errand }
 import ./shortcuts { Shortcut }
 import ./villagers { Villager }
 
-// How one hazard came about, and how many people look responsible for it.
+// How one mishap came about, and how many people look responsible for it.
 table Shape            | suspects: Int {
   luck                 | 1
   luck_with_two_decoys | 2
@@ -57,18 +57,18 @@ pub fn generate(number: CaseNumber) -> Case {
 // It doesn't promise that of `chance`, so only those four are used here.
 fn happens(edit rng: Rng, chance: F64) -> Bool { rng.float() < chance }
 
-// They're in the order of their hazards, and just one is the pilot's.
+// They're in the order of their mishaps, and just one is the pilot's.
 fn draw_shortcuts(edit rng: Rng, plot: [Shape]) -> List<Shortcut> {
   var shortcuts = List<Shortcut>()
-  for at, hazard in Hazard.all {
-    choices = Shortcut.all.filter(shortcut => shortcut.hazard == hazard and not shortcut.is_pilots)
+  for at, mishap in Mishap.all {
+    choices = Shortcut.all.filter(shortcut => shortcut.mishap == mishap and not shortcut.is_pilots)
     shortcuts.append(rng.sample(choices, plot[at].suspects))
   }
 
   at = rng.below(shortcuts.size)
-  hazard = shortcuts[at].hazard
+  mishap = shortcuts[at].mishap
   shortcuts[at] =
-    Shortcut.all.filter(shortcut => shortcut.hazard == hazard and shortcut.is_pilots)[0]
+    Shortcut.all.filter(shortcut => shortcut.mishap == mishap and shortcut.is_pilots)[0]
   shortcuts
 }
 
@@ -104,13 +104,15 @@ fn add_favors(edit rng: Rng, edit people: List<Person>, count: Int) {
   }
 }
 
-// An errand holds up two suspects for the same hazard, or else it's the excuse for a favor.
+// An errand holds up two suspects for the same mishap, or else it's the excuse for a favor.
 fn draw_errand_runners(edit rng: Rng, people: [Person]) -> List<Seat> {
   var choices: List<List<Seat>> = [[1]]
   for seat in 2..seat_count - 1 {
     (one, next) = (people[seat], people[seat + 1])
     are_free = one.excuse is none and next.excuse is none
-    if are_free and one.deed.hazard() is some(hazard) and next.deed.hazard() == hazard {
+    if are_free
+        and one.deed.direct_mishap() is some(mishap)
+        and next.deed.direct_mishap() == mishap {
       choices.push([seat, seat + 1])
     }
   }
@@ -125,8 +127,8 @@ fn draw_day(edit rng: Rng, plot: [Shape], people: [Person]) -> Day {
   }
 
   var causes = [Cause.bad_luck; 4]
-  for at, hazard in Hazard.all {
-    var suspects = all_seats.filter(seat => people[seat].deed.hazard() == hazard)
+  for at, mishap in Mishap.all {
+    var suspects = all_seats.filter(seat => people[seat].deed.direct_mishap() == mishap)
     rng.shuffle(edit suspects)
     causes[at] = match plot[at] {
       :luck | :luck_with_two_decoys => :bad_luck

@@ -30,7 +30,7 @@ test "every real link is one that a witness tells of" {
     expect case.day.prompts[seat] is none or case.day.prompts[seat] == person.excuse
     expect person.deed is :shortcut(_) or not case.obliged_by(seat).is_empty()
     for at, cause in case.day.causes {
-      if cause.involves(seat) { expect person.deed.hazard() == Hazard.all[at] }
+      if cause.involves(seat) { expect person.deed.direct_mishap() == Mishap.all[at] }
     }
   }
 }

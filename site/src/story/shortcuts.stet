@@ -1,8 +1,8 @@
-// The corners that someone may have cut. Each looks as if it led to one of the hazards.
-import ../rules/day { Hazard }
+// The corners that someone may have cut. Each looks as if it led to one of the mishaps.
+import ../rules/day { Mishap }
 import ./script { Script }
 
-pub table Shortcut | hazard: Hazard   | is_pilots: Bool {
+pub table Shortcut | mishap: Mishap   | is_pilots: Bool {
   taped_throttle   | :runaway_motor   | true
   third_vacuum     | :runaway_motor   | false
   nail_fuse        | :runaway_motor   | false
@@ -124,7 +124,7 @@ pub fn Shortcut.script(self) -> Script {
       did: "parked the van across the marquee's door",
       instead: "parks the van in the field",
       confession: "I parked across the door of the marquee. You could still get a leek through.",
-      reason: "I left the hazard lights on, which makes it legal.",
+      reason: "I left the mishap lights on, which makes it legal.",
       mention: "Nobody could get a barrow into the marquee, thanks to NAME's van.",
     }
     :borrowed_trestle => Script {
@@ -154,8 +154,8 @@ pub fn Shortcut.script(self) -> Script {
   }
 }
 
-test "each hazard has a shortcut for the pilot, and three for anyone else" (hazard: Hazard) {
-  shortcuts = Shortcut.all.filter(shortcut => shortcut.hazard == hazard)
+test "each mishap has a shortcut for the pilot, and three for anyone else" (mishap: Mishap) {
+  shortcuts = Shortcut.all.filter(shortcut => shortcut.mishap == mishap)
   expect shortcuts.count(shortcut => shortcut.is_pilots) == 1
   expect shortcuts.count(shortcut => not shortcut.is_pilots) == 3
 }

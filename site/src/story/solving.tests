@@ -1,6 +1,6 @@
 // A careful chair plays every case from its first question to its published findings.
 import ../rules/changes { Changes, Seat, alone, together }
-import ../rules/day { Hazard }
+import ../rules/day { Mishap }
 import ../rules/inquiry { Inquiry, Question }
 import ../rules/verdict { Finding }
 import ./case { all_seats, case_count }
@@ -18,7 +18,7 @@ fn hear_everyone(edit desk: Desk) {
 }
 
 // First it tries each decision alone, apart from those that it has already seen knocked on to no
-// effect. Then it tries pairs for any hazard that's still unexplained.
+// effect. Then it tries pairs for any mishap that's still unexplained.
 fn investigate(edit desk: Desk) {
   var stand_ins = Map<Seat, Seat>()
   for seat in all_seats {
@@ -30,11 +30,11 @@ fn investigate(edit desk: Desk) {
     }
   }
 
-  for hazard in Hazard.all { try_pairs(edit desk, hazard, stand_ins) }
+  for mishap in Mishap.all { try_pairs(edit desk, mishap, stand_ins) }
 }
 
-fn try_pairs(edit desk: Desk, hazard: Hazard, stand_ins: Map<Seat, Seat>) {
-  suspects = desk.suspects(hazard)
+fn try_pairs(edit desk: Desk, mishap: Mishap, stand_ins: Map<Seat, Seat>) {
+  suspects = desk.suspects(mishap)
   if suspects.any(seat => saved(desk, alone(seat)) == true) { return }
 
   for at, one in suspects {

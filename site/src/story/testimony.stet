@@ -1,10 +1,10 @@
 // What's said in the witness box.
 import ../rules/changes { Seat }
-import ../rules/day { Hazard }
+import ../rules/day { Mishap }
 import ../rules/excuses { Origin, Reason }
 import ../rules/inquiry { Inquiry, Question }
 import ./case { Case }
-import ./hazards { happened, origin_words }
+import ./mishaps { happened, origin_words }
 import ./villagers { naming }
 
 pub table wording(question: Question) -> Str {
@@ -60,16 +60,17 @@ fn reason_text(reason: Reason, name: Str, named: Str) -> Text {
 fn retraction(inquiry: Inquiry, seat: Seat, named: Str) -> List<Text> {
   person = inquiry.case.people[seat]
   admission = "{naming(person.villager.voice().retraction, named)} The real reason? {person.deed.script().reason}"
-  if person.deed.mishap() is some(hazard) and inquiry.known_origin(hazard) is some(origin) {
-    [admission, amends(hazard, origin)]
+  if person.deed.eventual_mishap() is some(mishap)
+      and inquiry.known_origin(mishap) is some(origin) {
+    [admission, amends(mishap, origin)]
   } else {
     [admission]
   }
 }
 
-fn amends(hazard: Hazard, origin: Origin) -> Text {
+fn amends(mishap: Mishap, origin: Origin) -> Text {
   link = if origin == :bad_luck { "by" } else { "because of" }
-  "I name no names, but let me make amends. {happened(hazard)} {link} {origin_words(origin)}."
+  "I name no names, but let me make amends. {happened(mishap)} {link} {origin_words(origin)}."
 }
 
 // What's said in a confrontation gives away nothing but a retraction, so a liar who stands firm

@@ -12,15 +12,15 @@ test "in every case, a liar who retracts gives their reason, and makes true amen
     replies = showdown(inquiry, seat)?.replies else panic("nothing was said")
     expect replies[0].contains(case.name(named)) and replies[0].ends_with(case.script(seat).reason)
 
-    hazard = case.people[seat].deed.mishap() else panic("the arrows lead nowhere")
-    truth = match case.day.causes[Int(hazard)] {
+    mishap = case.people[seat].deed.eventual_mishap() else panic("the arrows lead nowhere")
+    truth = match case.day.causes[Int(mishap)] {
       :bad_luck => "by bad luck"
       :one(_) => "because of one decision"
       :both(_, _) => "because of two decisions that were both needed"
       :either(_, _) => "because of two decisions that each did enough"
     }
 
-    expect replies[1].ends_with("{happened(hazard)} {truth}.")
+    expect replies[1].ends_with("{happened(mishap)} {truth}.")
     expect not all_seats.any(anyone => replies[1].contains(case.name(anyone)))
   }
 }

@@ -1,6 +1,6 @@
 // Makes a twin of a case, which differs from it wherever an inquiry couldn't tell.
 import ../rules/changes { Seat }
-import ../rules/day { Cause, Day, Hazard }
+import ../rules/day { Cause, Day, Mishap }
 import ../rules/excuses { origin_of }
 import ../rules/inquiry { Inquiry }
 import ./case { Case, Deed, all_seats }
@@ -62,9 +62,9 @@ fn other_day(inquiry: Inquiry) -> Day {
     if fits_record(inquiry, Day { ..day, prompts }) { day = Day { ..day, prompts } }
   }
 
-  for at, hazard in Hazard.all {
-    for cause in possible_causes(inquiry.case.suspects(hazard)) {
-      if inquiry.known_origin(hazard) is some(told) and origin_of(cause) != told { continue }
+  for at, mishap in Mishap.all {
+    for cause in possible_causes(inquiry.case.suspects(mishap)) {
+      if inquiry.known_origin(mishap) is some(told) and origin_of(cause) != told { continue }
       var causes = copy day.causes
       causes[at] = cause
       if cause != real.causes[at] and fits_record(inquiry, Day { ..day, causes }) {

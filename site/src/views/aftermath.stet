@@ -1,12 +1,12 @@
 // The parish newsletter, and the whole truth.
 import ../game
 import ../rules/changes { Seat }
-import ../rules/day { Hazard }
+import ../rules/day { Mishap }
 import ../story/gazette {
   Score, Story, caption, explanation, growers_grudge, grudge_text, headline, lead, score,
   sequel_text, stories,
 }
-import ../story/hazards { happened }
+import ../story/mishaps { happened }
 import ./board { Board }
 import ./portrait { Portrait }
 import ./village { Village, mood_of }
@@ -81,8 +81,8 @@ view Truth(on.pick: Seat) {
   <div class="desk">
     <section class="sheet truth">
       <h2>"What really happened"</h2>
-      for hazard in Hazard.all {
-        <p><strong>"{happened(hazard)}."</strong> " {explanation(game.case, hazard)}"</p>
+      for mishap in Mishap.all {
+        <p><strong>"{happened(mishap)}."</strong> " {explanation(game.case, mishap)}"</p>
       }
       <p class="muted">
         "A solid arrow was a real cause, and a crossed one led nowhere. Press a card to reenact the day without it, off the record."

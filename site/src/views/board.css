@@ -49,7 +49,7 @@
 .alleged .shaft, .imagined .shaft { stroke-dasharray: 1 4.5; }
 .real { stroke: var(--red); stroke-width: 3; }
 
-.hazard {
+.mishap {
   display: grid;
   place-content: center;
   justify-items: center;
@@ -66,7 +66,7 @@
 }
 
 .origin { padding: 0.1rem 0.3rem; border-radius: 5px; background: #fff; color: var(--ink); font-size: 0.7rem; }
-.hazard.averted, .upshot.spared { background: var(--green); color: #fff; }
+.mishap.averted, .upshot.spared { background: var(--green); color: #fff; }
 
 .upshot {
   padding: 0.45rem 0.8rem;
@@ -85,9 +85,9 @@
   .board, .board.deep { --arrow: 1rem; --portrait: 1.7rem; }
   .decision { flex-direction: column; justify-content: center; gap: 0.15rem; padding-inline: 0.15rem; text-align: center; }
   .deed { font-size: 0.76rem; }
-  .deep .deed, .deep .hazard, .who { font-size: 0.68rem; }
+  .deep .deed, .deep .mishap, .who { font-size: 0.68rem; }
   .fate, .stamp { font-size: 0.64rem; }
   .origin { padding-inline: 0.1rem; font-size: 0.64rem; font-weight: 400; }
-  .deep .hazard { padding-inline: 0.1rem; }
-  .hazard { font-size: 0.74rem; }
+  .deep .mishap { padding-inline: 0.1rem; }
+  .mishap { font-size: 0.74rem; }
 }

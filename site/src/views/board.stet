@@ -2,10 +2,10 @@
 import icons { Icon }
 import ../game
 import ../rules/changes { Changes, Seat, alone }
-import ../rules/day { Fate, Hazard, Replay, accident }
-import ../story/hazards { averted, happened, origin_words }
+import ../rules/day { Fate, Mishap, Replay, accident }
+import ../story/mishaps { averted, happened, origin_words }
 import ./layout { Layout, Place }
-import ./links { Link, excuse_link, hazard_link }
+import ./links { Link, excuse_link, mishap_link }
 import ./portrait { Portrait }
 
 // `replay` is the run of the day to show, and `selected` the cards that are held down. The stamps
@@ -13,7 +13,7 @@ import ./portrait { Portrait }
 pub view Board(replay: Replay = accident, selected: Changes = [], seen: [Changes], on.pick: Seat) {
   live layout = Layout(game.inquiry)
 
-  <div class="board" class.deep={@layout.hazard_column() == 3}>
+  <div class="board" class.deep={@layout.mishap_column() == 3}>
     for seat in @layout.reading_order() {
       place = @layout.place_of(seat)
       <ExcuseArrow seat={seat} place={place} seen={seen}/>
@@ -30,11 +30,11 @@ pub view Board(replay: Replay = accident, selected: Changes = [], seen: [Changes
           <div class="unknown" aria-hidden="true">"?"</div>
         }
       </Cell>
-      <HazardArrow seat={seat} into={Place { ..place, column: @layout.hazard_column() }}/>
+      <MishapArrow seat={seat} into={Place { ..place, column: @layout.mishap_column() }}/>
     }
-    for hazard in Hazard.all {
-      <Cell place={@layout.place_of_hazard(hazard)}>
-        <HazardCard hazard={hazard} has_happened={replay.has(hazard)}/>
+    for mishap in Mishap.all {
+      <Cell place={@layout.place_of_mishap(mishap)}>
+        <MishapCard mishap={mishap} has_happened={replay.has(mishap)}/>
       </Cell>
     }
   </div>
@@ -86,17 +86,17 @@ view ExcuseArrow(seat: Seat, place: Place, seen: [Changes]) {
   />
 }
 
-view HazardArrow(seat: Seat, into: Place) {
-  hazard = game.case.people[seat].deed.hazard() else return
+view MishapArrow(seat: Seat, into: Place) {
+  mishap = game.case.people[seat].deed.direct_mishap() else return
 
   if not game.inquiry.knows(seat, :what) { return }
 
-  link = hazard_link(game.inquiry, seat, hazard)
+  link = mishap_link(game.inquiry, seat, mishap)
 
   <Arrow
     into={into}
     link={link}
-    label="{game.case.name(seat)}'s decision {link_words(link)} this: {happened(hazard)}"
+    label="{game.case.name(seat)}'s decision {link_words(link)} this: {happened(mishap)}"
   />
 }
 
@@ -149,20 +149,20 @@ view Card(seat: Seat, fate: Fate, is_selected: Bool, is_tried: Bool, on.pick) {
   </button>
 }
 
-table icon_of(hazard: Hazard) -> icons.Drawing {
+table icon_of(mishap: Mishap) -> icons.Drawing {
   :runaway_motor   => icons.gauge
   :lost_skirt      => icons.wind
   :open_ring       => icons.fence
   :marrows_outside => icons.tent
 }
 
-view HazardCard(hazard: Hazard, has_happened: Bool) {
-  <div class="hazard" class.averted={not has_happened}>
-    <Icon name={icon_of(hazard)}/>
+view MishapCard(mishap: Mishap, has_happened: Bool) {
+  <div class="mishap" class.averted={not has_happened}>
+    <Icon name={icon_of(mishap)}/>
     <span>
-      if has_happened { {happened(hazard)} } else { {averted(hazard)} }
+      if has_happened { {happened(mishap)} } else { {averted(mishap)} }
     </span>
-    if game.inquiry.known_origin(hazard) is some(origin) {
+    if game.inquiry.known_origin(mishap) is some(origin) {
       <span class="origin">"Cause: {origin_words(origin)}"</span>
     }
   </div>

@@ -125,7 +125,7 @@ test "the key explains the arrows until the findings are out" {
 }
 
 // The mishaps whose cards say how they came about.
-fn told(tab: BrowserTab) -> List<Text> { tab.texts(css(".hazard:has(.origin) span")) }
+fn told(tab: BrowserTab) -> List<Text> { tab.texts(css(".mishap:has(.origin) span")) }
 
 test "a retraction crosses its arrow, and goes on the mishap's card and in the report" {
   tab = hear_everyone("/?case=42")

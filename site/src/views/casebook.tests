@@ -285,7 +285,7 @@ test "each line has what its case's own pages show" {
     tab.click(role(:button, title))
     (front, totals) = (tab.texts(css(".case-number, .splash h2")), tab.texts(css(".totals dd")))
     tab.click("Reenactments")
-    held = tab.count(css(".minutes tbody tr"))
+    held = tab.count(css(".record tbody tr"))
     expect line == "{front.join(" | ")} | {held} | {totals[0]} | {totals.get(4) else "—"}"
   }
 

@@ -21,8 +21,8 @@ fn check_board(inquiry: Inquiry) {
       expect layout.place_of(asker).covers(place.column - 1, place.row)
     }
 
-    if person.deed.hazard() is some(hazard) {
-      expect layout.place_of_hazard(hazard).covers(place.column + 1, place.row)
+    if person.deed.direct_mishap() is some(mishap) {
+      expect layout.place_of_mishap(mishap).covers(place.column + 1, place.row)
     }
   }
 }

@@ -1,6 +1,6 @@
 // How each arrow on the board is drawn.
 import ../rules/changes { Changes, Seat }
-import ../rules/day { Hazard }
+import ../rules/day { Mishap }
 import ../rules/inquiry { Inquiry }
 
 // A link is only somebody's word until it's been shown to be real, or not to be.
@@ -28,11 +28,11 @@ pub fn excuse_link(inquiry: Inquiry, seen: [Changes], seat: Seat) -> Link {
   if seen.any(changes => inquiry.fell_away(changes).has(seat)) { :real } else { :alleged }
 }
 
-pub fn hazard_link(inquiry: Inquiry, seat: Seat, hazard: Hazard) -> Link {
+pub fn mishap_link(inquiry: Inquiry, seat: Seat, mishap: Mishap) -> Link {
   claim (result == :alleged) == not inquiry.is_published
 
   if not inquiry.is_published { return :alleged }
-  link_if(inquiry.case.day.causes[Int(hazard)].involves(seat))
+  link_if(inquiry.case.day.causes[Int(mishap)].involves(seat))
 }
 
 // Neither an arrow nor a mishap's card gives away anything that hasn't come out.
@@ -41,11 +41,11 @@ pub proof fn links_keep_secrets(
   other: Inquiry,
   seen: [Changes],
   seat: Seat,
-  hazard: Hazard,
+  mishap: Mishap,
 ) {
   require one.looks_like(other) and every changes in seen { one.record.held.has(changes) }
   claim excuse_link(one, seen, seat) == excuse_link(other, seen, seat)
-  claim one.known_origin(hazard) == other.known_origin(hazard)
+  claim one.known_origin(mishap) == other.known_origin(mishap)
 }
 
 fn link_if(is_real: Bool) -> Link {

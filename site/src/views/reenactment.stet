@@ -9,7 +9,7 @@ import ../scene/exhibits { Marrow }
 import ../scene/player { Player }
 import ../story/account { differences, listed, remark }
 import ./board { Board }
-import ./minutes { Minutes }
+import ./record_table { RecordTable }
 
 // `count` numbers the showings, so that the same film can be shown twice running.
 data Showing { changes: Changes, count: Int, is_new: Bool, has_ended: Bool = false }
@@ -25,7 +25,7 @@ pub view Reenactment(edit selected: Changes, on.finish) {
   })
 
   live on_board = if @showing is some(film) and @selected.is_empty() {
-    if film.has_ended { @replay } else { Replay { ..@replay, hazards: accident.hazards } }
+    if film.has_ended { @replay } else { Replay { ..@replay, mishaps: accident.mishaps } }
   } else {
     accident
   }
@@ -71,7 +71,7 @@ pub view Reenactment(edit selected: Changes, on.finish) {
         </button>
       }
     </div>
-    <Minutes seen={@seen} on.watch={show(value)}/>
+    <RecordTable seen={@seen} on.watch={show(value)}/>
   </div>
 }
 

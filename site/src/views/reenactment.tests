@@ -198,7 +198,7 @@ test "the results stay in sight on the record when three decisions have fallen a
   for width in [905, 1300] {
     tab.resize(width, 900)
     (header, result) =
-      (tab.bounding_box(css(".minutes header")), tab.bounding_box(css("td .flattened")))
+      (tab.bounding_box(css(".record header")), tab.bounding_box(css("td .flattened")))
     expect result.x + result.width <= header.x + header.width
   }
 }

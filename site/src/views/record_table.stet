@@ -1,4 +1,4 @@
-// The table of reenactments that have been held.
+// "The record", which is the table of the reenactments that have been held.
 import fields
 import extra/data_table
 import ../game
@@ -6,12 +6,12 @@ import ../rules/changes { Changes }
 import ../scene/flight { ending_of }
 import ../story/account { fallen_names, names_of }
 
-data Minute { number: Int, changed: Text, fell_away: Text, ending: Text, marrows: Text }
-Minute is fields.Fields
+data Row { number: Int, changed: Text, fell_away: Text, ending: Text, marrows: Text }
+Row is fields.Fields
 
-fn minute(changes: Changes) -> Minute {
+fn row_for(changes: Changes) -> Row {
   replay = game.case.day.reenact(changes)
-  Minute {
+  Row {
     number: game.inquiry.record.number_of(changes),
     changed: names_of(game.case, changes),
     fell_away: fallen_names(game.inquiry, changes),
@@ -20,7 +20,7 @@ fn minute(changes: Changes) -> Minute {
   }
 }
 
-pub view Minutes(seen: List<Changes>, on.watch: Changes) {
+pub view RecordTable(seen: List<Changes>, on.watch: Changes) {
   live columns = [
     data_table.column("number", "No.", sortable: false),
     data_table.column("changed", "Changed"),
@@ -28,9 +28,9 @@ pub view Minutes(seen: List<Changes>, on.watch: Changes) {
     data_table.column("ending", "What happened", sortable: false),
     data_table.column("marrows", "Marrows"),
   ]
-  live table = data_table.table(seen.map(minute), row => "{row.number}", @columns)
+  live table = data_table.table(seen.map(row_for), row => "{row.number}", @columns)
 
-  <section class="sheet minutes">
+  <section class="sheet record">
     <header>
       <h2>"The record"</h2>
       <button class="link" on.click={on.watch([])}>"Reenact it unchanged"</button>

@@ -1,15 +1,15 @@
 // The words for the four things that went wrong.
-import ../rules/day { Hazard }
+import ../rules/day { Mishap }
 import ../rules/excuses { Origin }
 
-pub table happened(hazard: Hazard) -> Str {
+pub table happened(mishap: Mishap) -> Str {
   :runaway_motor   => "The motor ran away"
   :lost_skirt      => "The skirt came off"
   :open_ring       => "The ring didn't hold"
   :marrows_outside => "The marrows were outside"
 }
 
-pub table averted(hazard: Hazard) -> Str {
+pub table averted(mishap: Mishap) -> Str {
   :runaway_motor   => "The motor behaves"
   :lost_skirt      => "The skirt stays on"
   :open_ring       => "The ring is secure"
@@ -24,7 +24,7 @@ pub table origin_words(origin: Origin) -> Str {
 }
 
 // What was really behind it, when it was nobody's fault.
-pub table bad_luck(hazard: Hazard) -> Str {
+pub table bad_luck(mishap: Mishap) -> Str {
   :runaway_motor   => "A wasp had got into the switch."
   :lost_skirt      => "A mole had come up in just the wrong place."
   :open_ring       => "A Shetland pony had eaten that side of it."
