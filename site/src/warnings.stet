@@ -1,7 +1,7 @@
 // Tells the chair of moves that didn't reach the save. None of these goes away on a timer, since
 // its tab may be in the background.
 import widgets/toasts
-import ./story/account { listed }
+import ./prose { listed }
 
 pub fn say_not_saved() { warn("Your changes couldn't be saved on this device.") }
 

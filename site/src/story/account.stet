@@ -1,4 +1,5 @@
 // The clerk's account of a reenactment. It only tells of what the inquiry has heard or seen.
+import ../prose { listed }
 import ../rules/changes { Changes, Seat, alone, together }
 import ../rules/day { Fate, Replay }
 import ../rules/inquiry { Inquiry }
@@ -118,9 +119,3 @@ fn weight_against(case: Case, record: Record, seat: Seat, partner: Seat) -> Text
 }
 
 pub fn names_of(case: Case, seats: [Seat]) -> Text { listed(seats.map(seat => case.name(seat))) }
-
-// As in "A, B and C".
-pub fn listed(names: [Text]) -> Text {
-  if names.size < 2 { return names.join("") }
-  "{names[..names.size - 1].join(", ")} and {names[names.size - 1]}"
-}

@@ -150,5 +150,3 @@ test "every account gives true causes, and tells of changes, then falls, then lo
     }
   }
 }
-
-expect listed([]) == "" and listed(["A"]) == "A" and listed(["A", "B", "C"]) == "A, B and C"

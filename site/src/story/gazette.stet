@@ -1,11 +1,11 @@
 // What the parish newsletter prints once the findings are out.
+import ../prose { listed }
 import ../rules/changes { Seat, alone, seat_count, together }
 import ../rules/day { Mishap }
 import ../rules/excuses { Sequel }
 import ../rules/inquiry { Inquiry }
 import ../rules/record { true_part }
 import ../rules/verdict { Outcome, Standing, Target, grudge, outcome, outcomes, standing }
-import ./account { listed }
 import ./case { Case, all_seats }
 import ./mishaps { bad_luck }
 import ./villagers { naming }

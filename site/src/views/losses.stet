@@ -1,7 +1,7 @@
 // Says what a damaged save has cost, until the next move replaces it.
 import ../game
 import ../progress { Loss }
-import ../story/account { listed }
+import ../prose { listed }
 import ../story/case { CaseNumber }
 
 pub view Losses() {

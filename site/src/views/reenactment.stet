@@ -7,7 +7,7 @@ import ../rules/day { Replay, accident }
 import ../rules/record { most_reenactments }
 import ../scene/exhibits { Marrow }
 import ../scene/player { Player }
-import ../story/account { differences, listed, remark }
+import ../story/account { differences, names_of, remark }
 import ./board { Board }
 import ./record_table { RecordTable }
 
@@ -92,7 +92,7 @@ fn title_of(shown: Changes?) -> Text {
 fn prompt(selected: Changes) -> Text {
   if not can_watch(selected) { return "The stand-in marrows have run out." }
   if not selected.is_empty() {
-    return "What if {listed(selected.map(seat => game.case.name(seat)))} had acted differently?"
+    return "What if {names_of(game.case, selected)} had acted differently?"
   }
 
   if game.inquiry.is_published { return "Try anything you like, off the record." }
