@@ -1,49 +1,45 @@
 // The clerk's account of a reenactment. It only tells of what the inquiry has heard or seen.
 import ../prose { listed }
 import ../rules/changes { Changes, Seat, alone, together }
-import ../rules/day { Fate, Replay }
 import ../rules/inquiry { Inquiry }
 import ../rules/record { Record }
 import ./case { Case, all_seats }
 
 part account_secrecy
 
-// How people behave differently.
+// How people behave differently. Nobody comes between the changes and what fell away, or they'd
+// read as its cause.
 pub fn differences(inquiry: Inquiry, changes: Changes) -> List<Text> {
   if changes.is_empty() { return ["Everyone does just what they did on the day."] }
 
-  replay = inquiry.case.day.reenact(changes)
-  telling_order(inquiry, replay).filter_map(seat => difference(inquiry, changes, replay, seat))
+  changed = changes.filter(seat => inquiry.knows(seat, :what))
+  fallen = inquiry.fell_away(changes)
+  cause = if changes.size == 1 { "So" } else { "Because of one change or the other," }
+  on_changes(inquiry.case, changed)
+    + on_fallen(inquiry.case, fallen, cause)
+    + on_lost_excuses(inquiry.case, left_without_excuse(inquiry, changed + fallen))
 }
 
-// Nobody comes between the changes and what fell away, or they'd read as its cause.
-fn telling_order(inquiry: Inquiry, replay: Replay) -> List<Seat> {
-  seats_with(inquiry, replay, :changed)
-    + seats_with(inquiry, replay, :knocked_on)
-    + seats_with(inquiry, replay, :as_on_the_day)
+// Those who go on as before, though their excuse named someone whose decision is `gone`.
+fn left_without_excuse(inquiry: Inquiry, gone: [Seat]) -> List<Seat> {
+  all_seats.filter(seat => {
+    not gone.has(seat) and inquiry.known_excuse(seat) is some(named) and gone.has(named)
+  })
 }
 
-fn seats_with(inquiry: Inquiry, replay: Replay, fate: Fate) -> List<Seat> {
-  all_seats.filter(seat => inquiry.known_fate(replay, seat) == fate)
+fn on_changes(case: Case, seats: [Seat]) -> List<Text> { seats.map(seat => instead(case, seat)) }
+
+// The first gives the cause, and the rest share it.
+fn on_fallen(case: Case, seats: [Seat], cause: Str) -> List<Text> {
+  first = seats.first() else return []
+  ["{cause} {instead(case, first)}"] + seats[1..].map(seat => "And {instead(case, seat)}")
 }
 
-fn difference(inquiry: Inquiry, changes: Changes, replay: Replay, seat: Seat) -> Text? {
-  case = inquiry.case
-  match try inquiry.known_fate(replay, seat) {
-    :changed => "{case.name(seat)} {case.script(seat).instead}."
-    :knocked_on => {
-      follows_another =
-        all_seats.any(other => other < seat and inquiry.known_fate(replay, other) == :knocked_on)
-      cause = if changes.size == 1 { "So" } else { "Because of one change or the other," }
-      "{if follows_another { "And" } else { cause }} {case.name(seat)} {case.script(seat).instead}."
-    }
-    :as_on_the_day => {
-      asker = try inquiry.known_excuse(seat)
-      if inquiry.known_fate(replay, asker) is none | some(:as_on_the_day) { return none }
-      "{case.name(seat)} now has no excuse, and does the same thing anyway."
-    }
-  }
+fn on_lost_excuses(case: Case, seats: [Seat]) -> List<Text> {
+  seats.map(seat => "{case.name(seat)} now has no excuse, and does the same thing anyway.")
 }
+
+fn instead(case: Case, seat: Seat) -> Text { "{case.name(seat)} {case.script(seat).instead}." }
 
 // For the record. Until everyone has owned up, it can't say that no decision fell away.
 pub fn fallen_names(inquiry: Inquiry, changes: Changes) -> Text {

@@ -7,11 +7,15 @@ pub proof fn account_keeps_secrets(one: Inquiry, other: Inquiry, changes: Change
   claim differences(one, changes) == differences(other, changes)
 
   if changes.is_empty() { return }
-  (replay, twin) = (one.case.day.reenact(changes), other.case.day.reenact(changes))
-  seats_agree(one, other, replay, twin, :changed)
-  seats_agree(one, other, replay, twin, :knocked_on)
-  seats_agree(one, other, replay, twin, :as_on_the_day)
-  lines_agree(one, other, changes, replay, twin, telling_order(one, replay))
+  changed = changes.filter(seat => one.knows(seat, :what))
+  fallen = one.fell_away(changes)
+  cause = if changes.size == 1 { "So" } else { "Because of one change or the other," }
+  filter_same(changes, seat => one.knows(seat, :what), seat => other.knows(seat, :what))
+  fallen_agree(one, other, changes)
+  lines_agree(one, other, changed, cause)
+  lines_agree(one, other, fallen, cause)
+  unexcused_agree(one, other, changed + fallen)
+  lines_agree(one, other, left_without_excuse(one, changed + fallen), cause)
 }
 
 // Nor does the remark on it, so it never tells how a reenactment that wasn't held would have gone.
@@ -36,56 +40,40 @@ pub proof fn record_keeps_secrets(one: Inquiry, other: Inquiry, changes: Changes
   require one.looks_like(other) and one.record.held.has(changes)
   claim fallen_names(one, changes) == fallen_names(other, changes)
 
+  fallen_agree(one, other, changes)
+  names_agree(one, other, one.fell_away(changes))
+}
+
+proof fn fallen_agree(one: Inquiry, other: Inquiry, changes: Changes) {
+  require one.looks_like(other) and one.record.held.has(changes)
+  claim identical(one.fell_away(changes), other.fell_away(changes))
+
   (replay, twin) = (one.case.day.reenact(changes), other.case.day.reenact(changes))
   filter_same(
     all_seats,
     seat => one.known_fate(replay, seat) == :knocked_on,
     seat => other.known_fate(twin, seat) == :knocked_on,
   )
-  prove identical(one.fell_away(changes), other.fell_away(changes))
-  names_agree(one, other, one.fell_away(changes))
 }
 
-proof fn seats_agree(one: Inquiry, other: Inquiry, replay: Replay, twin: Replay, fate: Fate) {
-  require every seat: Seat { one.known_fate(replay, seat) == other.known_fate(twin, seat) }
-  claim identical(seats_with(one, replay, fate), seats_with(other, twin, fate))
+proof fn unexcused_agree(one: Inquiry, other: Inquiry, gone: [Seat]) {
+  require one.looks_like(other)
+  claim identical(left_without_excuse(one, gone), left_without_excuse(other, gone))
+  claim every seat in left_without_excuse(one, gone) { one.has_confessed(seat) }
 
   filter_same(
     all_seats,
-    seat => one.known_fate(replay, seat) == fate,
-    seat => other.known_fate(twin, seat) == fate,
+    seat => not gone.has(seat) and one.known_excuse(seat) is some(named) and gone.has(named),
+    seat => not gone.has(seat) and other.known_excuse(seat) is some(named) and gone.has(named),
   )
 }
 
-proof fn lines_agree(
-  one: Inquiry,
-  other: Inquiry,
-  changes: Changes,
-  replay: Replay,
-  twin: Replay,
-  seats: [Seat],
-) {
-  require one.looks_like(other)
-  require every seat: Seat { one.known_fate(replay, seat) == other.known_fate(twin, seat) }
-  claim seats.filter_map(seat => difference(one, changes, replay, seat))
-    == seats.filter_map(seat => difference(other, changes, twin, seat))
-
-  if seats.is_empty() { return }
-  lines_agree(one, other, changes, replay, twin, seats[..seats.size - 1])
-  line_agrees(one, other, changes, replay, twin, seats[seats.size - 1])
-}
-
-proof fn line_agrees(
-  one: Inquiry,
-  other: Inquiry,
-  changes: Changes,
-  replay: Replay,
-  twin: Replay,
-  seat: Seat,
-) {
-  require one.looks_like(other)
-  require every each: Seat { one.known_fate(replay, each) == other.known_fate(twin, each) }
-  claim difference(one, changes, replay, seat) == difference(other, changes, twin, seat)
+// Whatever is said of those who have owned up is the same in both.
+proof fn lines_agree(one: Inquiry, other: Inquiry, seats: [Seat], cause: Str) {
+  require one.looks_like(other) and every seat in seats { one.has_confessed(seat) }
+  claim on_changes(one.case, seats) == on_changes(other.case, seats)
+  claim on_fallen(one.case, seats, cause) == on_fallen(other.case, seats, cause)
+  claim on_lost_excuses(one.case, seats) == on_lost_excuses(other.case, seats)
 }
 
 proof fn results_agree(one: Inquiry, other: Inquiry) {
