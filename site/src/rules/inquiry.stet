@@ -1,4 +1,4 @@
-// An inquiry from its first question to its published findings.
+// An inquiry and its moves, from the first question to the published findings.
 import json { Json }
 import ../story/case { Case, all_seats }
 import ./changes { Changes, Seat, seat_count }
@@ -6,6 +6,9 @@ import ./day { Fate, Mishap, Replay }
 import ./excuses { Origin, Response, Sequel, origin_of, respond }
 import ./record { Record }
 import ./verdict { Finding, Findings }
+
+// These have what has come out, what became of each excuse, and what it means to keep a secret.
+part inquiry_knowledge, inquiry_sequels, inquiry_secrecy
 
 pub type Question = what | why | who_else
 pub Question is Json
@@ -82,185 +85,6 @@ pub fn Inquiry.new(case: Case, moves: [Move]) -> Inquiry {
   var inquiry = Inquiry { case, record: Record(case.day), summoned: case.first_witnesses() }
   for move in moves { inquiry.play(move) }
   inquiry
-}
-
-pub fn Inquiry.has_asked(self, seat: Seat, question: Question) -> Bool {
-  @asked.has((seat, question))
-}
-
-pub fn Inquiry.has_confessed(self, seat: Seat) -> Bool { @has_asked(seat, :what) }
-
-pub fn Inquiry.has_spoken(self, seat: Seat) -> Bool { @asked.any(asking => asking.0 == seat) }
-
-// Publishing brings the whole story out, whatever the inquiry had heard.
-pub fn Inquiry.knows(self, seat: Seat, question: Question) -> Bool {
-  @is_published or @has_asked(seat, question)
-}
-
-// Who someone says put them up to it, once they've been asked.
-pub fn Inquiry.known_excuse(self, seat: Seat) -> Seat? {
-  if @knows(seat, :why) { @case.people[seat].excuse } else { none }
-}
-
-// What becomes of a decision in a replay, once that decision has come out.
-pub fn Inquiry.known_fate(self, replay: Replay, seat: Seat) -> Fate? {
-  if @knows(seat, :what) { replay.fates[seat] } else { none }
-}
-
-// Whose decisions fell away in a reenactment, among those that have come out.
-pub fn Inquiry.fell_away(self, changes: Changes) -> List<Seat> {
-  claim every seat: Seat {
-    result.has(seat)
-      == ((@is_published or @asked.has((seat, :what)))
-        and not changes.has(seat)
-        and @case.day.is_downstream(seat, changes))
-  }
-
-  replay = @case.day.reenact(changes)
-  all_seats.filter(seat => @known_fate(replay, seat) == :knocked_on)
-}
-
-// It still takes a reenactment to confront them with.
-pub fn Inquiry.is_open_to_confrontation(self, seat: Seat) -> Bool {
-  not @is_published and @known_excuse(seat) is not none and @confronted[seat] is none
-}
-
-// How a witness took it, if they've been confronted.
-pub fn Inquiry.response(self, seat: Seat) -> Response? {
-  claim (result is none) == (@confronted[seat] is none)
-  claim if @confronted[seat] is some(changes) and @case.people[seat].excuse is some(named) {
-    result == respond(@case.day, seat, named, changes)
-  }
-
-  respond(@case.day, seat, try @case.people[seat].excuse, try @confronted[seat])
-}
-
-pub fn Inquiry.has_retracted(self, seat: Seat) -> Bool {
-  // A witness retracts just when the reenactment that was put to them catches them out.
-  claim result
-    == (@confronted[seat] is some(changes)
-      and @case.people[seat].excuse is some(named)
-      and @case.day.is_downstream(named, changes)
-      and not @case.day.is_downstream(seat, changes))
-
-  // So nobody with a true excuse ever does.
-  claim if @case.day.prompts[seat] == @case.people[seat].excuse { not result }
-
-  @response(seat) == :retracts
-}
-
-// How a mishap came about, once someone whose arrows end at it has retracted.
-pub fn Inquiry.known_origin(self, mishap: Mishap) -> Origin? {
-  claim (result is not none) == any seat: Seat {
-    @has_retracted(seat) and @case.people[seat].deed.eventual_mishap() == mishap
-  }
-
-  // It's always true.
-  spec cause = @case.day.causes[Int(mishap)]
-  claim match result {
-    none => true
-    some(:bad_luck) => cause is :bad_luck
-    some(:one) => cause is :one(_)
-    some(:both) => cause is :both(_, _)
-    some(:either) => cause is :either(_, _)
-  }
-
-  is_told = all_seats.any(
-    seat => @has_retracted(seat) and @case.people[seat].deed.eventual_mishap() == mishap
-  )
-  if is_told { origin_of(@case.day.causes[Int(mishap)]) } else { none }
-}
-
-// What became of each excuse, by seat. This is for the newsletter, as it tells which were false.
-pub fn Inquiry.sequels(self) -> List<Sequel> {
-  claim result.size == seat_count
-  claim every seat: Seat {
-    spec excuse = @case.people[seat].excuse
-    spec is_true = excuse is not none and @case.day.prompts[seat] == excuse
-    spec is_false = excuse is not none and not is_true
-    match result[seat] {
-      :retracted => not @is_by_old_rules and is_false and @has_retracted(seat)
-      // It stands whether or not it was heard.
-      :stands(named) =>
-        not @is_by_old_rules and is_false and not @has_retracted(seat) and excuse == named
-      :wronged => not @is_by_old_rules and is_true and @confronted[seat] is not none
-      :unremarkable => @is_by_old_rules or excuse is none or (is_true and @confronted[seat] is none)
-    }
-  }
-
-  List.filled_by(seat_count, seat => @sequel(seat))
-}
-
-fn Inquiry.sequel(self, seat: Seat) -> Sequel {
-  if @is_by_old_rules { return :unremarkable }
-  named = @case.people[seat].excuse else return :unremarkable
-  if @has_retracted(seat) { return :retracted }
-  if @case.day.prompts[seat] != named { return :stands(named) }
-  if @confronted[seat] is none { :unremarkable } else { :wronged }
-}
-
-// Two unpublished inquiries that have heard and seen the same. Their cases may differ in all else,
-// so whatever comes out the same for every such two gives nothing away. This mustn't call `knows`
-// or the functions above, which it's there to check.
-pub spec fn Inquiry.looks_like(self, other: Inquiry) -> Bool {
-  are_both_sitting = not @is_published and not other.is_published
-  have_same_moves = @summoned == other.summoned
-    and @asked == other.asked
-    and @record.held == other.record.held
-    and @confronted == other.confronted
-    and @findings == other.findings
-  have_same_witnesses = every seat in @summoned {
-    (person, twin) = (@case.people[seat], other.case.people[seat])
-    person.villager == twin.villager
-      and (not @asked.has((seat, :what)) or person.deed == twin.deed)
-      and (not @asked.has((seat, :why)) or person.excuse == twin.excuse)
-  }
-
-  have_same_results = every changes in @record.held {
-    (replay, twin) = (@case.day.reenact(changes), other.case.day.reenact(changes))
-    replay.mishaps == twin.mishaps and every seat: Seat {
-      not @asked.has((seat, :what)) or replay.fates[seat] == twin.fates[seat]
-    }
-  }
-
-  // The same witnesses retracted, and told the same. It doesn't say which of the rest were honest.
-  have_same_retractions = every seat: Seat {
-    @has_retracted(seat) == other.has_retracted(seat)
-      and if @has_retracted(seat) and @case.people[seat].deed.eventual_mishap() is some(mishap) {
-        origin_of(@case.day.causes[Int(mishap)]) == origin_of(other.case.day.causes[Int(mishap)])
-      }
-  }
-
-  are_both_sitting
-    and have_same_moves
-    and have_same_witnesses
-    and have_same_results
-    and have_same_retractions
-}
-
-// A failed confrontation tells the chair nothing new: it would have failed for the same reason in
-// any inquiry that looked the same, and the two would still look the same afterward. In the
-// generated cases, a named decision that hasn't come out always still happens (inquiry.tests).
-pub proof fn failure_tells_nothing(one: Inquiry, other: Inquiry, seat: Seat, changes: Changes) {
-  require one.looks_like(other) and one.allows(:confront(seat, changes))
-  require one.known_excuse(seat) is some(named)
-    and (one.has_confessed(named) or not other.case.day.is_downstream(named, changes))
-
-  spec next = after(one, :confront(seat, changes))
-  spec twin = after(other, :confront(seat, changes))
-  claim if not next.has_retracted(seat) {
-    next.response(seat) == twin.response(seat) and next.looks_like(twin)
-  }
-}
-
-spec fn after(inquiry: Inquiry, move: Move) -> Inquiry {
-  var next = copy inquiry
-  next.play(move)
-  next
-}
-
-pub fn Inquiry.questions_left(self, seat: Seat) -> List<Question> {
-  Question.all.filter(question => not @knows(seat, question))
 }
 
 // Whether the move is allowed, and would change anything.
@@ -382,9 +206,4 @@ pub fn named_by(case: Case, seat: Seat, question: Question) -> Seat? {
     :why => case.people[seat].excuse
     :who_else => case.people[seat].sighting else case.scapegoat
   }
-}
-
-// The witnesses who have said that it was the scapegoat's fault.
-pub fn Inquiry.accusers(self) -> List<Seat> {
-  @summoned.filter(seat => @has_asked(seat, :who_else) and @case.people[seat].sighting is none)
 }
