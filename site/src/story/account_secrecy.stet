@@ -10,7 +10,6 @@ pub proof fn account_keeps_secrets(one: Inquiry, other: Inquiry, changes: Change
   changed = changes.filter(seat => one.knows(seat, :what))
   fallen = one.fell_away(changes)
   cause = if changes.size == 1 { "So" } else { "Because of one change or the other," }
-  filter_same(changes, seat => one.knows(seat, :what), seat => other.knows(seat, :what))
   fallen_agree(one, other, changes)
   lines_agree(one, other, changed, cause)
   lines_agree(one, other, fallen, cause)
