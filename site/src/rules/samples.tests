@@ -1,3 +1,4 @@
+// The day and the records that the tests of the rules share.
 import ./changes { Changes }
 import ./day { Day }
 import ./record { Record }
